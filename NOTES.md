@@ -1,0 +1,18 @@
+# Notes
+
+## Open questions
+1. **Can someone check the model's data against a handbook?** SPEC.md names no model, and no
+   reference was at hand, so the compressibility figures were written from memory of published
+   tables. Check them before a real fill relies on this tool.
+2. **Is "the gas being added" one gas or several?** SPEC.md also speaks of several stop pressures in
+   order, so the tool takes a list of up to three gases, and doesn't add any that isn't listed.
+3. **At what temperature does the rating apply?** It's compared with the target pressure at the
+   fill's temperature. A cylinder that's filled to its rating while cold will exceed it when warm.
+
+## Rules that must always hold
+1. If I add each gas up to its stop pressure, I end with the mix and the pressure that I asked for.
+2. Both solvers give me the same stop pressures, to within 0.01 bar.
+3. No stop is below the pressure that's already in my cylinder.
+4. I'm never told to fill a cylinder past its rating.
+5. A fill that would need gas to be bled off is refused, and I'm given no stops for it.
+6. A mix is taken only if it's in whole parts per thousand that sum to exactly 1000.
