@@ -1,0 +1,50 @@
+// Two ways to find the pressure of a known amount of gas.
+import extra/dual { Dual }
+import ./model { Curve }
+
+pub type Solver = newton | bisection
+
+// Asks for the absolute pressure at which `pressure = amount * Z(pressure)`, given that it lies
+// from `low` to `high`.
+pub data Equation { curve: Curve, amount: F64, low: F64, high: F64 }
+  where 0.0 <= low <= high <= 402.0
+
+// Each of these leaves the answer within 0.0005 bar of the true one.
+const bracket_tolerance = 0.001
+const residual_tolerance = 0.0001
+
+// Newton's method needs about three steps.
+const max_newton_steps = 20
+
+// This is negative below the answer, and positive above it.
+fn Equation.residual<T: Float>(self, pressure: T) -> T { pressure - @curve.z(pressure) * @amount }
+
+pub fn Equation.solve(self, solver: Solver) -> F64 {
+  match solver {
+    :newton => @newton()
+    :bisection => @bisection()
+  }
+}
+
+fn Equation.bisection(self) -> F64 {
+  var low = @low, high = @high
+  while high - low > bracket_tolerance {
+    middle = (low + high) * 0.5
+    if @residual(middle) > 0.0 { high = middle } else { low = middle }
+  }
+
+  (low + high) * 0.5
+}
+
+// Starts from the ideal gas's pressure. The answer is in the bracket, so moving a guess to its edge
+// only brings it closer.
+fn Equation.newton(self) -> F64 {
+  var pressure = @amount.clamp(@low, @high)
+  for _ in 0..max_newton_steps {
+    Dual { v: residual, d: [slope] } = @residual(Dual { v: pressure, d: [1.0] })
+    if residual.abs() <= residual_tolerance { return pressure }
+    pressure = (pressure - residual / slope).clamp(@low, @high)
+  }
+
+  panic("Newton's method didn't converge")
+}
