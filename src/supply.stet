@@ -1,0 +1,70 @@
+// The gases that a fill adds, and how any mix splits into them.
+//
+// A mix is a point in a plane, and three gases are a triangle in it. A gas's share of the mix is a
+// ratio of two areas. Those are worked out in integers, so a share of zero is exactly zero.
+import ./mix { Mix }
+
+// There are always three corners. If fewer gases were listed, spare ones come first to make up the
+// number, and a fill mustn't use those.
+pub type Supply { pub readonly corners: [Mix; 3], pub readonly spares: SpareCount }
+  claim area(@corners[0], @corners[1], @corners[2]) != 0
+
+type SpareCount = Int where 0 <= it <= 2
+
+pub const standard = Supply { corners: [mix.helium, mix.oxygen, mix.air], spares: 0 }
+
+// Twice the signed area of a triangle.
+fn area(a: Mix, b: Mix, c: Mix) -> Int {
+  (b.helium - a.helium) * (c.oxygen - a.oxygen) - (b.oxygen - a.oxygen) * (c.helium - a.helium)
+}
+
+// Returns none unless there are one to three gases, and none can be made from the others.
+// Otherwise a fill would have many answers.
+pub fn Supply.of(gases: [Mix]) -> Supply? {
+  pure_pairs = [(mix.helium, mix.oxygen), (mix.oxygen, mix.nitrogen), (mix.nitrogen, mix.helium)]
+  for (first_spare, second_spare) in pure_pairs {
+    corners = match gases {
+      [a] => [first_spare, second_spare, a]
+      [a, b] => [first_spare, a, b]
+      [a, b, c] => [a, b, c]
+      else => return none
+    }
+
+    if area(corners[0], corners[1], corners[2]) != 0 {
+      return Supply { corners, spares: 3 - gases.size }
+    }
+  }
+
+  none
+}
+
+// Returns the proportions in which the corners make `wanted`. They may be negative.
+fn Supply.weights(self, wanted: Mix) -> [Int; 3] {
+  claim result[0] + result[1] + result[2] != 0
+  claim weighs_up(result, @corners[0].helium, @corners[1].helium, @corners[2].helium, wanted.helium)
+  claim weighs_up(result, @corners[0].oxygen, @corners[1].oxygen, @corners[2].oxygen, wanted.oxygen)
+
+  [a, b, c] = @corners
+  [area(wanted, b, c), area(a, wanted, c), area(a, b, wanted)]
+}
+
+// Whether `mean` is the weighted mean of a, b and c.
+spec fn weighs_up(weights: [Int; 3], a: Int, b: Int, c: Int, mean: Int) -> Bool {
+  weights[0] * a + weights[1] * b + weights[2] * c == (weights[0] + weights[1] + weights[2]) * mean
+}
+
+// Returns the fraction of `wanted` that each corner provides.
+pub fn Supply.shares(self, wanted: Mix) -> [F64; 3] {
+  [a, b, c] = @weights(wanted)
+  whole = F64(a + b + c)
+  [F64(a) / whole, F64(b) / whole, F64(c) / whole]
+}
+
+// Whether these quantities of the corners can be added: none is negative, and no spare is used.
+pub fn Supply.can_add(self, quantities: [F64; 3]) -> Bool {
+  for corner, quantity in quantities {
+    if not (quantity == 0.0 or (quantity > 0.0 and corner >= @spares)) { return false }
+  }
+
+  true
+}

@@ -1,0 +1,35 @@
+const nitrox_32 = Mix { helium: 0, oxygen: 320, nitrogen: 680 }
+const trimix = Mix { helium: 350, oxygen: 255, nitrogen: 395 }
+
+fn can_make(gases: [Mix], wanted: Mix) -> Bool {
+  supply = Supply.of(gases) else panic("the gases are independent")
+  supply.can_add(supply.shares(wanted))
+}
+
+expect Supply.of([mix.helium, mix.oxygen, mix.air]) == standard
+expect standard.shares(trimix) == [0.35, 0.15, 0.5]
+expect standard.shares(mix.air) == [0.0, 0.0, 1.0]
+
+test "gases that would leave a fill with many answers are rejected" {
+  expect Supply.of([]) is none
+  expect Supply.of([mix.air, mix.air]) is none
+  expect Supply.of([mix.oxygen, nitrox_32, mix.air]) is none
+  expect Supply.of([mix.helium, mix.oxygen, mix.nitrogen, mix.air]) is none
+}
+
+test "any one gas or two different ones are a supply, in the order given" (a: Mix, b: Mix) {
+  expect Supply.of([a]) is some(one) and one.corners[one.spares..] == [a]
+  if a != b {
+    expect Supply.of([a, b]) is some(two) and two.corners[two.spares..] == [a, b]
+  }
+}
+
+test "a mix can be made only from gases that surround it" {
+  expect can_make([mix.air], mix.air)
+  expect can_make([mix.oxygen, mix.air], nitrox_32)
+  expect can_make([mix.air, mix.oxygen, mix.helium], trimix)
+  expect not can_make([mix.air], nitrox_32)
+  expect not can_make([mix.oxygen, mix.air], trimix)
+  expect not can_make([mix.oxygen, nitrox_32], mix.air)
+  expect not can_make([mix.helium, mix.oxygen, mix.air], mix.nitrogen)
+}
