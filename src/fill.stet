@@ -1,0 +1,102 @@
+// Decides whether a fill can be done, and where to stop adding each gas.
+//
+// The amounts to add follow directly from the two ends of the fill, so both solvers accept the same
+// fills. A solver is needed only for the pressures of the mixes along the way.
+import ./mix { Mix }
+import ./model { Gases, Isotherm, Temperature }
+import ./solvers { Equation, Solver }
+import ./supply { Supply }
+
+pub type Bar = Decimal(2)
+
+// A gauge pressure that the model covers.
+pub type Pressure = Bar where 0 <= it <= 400, "must be from 0 to 400"
+
+pub data Contents { mix: Mix, pressure: Pressure }
+
+pub data Fill {
+  current: Contents,
+  target: Contents,
+  rating: Bar,
+  temperature: Temperature,
+  supply: Supply,
+}
+
+pub type Refusal = over_rating | needs_bleeding | wrong_gases
+
+// A fill that has been accepted, with the equations for its first two stops. The third stop is the
+// target.
+pub type Plan { start: Pressure, end: Pressure, first: Equation, second: Equation }
+  claim @start <= @end
+
+const atmosphere = 1.01325
+
+fn absolute(gauge: Pressure) -> F64 { F64(gauge.units) * 0.01 + atmosphere }
+
+// Returns the nearest hundredth of a bar.
+fn gauge(pressure: F64) -> Bar {
+  Bar.units(((pressure - atmosphere) * 100.0).round().to_int() else panic("a stop is finite"))
+}
+
+fn Contents.amount(self, isotherm: Isotherm) -> F64 {
+  isotherm.curve(Gases.of(@mix)).amount_at(absolute(@pressure))
+}
+
+// Returns how much of each of the supply's corners turns the current gas into the target.
+fn Fill.amounts_to_add(self, current_amount: F64, target_amount: F64) -> [F64; 3] {
+  claim if succeeds { result[0] >= 0.0 and result[1] >= 0.0 and result[2] >= 0.0 }
+
+  have = @supply.shares(@current.mix)
+  want = @supply.shares(@target.mix)
+  amounts = [
+    want[0] * target_amount - have[0] * current_amount,
+    want[1] * target_amount - have[1] * current_amount,
+    want[2] * target_amount - have[2] * current_amount,
+  ]
+  if @supply.can_add(amounts) { return amounts }
+
+  // If these gases could fill an empty cylinder, then what's in this one is in the way.
+  fail if @supply.can_add(want) { Refusal.needs_bleeding } else { Refusal.wrong_gases }
+}
+
+pub fn Fill.plan(self) -> Plan {
+  (start, end) = (@current.pressure, @target.pressure)
+  if end > @rating { fail Refusal.over_rating }
+  if end < start { fail Refusal.needs_bleeding }
+
+  isotherm = Isotherm.at(@temperature)
+  current_amount = @current.amount(isotherm)
+  amounts = @amounts_to_add(current_amount, @target.amount(isotherm))
+
+  after_first = Gases.of(@current.mix) * current_amount + Gases.of(@supply.corners[0]) * amounts[0]
+  after_second = after_first + Gases.of(@supply.corners[1]) * amounts[1]
+  Plan {
+    start,
+    end,
+    first: equation_for(after_first, isotherm, start, end),
+    second: equation_for(after_second, isotherm, start, end),
+  }
+}
+
+// Adding gas always raises the pressure, so each stop lies between the two ends of the fill.
+fn equation_for(gases: Gases, isotherm: Isotherm, start: Pressure, end: Pressure) -> Equation {
+  amount = gases.total()
+  Equation {
+    curve: isotherm.curve(gases / amount),
+    amount,
+    low: absolute(start),
+    high: absolute(end),
+  }
+}
+
+// Returns the gauge pressure at which to stop adding each of the supply's corners.
+pub fn Plan.stops(self, solver: Solver) -> [Bar; 3] {
+  first = gauge(@first.solve(solver))
+
+  // If the second gas adds almost nothing, a solver's error can round its stop below the first.
+  second = max(first, gauge(@second.solve(solver)))
+  [first, second, @end]
+}
+
+// Returns the stop for each of the supply's corners, or fails with a Refusal.
+pub fn Fill.stops(self, solver: Solver) -> [Bar; 3] { @plan().stops(solver) }

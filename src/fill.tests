@@ -1,0 +1,176 @@
+import random
+import ./mix { air }
+
+const nitrox_32 = Mix { helium: 0, oxygen: 320, nitrogen: 680 }
+const trimix_21_35 = Mix { helium: 350, oxygen: 210, nitrogen: 440 }
+const trimix_10_50 = Mix { helium: 500, oxygen: 100, nitrogen: 400 }
+const heliox_10 = Mix { helium: 900, oxygen: 100, nitrogen: 0 }
+
+fn fill(from: Mix, start: Pressure, to: Mix, end: Pressure) -> Fill {
+  Fill {
+    current: Contents { mix: from, pressure: start },
+    target: Contents { mix: to, pressure: end },
+    rating: 232,
+    temperature: 20,
+    supply: supply.standard,
+  }
+}
+
+fn Fill.using(self, gases: [Mix]) -> Fill {
+  Fill { ..self, supply: Supply.of(gases) else panic("the gases are independent") }
+}
+
+test "a gas that isn't needed leaves the pressure where it was" {
+  solver = each(Solver.all)
+  expect fill(air, 50, air, 200).stops(solver) == [50, 50, 200]
+  expect fill(trimix_21_35, 80.07, trimix_21_35, 80.07).stops(solver) == [80.07, 80.07, 80.07]
+  expect fill(heliox_10, 30, heliox_10, 200).stops(solver)[1] == 200
+  expect fill(nitrox_32, 50, nitrox_32, 200).using([nitrox_32]).stops(solver) == [50, 50, 200]
+}
+
+test "the rating may be reached, but not passed" {
+  expect fill(air, 0, air, 232).stops(:newton)[2] == 232
+  expect fill(air, 0, air, 232.01).plan() fails :over_rating
+  expect fill(air, 250, air, 250).plan() fails :over_rating
+}
+
+test "a fill that has to lose some gas is refused" {
+  expect fill(air, 200, air, 199.99).plan() fails :needs_bleeding
+  expect fill(air, 200, nitrox_32, 200).plan() fails :needs_bleeding
+  expect fill(air, 150, trimix_21_35, 200).plan() fails :needs_bleeding
+  expect fill(trimix_21_35, 10, nitrox_32, 200).plan() fails :needs_bleeding
+
+  // The gauge reads zero, but an atmosphere of air is still there.
+  expect fill(air, 0, heliox_10, 200).plan() fails :needs_bleeding
+
+  // Each gas's amount would rise, but air brings too much oxygen with its nitrogen.
+  expect fill(nitrox_32, 50, air, 200).plan() fails :needs_bleeding
+}
+
+test "a fill that bleeding wouldn't help is refused for its gases" {
+  expect fill(air, 0, trimix_10_50, 200).plan() fails :wrong_gases
+  expect fill(air, 0, trimix_21_35, 200).using([mix.oxygen, air]).plan() fails :wrong_gases
+}
+
+// The rest of this file plays the operator. It shares the model of Z with the code, and no more.
+fn held(contents: Contents, isotherm: Isotherm) -> Gases {
+  pressure = F64(contents.pressure) + 1.01325
+  fractions = Gases.of(contents.mix)
+  fractions * (pressure / isotherm.curve(fractions).z(pressure))
+}
+
+// Lets gas in, in ever smaller puffs, until the gauge reads `stop`.
+fn add_until(before: Gases, gas: Mix, stop: Bar, isotherm: Isotherm) -> Gases {
+  pressure = F64(stop) + 1.01325
+  var now = before, puff = 256.0
+  while puff > 1e-7 {
+    next = now + Gases.of(gas) * puff
+    if next.total() * isotherm.curve(next / next.total()).z(pressure) <= pressure { now = next }
+    puff /= 2.0
+  }
+
+  now
+}
+
+// Whether the current gas and the listed ones can add up to the target, by Cramer's rule. Returns
+// none if it's too close to call.
+fn is_possible(request: Fill) -> Bool? {
+  isotherm = Isotherm.at(request.temperature)
+  needed = held(request.target, isotherm) - held(request.current, isotherm)
+  [a, b, c] = request.supply.corners.map(Gases.of) else panic("there are three corners")
+  whole = determinant(a, b, c)
+  least = min(
+    determinant(needed, b, c) / whole,
+    min(determinant(a, needed, c) / whole, determinant(a, b, needed) / whole),
+  )
+  if least.abs() < 1e-6 { none } else { least > 0.0 }
+}
+
+fn determinant(a: Gases, b: Gases, c: Gases) -> F64 {
+  a.helium * (b.oxygen * c.nitrogen - b.nitrogen * c.oxygen)
+    - a.oxygen * (b.helium * c.nitrogen - b.nitrogen * c.helium)
+    + a.nitrogen * (b.helium * c.oxygen - b.oxygen * c.helium)
+}
+
+// Checks the rules on one fill, and returns whether it was accepted.
+fn check_fill(request: Fill) -> Bool {
+  plan = request.plan() catch reason {
+    if request.target.pressure > request.rating {
+      expect reason == :over_rating
+    } else if request.supply.spares == 0 {
+      expect is_possible(request) != true
+    }
+
+    return false
+  }
+
+  expect is_possible(request) != false
+  isotherm = Isotherm.at(request.temperature)
+  for solver in Solver.all {
+    stops = plan.stops(solver)
+    expect request.current.pressure <= stops[0] <= stops[1] <= stops[2] <= request.rating
+
+    var gases = held(request.current, isotherm)
+    for corner in request.supply.spares..3 {
+      expect (stops[corner] - plan.stops(:newton)[corner]).abs() <= 0.01
+      gases = add_until(gases, request.supply.corners[corner], stops[corner], isotherm)
+    }
+
+    // Two stops are each rounded by up to 0.005 bar.
+    missing = held(request.target, isotherm) - gases
+    expect max(missing.helium.abs(), max(missing.oxygen.abs(), missing.nitrogen.abs())) <= 0.015
+  }
+
+  true
+}
+
+fn random_mix(edit rng: random.Rng) -> Mix {
+  if rng.below(4) == 0 {
+    return [mix.helium, mix.oxygen, mix.nitrogen, air][rng.below(4)]
+  }
+
+  (a, b) = (rng.below(1001), rng.below(1001))
+  Mix { helium: min(a, b), oxygen: (a - b).abs(), nitrogen: 1000 - max(a, b) }
+}
+
+test "following the stops gives the target, and only impossible fills are refused" {
+  var rng = random.new(each(0..4)), accepted = 0
+  for _ in 0..5000 {
+    gases = [random_mix(edit rng), random_mix(edit rng), random_mix(edit rng)]
+    end = rng.below(40_001)
+    request = Fill {
+      current: Contents { mix: random_mix(edit rng), pressure: Bar.units(rng.below(end + 1)) },
+      target: Contents { mix: random_mix(edit rng), pressure: Bar.units(end) },
+      rating: 400,
+      temperature: model.Celsius.units(rng.below(901) - 200),
+      supply: if rng.below(2) == 0 { supply.standard } else { Supply.of(gases) else continue },
+    }
+
+    if check_fill(request) { accepted += 1 }
+  }
+
+  expect accepted > 500
+}
+
+test "nitrox can be made from two gases, in either order" {
+  gases = each([mix.oxygen, air], [air, mix.oxygen], [mix.nitrogen, mix.oxygen])
+  expect check_fill(fill(air, each(0, 100), nitrox_32, 232).using(gases))
+}
+
+test "a fill may go to the limits of the model" {
+  gases = each([mix.oxygen, mix.nitrogen, mix.helium], [mix.nitrogen, mix.helium, mix.oxygen])
+  gas = each(mix.oxygen, mix.nitrogen, mix.helium, air, trimix_10_50)
+  request = fill(gas, each(0, 399.99, 400), gas, 400).using(gases)
+  expect check_fill(Fill { ..request, rating: 400, temperature: each(-20, 70) })
+}
+
+test "the rules hold for generated fills" (
+  current: Contents,
+  target: Contents,
+  rating: Bar,
+  temperature: Temperature,
+  gases: List<Mix>,
+) {
+  listed = Supply.of(gases.first_items(3)) else supply.standard
+  _ = check_fill(Fill { current, target, rating, temperature, supply: listed })
+}
