@@ -1,6 +1,7 @@
 // The command line. It exits with 1 if a fill is refused, and with 2 for a wrong option.
 import cli
 import io
+import ./bench
 import ./fill { Bar, Contents, Fill, Pressure, Refusal }
 import ./mix { Mix }
 import ./model { Temperature }
@@ -10,6 +11,7 @@ import ./supply { Supply }
 // Works out the gauge pressures at which to stop when blending helium, oxygen and nitrogen.
 type Command =
   | fill(FillOptions)  // print the stop pressures of one fill, in order
+  | bench              // time both solvers over a grid of typical fills
 
 data FillOptions {
   // what's in the cylinder: air, helium, oxygen, nitrogen, or parts per thousand as in
@@ -84,5 +86,9 @@ fn main() -> u8 {
   command = cli.read<Command>("topoff", reject_repeats: true) catch e { return cli.report(e) }
   match command {
     :fill(options) => run_fill(options)
+    :bench => {
+      Console.print(bench.run())
+      0
+    }
   }
 }

@@ -81,3 +81,14 @@ test "a wrong option is rejected" with scenarios {
     )
   })
 }
+
+test "bench reports on the grid, and has a row for each solver" with scenarios {
+  with_tool(() => {
+    outcome = run_command("bench")
+    expect outcome.exit_code == 0
+    lines = outcome.stdout.lines()
+    expect lines[0] == "Solved 906 fills, and left out 54 that are refused."
+    expect lines[1] == "The solvers' stops differ by at most 0.01 bar."
+    expect lines[4].starts_with("newton ") and lines[5].starts_with("bisection ")
+  })
+}

@@ -36,3 +36,9 @@ test ! -s out
 expect_exit 2 fill_trimix --pressure 0 --target-pressure 401
 expect_exit 0 "$PROGRAM" --help
 expect_text out usage
+
+# This may be an unoptimized build, so slow/speed.sh is what compares the times.
+expect_exit 0 "$PROGRAM" bench
+for solver in newton bisection; do
+  grep -Eq "^$solver +[1-9][0-9.]* .{1,2}s " out || { cat out; exit 1; }
+done
