@@ -28,6 +28,11 @@ pub type Refusal = over_rating | needs_bleeding | wrong_gases
 // target.
 pub type Plan { start: Pressure, end: Pressure, first: Equation, second: Equation }
   claim @start <= @end
+  claim spans(@first, @start, @end) and spans(@second, @start, @end)
+
+spec fn spans(equation: Equation, start: Pressure, end: Pressure) -> Bool {
+  equation.low == absolute(start) and equation.high == absolute(end)
+}
 
 const atmosphere = 1.01325
 
@@ -91,6 +96,8 @@ fn equation_for(gases: Gases, isotherm: Isotherm, start: Pressure, end: Pressure
 
 // Returns the gauge pressure at which to stop adding each of the supply's corners.
 pub fn Plan.stops(self, solver: Solver) -> [Bar; 3] {
+  claim @start <= result[0] <= result[1] <= result[2] and result[2] == @end
+
   first = gauge(@first.solve(solver))
 
   // If the second gas adds almost nothing, a solver's error can round its stop below the first.
@@ -99,4 +106,14 @@ pub fn Plan.stops(self, solver: Solver) -> [Bar; 3] {
 }
 
 // Returns the stop for each of the supply's corners, or fails with a Refusal.
-pub fn Fill.stops(self, solver: Solver) -> [Bar; 3] { @plan().stops(solver) }
+pub fn Fill.stops(self, solver: Solver) -> [Bar; 3] {
+  // The stops never fall, and end at the target, which is within the rating.
+  claim if succeeds {
+    @current.pressure <= result[0] <= result[1] <= result[2] <= @rating
+  }
+
+  claim if succeeds { result[2] == @target.pressure }
+  claim (fails Refusal.over_rating) == (@target.pressure > @rating)
+
+  @plan().stops(solver)
+}

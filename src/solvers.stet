@@ -13,6 +13,9 @@ pub data Equation { curve: Curve, amount: F64, low: F64, high: F64 }
 const bracket_tolerance = 0.001
 const residual_tolerance = 0.0001
 
+// Claims leave this much room for the rounding of floats.
+const rounding = 1e-9
+
 // Newton's method needs about three steps.
 const max_newton_steps = 20
 
@@ -20,6 +23,8 @@ const max_newton_steps = 20
 fn Equation.residual<T: Float>(self, pressure: T) -> T { pressure - @curve.z(pressure) * @amount }
 
 pub fn Equation.solve(self, solver: Solver) -> F64 {
+  claim @low - rounding <= result <= @high + rounding
+
   match solver {
     :newton => @newton()
     :bisection => @bisection()
@@ -27,8 +32,13 @@ pub fn Equation.solve(self, solver: Solver) -> F64 {
 }
 
 fn Equation.bisection(self) -> F64 {
+  claim @low - rounding <= result <= @high + rounding
+
   var low = @low, high = @high
   while high - low > bracket_tolerance {
+    invariant 0.0 <= low <= 402.0 and 0.0 <= high <= 402.0
+    invariant @low <= low <= high <= @high
+
     middle = (low + high) * 0.5
     if @residual(middle) > 0.0 { high = middle } else { low = middle }
   }
@@ -39,6 +49,8 @@ fn Equation.bisection(self) -> F64 {
 // Starts from the ideal gas's pressure. The answer is in the bracket, so moving a guess to its edge
 // only brings it closer.
 fn Equation.newton(self) -> F64 {
+  claim @low <= result <= @high
+
   var pressure = @amount.clamp(@low, @high)
   for _ in 0..max_newton_steps {
     Dual { v: residual, d: [slope] } = @residual(Dual { v: pressure, d: [1.0] })

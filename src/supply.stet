@@ -62,9 +62,6 @@ pub fn Supply.shares(self, wanted: Mix) -> [F64; 3] {
 
 // Whether these quantities of the corners can be added: none is negative, and no spare is used.
 pub fn Supply.can_add(self, quantities: [F64; 3]) -> Bool {
-  for corner, quantity in quantities {
-    if not (quantity == 0.0 or (quantity > 0.0 and corner >= @spares)) { return false }
-  }
-
-  true
+  [a, b, c] = quantities
+  a >= 0.0 and b >= 0.0 and c >= 0.0 and (@spares < 1 or a == 0.0) and (@spares < 2 or b == 0.0)
 }
