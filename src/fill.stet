@@ -7,6 +7,8 @@ import ./model { Gases, Isotherm, Temperature }
 import ./solvers { Equation, Solver }
 import ./supply { Supply }
 
+part proofs/fill
+
 pub type Bar = Decimal(2)
 
 // A gauge pressure that the model covers.
@@ -38,8 +40,18 @@ const atmosphere = 1.01325
 
 fn absolute(gauge: Pressure) -> F64 { F64(gauge.units) * 0.01 + atmosphere }
 
+spec fn is_rounded(hundredths: Int, pressure: F64) -> Bool {
+  -200 <= hundredths <= 40_300
+    and 0.0 <= pressure <= 403.0
+    and (F64(hundredths) - (pressure - atmosphere) * 100.0).abs() <= 0.501
+}
+
 // Returns the nearest hundredth of a bar.
 fn gauge(pressure: F64) -> Bar {
+  require 0.0 <= pressure <= 403.0
+
+  claim is_rounded(result.units, pressure)
+
   Bar.units(((pressure - atmosphere) * 100.0).round().to_int() else panic("a stop is finite"))
 }
 
@@ -98,11 +110,20 @@ fn equation_for(gases: Gases, isotherm: Isotherm, start: Pressure, end: Pressure
 pub fn Plan.stops(self, solver: Solver) -> [Bar; 3] {
   claim @start <= result[0] <= result[1] <= result[2] and result[2] == @end
 
-  first = gauge(@first.solve(solver))
+  first = @stop(@first, solver)
 
   // If the second gas adds almost nothing, a solver's error can round its stop below the first.
-  second = max(first, gauge(@second.solve(solver)))
+  second = max(first, @stop(@second, solver))
   [first, second, @end]
+}
+
+fn Plan.stop(self, equation: Equation, solver: Solver) -> Bar {
+  claim if spans(equation, @start, @end) { @start <= result <= @end }
+
+  pressure = equation.solve(solver)
+  stop = gauge(pressure)
+  proof rounds_within(stop.units, pressure, @start, @end)
+  stop
 }
 
 // Returns the stop for each of the supply's corners, or fails with a Refusal.

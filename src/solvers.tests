@@ -38,3 +38,23 @@ test "any bracket that holds the answer will do" (
     else panic("there are three points")
   expect_found(solver, Isotherm.at(temperature).curve(Gases.of(mix.oxygen)), low, answer, high)
 }
+
+// The proof of agreement relies on an Equation's bounds, and building one that breaks them panics.
+fn expect_full_cylinder_solved(isotherm: Isotherm, step: Int) {
+  for helium in 0..=1000 by step {
+    for oxygen in 0..=1000 - helium by step {
+      curve = isotherm.curve(Gases.of(Mix { helium, oxygen, nitrogen: 1000 - helium - oxygen }))
+      expect_found(:newton, curve, 1.0, 401.02, 402.0)
+    }
+  }
+}
+
+test "a full cylinder of any mix is within an equation's bounds, at both ends of the temperatures" {
+  expect_full_cylinder_solved(Isotherm.at(each(-20, 70)), 1)
+}
+
+test "a full cylinder is within an equation's bounds at every temperature" {
+  for tenths in -200..=700 {
+    expect_full_cylinder_solved(Isotherm.at(model.Celsius.units(tenths)), 100)
+  }
+}
