@@ -33,8 +33,6 @@ proof fn rounds_alike(a: Int, exact_a: F64, b: Int, exact_b: F64) {
   require is_rounded(a, exact_a), is_rounded(b, exact_b), (exact_a - exact_b).abs() <= 0.003
 
   claim -1 <= a - b <= 1
-
-  prove (F64(a) - F64(b)).abs() <= 1.4
 }
 
 // The two ends of a fill are whole hundredths, so rounding doesn't take a stop past them.

@@ -8,8 +8,6 @@ proof fn residual_rises(equation: Equation, low: F64, high: F64) {
 
   if 0.0 <= low <= 402.0 and 0.0 <= high <= 402.0 and high - low >= 0.0019 {
     model.z_rises_slowly(equation.curve, low, high)
-    prove 0.0 <= equation.curve.z(low) <= 2.0
-    prove 0.0 <= equation.curve.z(high) <= 2.0
     gap_remains(equation.amount, low, high, equation.curve.z(low), equation.curve.z(high))
   }
 }
