@@ -39,9 +39,10 @@ FillOptions is cli.Cli {
   solver as "--solver"
 }
 
+// A cylinder at 0 bar can't be bled, but may still hold an atmosphere of the wrong gas.
 table explain(refusal: Refusal) -> LogLine {
   :over_rating    => "the target pressure is above the cylinder's rating"
-  :needs_bleeding => "gas would have to be bled off first"
+  :needs_bleeding => "gas would have to be bled off or flushed out first"
   :wrong_gases    => "the gases being added can't make the target mix; choose others with --add"
 }
 

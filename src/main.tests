@@ -58,7 +58,7 @@ test "a refused fill prints a reason and no stops" with scenarios {
   with_tool(() => {
     expect run_trimix("0", "232.01")
       == refused("the target pressure is above the cylinder's rating")
-    expect run_trimix("150", "200") == refused("gas would have to be bled off first")
+    expect run_trimix("150", "200") == refused("gas would have to be bled off or flushed out first")
     expect run_trimix("0", "200", "--temperature 20 --add air")
       == refused("the gases being added can't make the target mix; choose others with --add")
   })
