@@ -16,3 +16,18 @@
 4. I'm never told to fill a cylinder past its rating.
 5. A fill that would need gas to be bled off is refused, and I'm given no stops for it.
 6. A mix is taken only if it's in whole parts per thousand that sum to exactly 1000.
+
+## Other rules
+- The atmosphere is 1.01325 bar. A cylinder at 0 bar still holds that much of its current mix, so
+  one with air in it can't be filled with heliox or pure oxygen until it has been flushed.
+- Air is 210 parts oxygen and 790 parts nitrogen.
+- A part that a mix leaves out is zero, and a part that's given twice is an error.
+- Pressures have at most two decimal places, and the temperature one. Stops are rounded to the
+  nearest 0.01 bar, and a gas that wouldn't move the gauge is shown as "Add no helium".
+- The listed gases have to give the target exactly. So one gas alone will, in practice, only top off
+  a cylinder that already holds that mix.
+- Gases are rejected if one is a blend of the others, such as oxygen, air and nitrox, since the fill
+  would have many answers.
+- A fill is refused for its rating first, and then for a target below the current pressure. Any
+  other is refused for bleeding if its gases could make the target in a vacuum, and else for its gases.
+- An option other than `--add` can't be given twice.
