@@ -1,0 +1,79 @@
+// Times a fill station's typical fills, each from its request to its stops, by each solver.
+// Build it with `stet build slow/load.stet`, and run tmp/load.
+import random
+import /src/fill { Bar, Contents, Fill, Pressure }
+import /src/mix { Mix }
+import /src/model { Celsius }
+import /src/solvers { Solver }
+import /src/supply { Supply }
+
+const fill_count = 1000
+const fills_per_solver = 20_000_000
+
+// Each is oxygen and helium, in parts per thousand.
+const blends = [
+  (320, 0),
+  (360, 0),
+  (400, 0),
+  (500, 0),
+  (300, 300),
+  (250, 250),
+  (210, 350),
+  (180, 450),
+  (150, 550),
+  (120, 650),
+  (100, 700),
+]
+
+const target_pressures: [Pressure; 3] = [200, 232, 300]
+
+fn random_blend(edit rng: random.Rng) -> Mix {
+  (oxygen, helium) = blends[rng.below(blends.size)]
+  Mix { oxygen, helium, nitrogen: 1000 - oxygen - helium }
+}
+
+fn typical_fill(edit rng: random.Rng) -> Fill {
+  wanted = random_blend(edit rng)
+  left_over = [mix.air, mix.air, wanted, wanted, random_blend(edit rng)][rng.below(5)]
+  Fill {
+    current: Contents { mix: left_over, pressure: Bar.units(100 * rng.below(101)) },
+    target: Contents { mix: wanted, pressure: target_pressures[rng.below(3)] },
+    rating: if rng.below(20) == 0 { 232 } else { 300 },
+    temperature: Celsius.units(50 + rng.below(301)),
+    supply: supply.standard,
+  }
+}
+
+// Each way of working out the fills returns the sum of their stops, so that none can be skipped.
+fn one_at_a_time(fills: [Fill], solver: Solver) -> Bar {
+  var sum: Bar = 0
+  for request in fills {
+    stops = request.stops(solver) catch _ { continue }
+    sum += stops[0] + stops[1] + stops[2]
+  }
+
+  sum
+}
+
+fn time(name: Str, fills: [Fill], total: Int, work: fn([Fill], Solver) -> Bar) {
+  for solver in Solver.all {
+    var sum: Bar = 0
+    start = Clock.monotonic()
+    for _ in 0..total / fills.size { sum += work(fills, solver) }
+    seconds = (Clock.monotonic() - start).float_seconds()
+    each_fill = (seconds * 1e9 / F64(total)).to_fixed(1)
+    Console.print(
+      "{name}, {solver.name}: {seconds.to_fixed(3)} s, {each_fill} ns a fill, sum {sum}"
+    )
+  }
+}
+
+fn main() {
+  var rng = random.new(1)
+  typical = List.filled_by(fill_count, _ => typical_fill(edit rng))
+  time("one at a time", typical, fills_per_solver, one_at_a_time)
+
+  oxygen_first = Supply.of([mix.oxygen, mix.helium, mix.air]) else panic("they're independent")
+  unusual = typical.map(request => Fill { ..request, supply: oxygen_first })
+  time("oxygen first", unusual, fills_per_solver / 10, one_at_a_time)
+}
