@@ -4,7 +4,7 @@
 // ideal. So `pressure = amount * Z`, and the cylinder's volume drops out. Pressures are absolute.
 import ./mix { Mix }
 
-part proofs/model
+part series, proofs/model
 
 pub type Celsius = Decimal(1)
 

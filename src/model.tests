@@ -137,3 +137,15 @@ test "a dual number gives the slope of Z" {
   slope = (curve.z(pressure + 0.01) - curve.z(pressure - 0.01)) / 0.02
   expect dual.derivative(p => curve.z(p), pressure).is_near(slope, 1e-9)
 }
+
+test "a series gives the same Z as a curve, apart from rounding" {
+  for tenths in -200..=700 by 45 {
+    isotherm = Isotherm.at(Celsius.units(tenths))
+    expansion = Expansion.at(F64(tenths))
+    for gas in coarse_mixes() {
+      curve = isotherm.curve(Gases.of(gas))
+      series = expansion.series(F64(gas.helium), F64(gas.oxygen))
+      for bar in 1..=401 by 50 { expect series.z(F64(bar)).is_near(curve.z(F64(bar)), 1e-14) }
+    }
+  }
+}
