@@ -12,8 +12,8 @@ pub data Equation { curve: Curve, amount: F64, low: F64, high: F64 }
   where 0.0 <= low <= high <= 402.0, 0.0 <= amount <= 400.0, curve.is_gentle()
 
 // Each of these leaves the answer within 0.0005 bar of the true one.
-const bracket_tolerance = 0.001
-const residual_tolerance = 0.0001
+pub const bracket_tolerance = 0.001
+pub const residual_tolerance = 0.0001
 
 // Claims leave this much room for the rounding of floats.
 pub const rounding = 1e-9
