@@ -2,6 +2,7 @@
 //
 // The amounts to add follow directly from the two ends of the fill, so both solvers accept the same
 // fills. A solver is needed only for the pressures of the mixes along the way.
+import ./estimate { Estimate }
 import ./mix { Mix }
 import ./model { Gases, Isotherm, Temperature }
 import ./solvers { Equation, Solver }
@@ -36,7 +37,7 @@ spec fn spans(equation: Equation, start: Pressure, end: Pressure) -> Bool {
   equation.low == absolute(start) and equation.high == absolute(end)
 }
 
-const atmosphere = 1.01325
+pub const atmosphere = 1.01325
 
 fn absolute(gauge: Pressure) -> F64 { F64(gauge.units) * 0.01 + atmosphere }
 
@@ -127,7 +128,7 @@ fn Plan.stop(self, equation: Equation, solver: Solver) -> Bar {
 }
 
 // Returns the stop for each of the supply's corners, or fails with a Refusal.
-pub fn Fill.stops(self, solver: Solver) -> [Bar; 3] {
+pub fn Fill.plain_stops(self, solver: Solver) -> [Bar; 3] {
   // The stops never fall, and end at the target, which is within the rating.
   claim if succeeds {
     @current.pressure <= result[0] <= result[1] <= result[2] <= @rating
@@ -137,4 +138,33 @@ pub fn Fill.stops(self, solver: Solver) -> [Bar; 3] {
   claim (fails Refusal.over_rating) == (@target.pressure > @rating)
 
   @plan().stops(solver)
+}
+
+// Gives the same answers as plain_stops, and sooner if the supply is the standard one.
+pub fn Fill.stops(self, solver: Solver) -> [Bar; 3] {
+  tested claim same as Fill.plain_stops
+  tested claim if succeeds {
+    @current.pressure <= result[0] <= result[1] <= result[2] <= @rating
+  }
+
+  tested claim if succeeds { result[2] == @target.pressure }
+  tested claim (fails Refusal.over_rating) == (@target.pressure > @rating)
+
+  if not @supply.is_standard { return @plain_stops(solver) }
+  @stops_from(estimate.for_fill(self, solver), solver)
+}
+
+// Takes the estimate's answer if it has one, and otherwise works the fill out again.
+pub inline fn Fill.stops_from(self, estimated: Estimate, solver: Solver) -> [Bar; 3] {
+  (start, end) = (@current.pressure, @target.pressure)
+  if end > @rating { fail Refusal.over_rating }
+
+  match estimated.verdict {
+    :accepted if start.units <= estimated.first <= estimated.second <= end.units => {
+      [Bar.units(estimated.first), Bar.units(estimated.second), end]
+    }
+    :needs_bleeding => fail Refusal.needs_bleeding
+    :wrong_gases => fail Refusal.wrong_gases
+    :accepted | :too_close => @plain_stops(solver)
+  }
 }

@@ -174,3 +174,86 @@ test "the rules hold for generated fills" (
   listed = Supply.of(gases.first_items(3)) else supply.standard
   _ = check_fill(Fill { current, target, rating, temperature, supply: listed })
 }
+
+// The rest of this file compares the quick answers with the plain ones.
+fn expect_same_answers(request: Fill, solver: Solver) {
+  expected = request.plain_stops(solver) catch reason {
+    _ = request.stops(solver) catch quick_reason {
+      expect quick_reason == reason
+      return
+    }
+
+    panic("only the plain code refused it")
+  }
+
+  expect request.stops(solver) == expected
+}
+
+fn random_standard_fill(edit rng: random.Rng) -> Fill {
+  (wanted, end) = (random_mix(edit rng), rng.below(40_001))
+  left_over = if rng.below(3) == 0 { wanted } else { random_mix(edit rng) }
+  start = [0, rng.below(end / 4 + 1), rng.below(40_001), max(end - rng.below(3), 0)][rng.below(4)]
+  Fill {
+    ..fill(left_over, Bar.units(start), wanted, Bar.units(end)),
+    rating: if rng.below(20) == 0 { 232 } else { 400 },
+    temperature: model.Celsius.units(rng.below(901) - 200),
+  }
+}
+
+test "the quick answers are the plain ones, on random fills" {
+  var rng = random.new(each(0..4))
+  solver = each(Solver.all)
+  for _ in 0..5000 { expect_same_answers(random_standard_fill(edit rng), solver) }
+}
+
+test "the quick answers are the plain ones, on generated fills" (
+  current: Contents,
+  target: Contents,
+  rating: Bar,
+  temperature: Temperature,
+  gases: List<Mix>,
+  solver: Solver,
+) {
+  request = Fill { current, target, rating, temperature, supply: supply.standard }
+  expect_same_answers(request, solver)
+  expect_same_answers(Fill { ..request, rating: 400 }, solver)
+  listed = Supply.of(gases.first_items(3)) else return
+  expect_same_answers(Fill { ..request, rating: 400, supply: listed }, solver)
+}
+
+test "the estimate's equations are within a hundredth of its margin of the plain ones" {
+  var rng = random.new(5)
+  for _ in 0..20_000 {
+    request = random_standard_fill(edit rng)
+    plan = request.plan() catch _ { continue }
+    drafted = estimate.Request.of(request).draft().equations
+    for (plain, quick) in [(plan.first, drafted.first), (plan.second, drafted.second)] {
+      for p in [plain.low, (plain.low + plain.high) / 2.0, plain.high] {
+        expect quick.at(p).is_near(plain.curve.z(p) * plain.amount - p, 1e-11)
+      }
+    }
+  }
+}
+
+test "the estimate answers ordinary fills itself" {
+  request = fill(each(air, nitrox_32), each(0, 10, 30.5), each(nitrox_32, trimix_21_35), 232)
+  expect estimate.for_fill(request, each(Solver.all)).verdict == :accepted
+  expect Supply.of([mix.helium, mix.oxygen, air])?.is_standard == true
+}
+
+test "a fill that rounding could change is left to the plain code" {
+  (request, temperature, solver) = each(
+    // A stop is within 1e-9 bar of halfway between two hundredths.
+    (fill(air, 5.59, trimix_21_35, 201.11), model.Celsius.units(201), Solver.newton),
+    (fill(air, 12.30, trimix_21_35, 200.56), model.Celsius.units(202), Solver.newton),
+    // A guess is on the edge of the tolerance.
+    (fill(air, 4.49, trimix_21_35, 203.05), model.Celsius.units(-200), Solver.newton),
+    // A stop is on a midpoint.
+    (fill(air, 47.54, trimix_21_35, 202.19), model.Celsius.units(201), Solver.bisection),
+    // What's wanted and what's there cancel.
+    (fill(trimix_21_35, 80, trimix_21_35, 80), model.Celsius.units(200), Solver.bisection),
+  )
+  close = Fill { ..request, temperature }
+  expect estimate.for_fill(close, solver).verdict == :too_close
+  expect_same_answers(close, solver)
+}

@@ -75,7 +75,8 @@ fn run_fill(options: FillOptions) -> u8 {
     supply: listed,
   }
 
-  stops = request.stops(options.solver) catch refusal {
+  // A run has only one fill, which takes a thousandth of its time, so it uses the proved code.
+  stops = request.plain_stops(options.solver) catch refusal {
     return io.report(1, "topoff: refused: {explain(refusal)}")
   }
 

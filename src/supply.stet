@@ -6,12 +6,20 @@ import ./mix { Mix }
 
 // There are always three corners. If fewer gases were listed, spare ones come first to make up the
 // number, and a fill mustn't use those.
-pub type Supply { pub readonly corners: [Mix; 3], pub readonly spares: SpareCount }
+pub type Supply {
+  pub readonly corners: [Mix; 3],
+  pub readonly spares: SpareCount,
+  pub readonly is_standard: Bool,  // Whether it's helium, oxygen and air, in that order.
+}
   claim area(@corners[0], @corners[1], @corners[2]) != 0
 
 type SpareCount = Int where 0 <= it <= 2
 
-pub const standard = Supply { corners: [mix.helium, mix.oxygen, mix.air], spares: 0 }
+pub const standard = Supply {
+  corners: [mix.helium, mix.oxygen, mix.air],
+  spares: 0,
+  is_standard: true,
+}
 
 // Twice the signed area of a triangle.
 fn area(a: Mix, b: Mix, c: Mix) -> Int {
@@ -31,7 +39,7 @@ pub fn Supply.of(gases: [Mix]) -> Supply? {
     }
 
     if area(corners[0], corners[1], corners[2]) != 0 {
-      return Supply { corners, spares: 3 - gases.size }
+      return Supply { corners, spares: 3 - gases.size, is_standard: gases == standard.corners }
     }
   }
 

@@ -2,8 +2,8 @@ part of fill
 
 // On every fill that's accepted, the two solvers' stops are within 0.01 bar, even after rounding.
 pub proof fn stops_agree(request: Fill) {
-  claim if request.stops(:newton) returns newton {
-    if request.stops(:bisection) returns bisection {
+  claim if request.plain_stops(:newton) returns newton {
+    if request.plain_stops(:bisection) returns bisection {
       every corner in 0..3 { -0.01 <= newton[corner] - bisection[corner] <= 0.01 }
     }
   } by {
