@@ -2,8 +2,9 @@
 // Build it with `stet build slow/compare.stet`, and run tmp/compare.
 import parallel
 import random
+import /src/batch { Outcome }
 import /src/estimate
-import /src/fill { Bar, Contents, Fill, Refusal }
+import /src/fill { Bar, Contents, Fill }
 import /src/mix { Mix }
 import /src/model { Celsius }
 import /src/solvers { Solver }
@@ -11,6 +12,7 @@ import /src/supply
 
 const seeds = 200
 const fills_per_seed = 1_000_000
+const list_size = 1000
 
 // Favors the mixes for which some gas isn't needed at all.
 fn random_mix(edit rng: random.Rng) -> Mix {
@@ -36,8 +38,6 @@ fn random_fill(edit rng: random.Rng) -> Fill {
   }
 }
 
-type Outcome = stops([Bar; 3]) | refused(Refusal)
-
 fn plain(request: Fill, solver: Solver) -> Outcome {
   :stops(request.plain_stops(solver) catch reason { return :refused(reason) })
 }
@@ -50,12 +50,16 @@ data Tally { accepted: Int = 0, too_close: Int = 0, different: Int = 0 }
 
 fn compare(seed: Int, solver: Solver) -> Tally {
   var rng = random.new(seed), tally = Tally {}
-  for _ in 0..fills_per_seed {
-    request = random_fill(edit rng)
-    expected = plain(request, solver)
-    tally.accepted += Int(expected is :stops(_))
-    tally.too_close += Int(estimate.for_fill(request, solver).verdict is :too_close)
-    tally.different += Int(quick(request, solver) != expected)
+  for _ in 0..fills_per_seed / list_size {
+    fills = List.filled_by(list_size, _ => random_fill(edit rng))
+    var together = List<Outcome>()
+    batch.each_outcome(fills, solver, outcome => together.push(outcome))
+    for at, request in fills {
+      expected = plain(request, solver)
+      tally.accepted += Int(expected is :stops(_))
+      tally.too_close += Int(estimate.for_fill(request, solver).verdict == estimate.too_close)
+      tally.different += Int(quick(request, solver) != expected or together[at] != expected)
+    }
   }
 
   tally

@@ -1,6 +1,7 @@
 // Times a fill station's typical fills, each from its request to its stops, by each solver.
 // Build it with `stet build slow/load.stet`, and run tmp/load.
 import random
+import /src/batch
 import /src/fill { Bar, Contents, Fill, Pressure }
 import /src/mix { Mix }
 import /src/model { Celsius }
@@ -9,6 +10,7 @@ import /src/supply { Supply }
 
 const fill_count = 1000
 const fills_per_solver = 20_000_000
+const rounds = 200
 
 // Each is oxygen and helium, in parts per thousand.
 const blends = [
@@ -55,25 +57,39 @@ fn one_at_a_time(fills: [Fill], solver: Solver) -> Bar {
   sum
 }
 
+fn together(fills: [Fill], solver: Solver) -> Bar {
+  var sum: Bar = 0
+  batch.each_outcome(fills, solver, outcome => {
+    if outcome is :stops(stops) { sum += stops[0] + stops[1] + stops[2] }
+  })
+
+  sum
+}
+
+// The best round shows what the code can do when the machine isn't busy.
 fn time(name: Str, fills: [Fill], total: Int, work: fn([Fill], Solver) -> Bar) {
   for solver in Solver.all {
-    var sum: Bar = 0
-    start = Clock.monotonic()
-    for _ in 0..total / fills.size { sum += work(fills, solver) }
-    seconds = (Clock.monotonic() - start).float_seconds()
-    each_fill = (seconds * 1e9 / F64(total)).to_fixed(1)
-    Console.print(
-      "{name}, {solver.name}: {seconds.to_fixed(3)} s, {each_fill} ns a fill, sum {sum}"
-    )
+    var sum: Bar = 0, seconds = List<F64>()
+    for _ in 0..rounds {
+      start = Clock.monotonic()
+      for _ in 0..total / rounds / fills.size { sum += work(fills, solver) }
+      seconds.push((Clock.monotonic() - start).float_seconds())
+    }
+
+    best = (seconds.min() else panic("there are rounds")) * 1e9 / F64(total / rounds)
+    times = "{seconds.sum().to_fixed(3)} s, and at best {best.to_fixed(1)} ns a fill"
+    Console.print("{name}, {solver.name}: {total.with_commas()} in {times} (sum {sum})")
   }
 }
 
 fn main() {
   var rng = random.new(1)
   typical = List.filled_by(fill_count, _ => typical_fill(edit rng))
+  time("together", typical, fills_per_solver, together)
   time("one at a time", typical, fills_per_solver, one_at_a_time)
+  time("a list of one", typical[..1], fills_per_solver / 10, together)
 
   oxygen_first = Supply.of([mix.oxygen, mix.helium, mix.air]) else panic("they're independent")
   unusual = typical.map(request => Fill { ..request, supply: oxygen_first })
-  time("oxygen first", unusual, fills_per_solver / 10, one_at_a_time)
+  time("oxygen first", unusual, fills_per_solver / 10, together)
 }

@@ -40,7 +40,12 @@ inline fn Gas.nitrogen(self) -> F64 { @not_helium() - @oxygen }
 // exact.
 inline fn Gas.extra_oxygen(self) -> F64 { @oxygen.mul_add(100.0, @not_helium() * -21.0) }
 
-pub type Verdict = accepted | needs_bleeding | wrong_gases | too_close
+// These are numbers, because a loop that chooses among a variant's cases isn't vectorized.
+pub type Verdict = Int where accepted <= it <= too_close
+pub const accepted = 0
+pub const needs_bleeding = 1
+pub const wrong_gases = 2
+pub const too_close = 3
 
 // The equations mean nothing unless the fill is accepted.
 pub data Draft { verdict: Verdict, equations: Pair }
@@ -76,15 +81,15 @@ pub inline fn Request.draft(self) -> Draft {
 
   Draft {
     verdict: if target.pressure < current.pressure {
-      :needs_bleeding
+      needs_bleeding
     } else if helium.is_close() | oxygen.is_close() | air.is_close() {
-      :too_close
+      too_close
     } else if lesser(helium.missing, lesser(oxygen.missing, air.missing)) >= 0.0 {
-      :accepted
+      accepted
     } else if target.extra_oxygen() >= 0.0 {
-      :needs_bleeding
+      needs_bleeding
     } else {
-      :wrong_gases
+      wrong_gases
     },
     equations: Pair {
       first: Surplus.of(first_total * to_bar, first),
@@ -115,7 +120,7 @@ pub inline fn Estimate.of(verdict: Verdict, found: Solution) -> Estimate {
   rounded_by = greater((exact_first - first).abs(), (exact_second - second).abs())
   is_clear = (found.clearance > margin) & (rounded_by < 0.5 - 100.0 * margin)
   Estimate {
-    verdict: if (verdict is :accepted) & (not is_clear) { :too_close } else { verdict },
+    verdict: if (verdict == accepted) & (not is_clear) { too_close } else { verdict },
     first: whole(first),
     second: whole(greater(first, second)),
   }
@@ -127,7 +132,7 @@ inline fn whole(hundredths: F64) -> Int { hundredths.to_int_clamped(-1, 40_001) 
 
 pub simd fn for_fill(request: Fill, solver: Solver) -> Estimate {
   Draft { verdict, equations } = Request.of(request).draft()
-  if verdict is not :accepted { return Estimate { verdict, first: 0, second: 0 } }
+  if verdict != accepted { return Estimate { verdict, first: 0, second: 0 } }
 
   Estimate.of(verdict, match solver {
     :newton => equations.newton()

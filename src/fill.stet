@@ -159,12 +159,12 @@ pub inline fn Fill.stops_from(self, estimated: Estimate, solver: Solver) -> [Bar
   (start, end) = (@current.pressure, @target.pressure)
   if end > @rating { fail Refusal.over_rating }
 
-  match estimated.verdict {
-    :accepted if start.units <= estimated.first <= estimated.second <= end.units => {
-      [Bar.units(estimated.first), Bar.units(estimated.second), end]
-    }
-    :needs_bleeding => fail Refusal.needs_bleeding
-    :wrong_gases => fail Refusal.wrong_gases
-    :accepted | :too_close => @plain_stops(solver)
+  Estimate { verdict, first, second } = estimated
+  if verdict == estimate.accepted and start.units <= first <= second <= end.units {
+    return [Bar.units(first), Bar.units(second), end]
   }
+
+  if verdict == estimate.needs_bleeding { fail Refusal.needs_bleeding }
+  if verdict == estimate.wrong_gases { fail Refusal.wrong_gases }
+  @plain_stops(solver)
 }

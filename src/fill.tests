@@ -1,5 +1,6 @@
 import random
 import ./mix { air }
+import ./samples { random_mix, random_standard_fill }
 
 const nitrox_32 = Mix { helium: 0, oxygen: 320, nitrogen: 680 }
 const trimix_21_35 = Mix { helium: 350, oxygen: 210, nitrogen: 440 }
@@ -124,15 +125,6 @@ fn check_fill(request: Fill) -> Bool {
   true
 }
 
-fn random_mix(edit rng: random.Rng) -> Mix {
-  if rng.below(4) == 0 {
-    return [mix.helium, mix.oxygen, mix.nitrogen, air][rng.below(4)]
-  }
-
-  (a, b) = (rng.below(1001), rng.below(1001))
-  Mix { helium: min(a, b), oxygen: (a - b).abs(), nitrogen: 1000 - max(a, b) }
-}
-
 test "following the stops gives the target, and only impossible fills are refused" {
   var rng = random.new(each(0..4)), accepted = 0
   for _ in 0..5000 {
@@ -189,17 +181,6 @@ fn expect_same_answers(request: Fill, solver: Solver) {
   expect request.stops(solver) == expected
 }
 
-fn random_standard_fill(edit rng: random.Rng) -> Fill {
-  (wanted, end) = (random_mix(edit rng), rng.below(40_001))
-  left_over = if rng.below(3) == 0 { wanted } else { random_mix(edit rng) }
-  start = [0, rng.below(end / 4 + 1), rng.below(40_001), max(end - rng.below(3), 0)][rng.below(4)]
-  Fill {
-    ..fill(left_over, Bar.units(start), wanted, Bar.units(end)),
-    rating: if rng.below(20) == 0 { 232 } else { 400 },
-    temperature: model.Celsius.units(rng.below(901) - 200),
-  }
-}
-
 test "the quick answers are the plain ones, on random fills" {
   var rng = random.new(each(0..4))
   solver = each(Solver.all)
@@ -237,7 +218,7 @@ test "the estimate's equations are within a hundredth of its margin of the plain
 
 test "the estimate answers ordinary fills itself" {
   request = fill(each(air, nitrox_32), each(0, 10, 30.5), each(nitrox_32, trimix_21_35), 232)
-  expect estimate.for_fill(request, each(Solver.all)).verdict == :accepted
+  expect estimate.for_fill(request, each(Solver.all)).verdict == estimate.accepted
   expect Supply.of([mix.helium, mix.oxygen, air])?.is_standard == true
 }
 
@@ -254,6 +235,6 @@ test "a fill that rounding could change is left to the plain code" {
     (fill(trimix_21_35, 80, trimix_21_35, 80), model.Celsius.units(200), Solver.bisection),
   )
   close = Fill { ..request, temperature }
-  expect estimate.for_fill(close, solver).verdict == :too_close
+  expect estimate.for_fill(close, solver).verdict == estimate.too_close
   expect_same_answers(close, solver)
 }
