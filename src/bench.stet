@@ -1,6 +1,7 @@
 // Times the two solvers over a grid of typical fills.
 import extra/timing
-import ./fill { Bar, Contents, Fill, Plan, Pressure }
+import ./batch
+import ./fill { Bar, Contents, Fill, Pressure }
 import ./mix { Mix }
 import ./model { Temperature }
 import ./solvers { Solver }
@@ -50,39 +51,57 @@ fn ends() -> List<(Contents, Contents)> {
   pairs
 }
 
-fn accepted_plans(fills: [Fill]) -> List<Plan> {
-  var plans = List<Plan>()
-  for request in fills {
-    plans.push(request.plan() catch _ { continue })
-  }
-
-  plans
+fn is_accepted(request: Fill) -> Bool {
+  _ = request.plan() catch _ { return false }
+  true
 }
 
-fn largest_difference(plans: [Plan]) -> Bar {
+fn all_stops(fills: [Fill], solver: Solver) -> List<[Bar; 3]> {
+  var answers = List<[Bar; 3]>()
+  answers.reserve(fills.size)
+  batch.each_outcome(fills, solver, outcome => {
+    if outcome is :stops(stops) { answers.push(stops) }
+  })
+
+  answers
+}
+
+fn largest_difference(fills: [Fill]) -> Bar {
+  (newton, bisection) = (all_stops(fills, :newton), all_stops(fills, :bisection))
   var largest: Bar = 0
-  for plan in plans {
-    (newton, bisection) = (plan.stops(:newton), plan.stops(:bisection))
+  for at, stops in newton {
     for corner in 0..3 {
-      largest = max(largest, (newton[corner] - bisection[corner]).abs())
+      largest = max(largest, (stops[corner] - bisection[at][corner]).abs())
     }
   }
 
   largest
 }
 
-// Planning is the same for both solvers, so it's done before the clock starts.
+fn per_fill(case: timing.Case, count: Int) -> timing.Case {
+  timing.Case {
+    ..case,
+    samples_ns: case.samples_ns.map(sample => sample / F64(count)),
+    overhead_ns: case.overhead_ns / F64(count),
+  }
+}
+
+// The grid's fills are worked out together, each from its request to its stops.
 pub fn run() -> Text {
-  fills = grid()
-  plans = accepted_plans(fills)
-  inputs = timing.inputs(plans)
-  report = timing.run((edit bench) => {
-    for solver in Solver.all { bench.time(solver.name, inputs, plan => plan.stops(solver)) }
+  var fills = grid()
+  grid_size = fills.size
+  fills.retain(is_accepted)
+  inputs = timing.inputs([fills[..]])
+  whole = timing.run((edit bench) => {
+    for solver in Solver.all {
+      bench.time(solver.name, inputs, all => all_stops(all, solver))
+    }
   })
 
+  report = timing.Report { cases: whole.cases.map(case => per_fill(case, fills.size)) }
   """
-    Solved {plans.size} fills, and left out {fills.size - plans.size} that are refused.
-    The solvers' stops differ by at most {largest_difference(plans)} bar.
+    Solved {fills.size} fills, and left out {grid_size - fills.size} that are refused.
+    The solvers' stops differ by at most {largest_difference(fills)} bar.
     Time to solve one fill:
     {report.comparison_text(Solver.bisection.name).trim_end()}
     """
@@ -98,4 +117,4 @@ test "the only fills that the grid loses are those with too much air left" {
   }
 }
 
-expect largest_difference(accepted_plans(grid())) <= 0.01
+expect largest_difference(grid()) <= 0.01
