@@ -1,10 +1,11 @@
 // The command line. It exits with 1 if a fill is refused, and with 2 for a wrong option.
 import cli
 import io
+import system { Setting }
 import ./bench
 import ./fill { Bar, Contents, Fill, Pressure, Refusal }
 import ./mix { Mix }
-import ./model { Temperature }
+import ./model { Celsius, Temperature }
 import ./solvers { Solver }
 import ./supply { Supply }
 
@@ -46,16 +47,26 @@ table explain(refusal: Refusal) -> LogLine {
   :wrong_gases    => "the gases being added can't make the target mix; choose others with --add"
 }
 
+const usual_output_bytes = 128
+
+// Each size of allocation costs a run a page of memory, so this writes into just one Text.
 fn instructions(request: Fill, stops: [Bar; 3]) -> Text {
-  var lines = List<Text>(), before: Bar = request.current.pressure
+  var lines = "", before: Bar = request.current.pressure
+  lines.reserve(usual_output_bytes)
   for corner in request.supply.spares..3 {
     (gas, stop) = (request.supply.corners[corner], stops[corner])
-    action = if stop == before { "no {gas}" } else { "{gas} up to {stop} bar (+{stop - before})" }
-    lines.push("{lines.size + 1}. Add {action}")
+    if not lines.is_empty() { lines.push('\n') }
+    lines.add("{corner - request.supply.spares + 1}. Add ")
+    if stop == before {
+      lines.add("no {gas}")
+    } else {
+      lines.add("{gas} up to {stop} bar (+{stop - before})")
+    }
+
     before = stop
   }
 
-  lines.join("\n")
+  lines
 }
 
 fn chosen_supply(gases: [Mix]) -> Supply? {
@@ -84,7 +95,44 @@ fn run_fill(options: FillOptions) -> u8 {
   0
 }
 
+// Reads a fill command in its usual form, where each option is followed by its value. That touches
+// much less memory than std/cli does, which is most of a run's time. Returns none for anything
+// else, including every mistake, and leaves it to std/cli.
+fn read_usual_fill(words: [Setting]) -> FillOptions? {
+  if words.size % 2 == 0 or words[0] != "fill" { return none }
+
+  var current: Mix? = none, target: Mix? = none, add = List<Mix>(), solver: Solver? = none
+  var start: Bar? = none, end: Bar? = none, rating: Bar? = none, temperature: Celsius? = none
+  for at in 1..words.size by 2 {
+    value: Str = words[at + 1]
+    match words[at][..] {
+      "--mix" if current is none => current = try mix.parse(value)
+      "--pressure" if start is none => start = try Bar.read(value)
+      "--target-mix" if target is none => target = try mix.parse(value)
+      "--target-pressure" if end is none => end = try Bar.read(value)
+      "--rating" if rating is none => rating = try Bar.read(value)
+      "--temperature" if temperature is none => temperature = try Celsius.read(value)
+      "--add" => add.push(try mix.parse(value))
+      "--solver" if solver is none => solver = try Solver.from_name(value)
+      else => return none
+    }
+  }
+
+  FillOptions {
+    mix: try current,
+    pressure: try Pressure.of(try start),
+    target_mix: try target,
+    target_pressure: try Pressure.of(try end),
+    rating: try rating,
+    temperature: try Temperature.of(try temperature),
+    add,
+    solver: solver else :newton,
+  }
+}
+
 fn main() -> u8 {
+  if read_usual_fill(Env.args()) is some(options) { return run_fill(options) }
+
   command = cli.read<Command>("topoff", reject_repeats: true) catch e { return cli.report(e) }
   match command {
     :fill(options) => run_fill(options)

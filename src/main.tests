@@ -92,3 +92,53 @@ test "bench reports on the grid, and has a row for each solver" with scenarios {
     expect lines[4].starts_with("newton ") and lines[5].starts_with("bisection ")
   })
 }
+
+test "the usual form of a fill is read without std/cli" {
+  words: [Setting] = [
+    "fill", "--mix", "air", "--pressure", "10.5", "--target-mix", "o2=320,n2=680",
+    "--target-pressure", "200", "--rating", "232", "--temperature", "-5",
+    "--add", "oxygen", "--add", "air", "--solver", "bisection",
+  ]
+  expect read_usual_fill(words)
+    == cli.parse<FillOptions>("topoff", words[1..].map(word => word[..]))
+  expect read_usual_fill(words[..words.size - 1]) is none
+  expect read_usual_fill([]) is none
+}
+
+const usual_options = [
+  ("--mix", "air"),
+  ("--pressure", "10"),
+  ("--target-mix", trimix),
+  ("--target-pressure", "200"),
+  ("--rating", "232"),
+  ("--temperature", "20"),
+  ("--solver", "bisection"),
+]
+
+const odd_values = [
+  "0", "-0", "+5", "-5", ".5", "-.5", "5.", "20.500", "20.55", "20.555", "1e2", "-1e1", "400",
+  "400.01", "70.1", "99999999999999999999", "0x10", "nan", "-", "--", "--help", "-h", "oxygen",
+  "Air", "he=1000", "o2=21,n2=79", "newton", "Newton",
+]
+
+// An option that's joined to its value isn't in the usual form, so std/cli reads that whole line.
+fn expect_read_alike(options: Str) {
+  expect run_command("fill --add helium {options} --add oxygen --add air")
+    == run_command("fill --add=helium {options} --add oxygen --add air")
+}
+
+test "both readers treat any value alike, and a missing or repeated option" with scenarios {
+  changed = each(0..usual_options.size)
+  (name, usual) = usual_options[changed]
+  others = usual_options
+    .filter(option => option.0 != name)
+    .map(((key, value)) => "{key} {value}")
+    .join(" ")
+  with_tool(() => {
+    for value in odd_values { expect_read_alike("{name} {value} {others}") }
+    expect_read_alike(others)
+    expect_read_alike("{others} {name} {usual}")
+    expect_read_alike("{name} {usual} {others} {name} {usual}")
+    expect_read_alike("{name} {usual} {others} --unknown 1")
+  })
+}
