@@ -3,7 +3,7 @@
 import random
 import /src/batch
 import /src/fill { Bar, Contents, Fill, Pressure }
-import /src/mix { Mix }
+import /src/mix { Mix, Parts }
 import /src/model { Celsius }
 import /src/solvers { Solver }
 import /src/supply { Supply }
@@ -13,7 +13,7 @@ const fills_per_solver = 20_000_000
 const rounds = 200
 
 // Each is oxygen and helium, in parts per thousand.
-const blends = [
+const blends: [(Parts, Parts); 11] = [
   (320, 0),
   (360, 0),
   (400, 0),

@@ -1,6 +1,6 @@
 import random
 import ./mix { air }
-import ./samples { random_mix, random_standard_fill }
+import ./samples { AnyContents, AnyMix, random_mix, random_standard_fill }
 
 const nitrox_32 = Mix { helium: 0, oxygen: 320, nitrogen: 680 }
 const trimix_21_35 = Mix { helium: 350, oxygen: 210, nitrogen: 440 }
@@ -157,12 +157,13 @@ test "a fill may go to the limits of the model" {
 }
 
 test "the rules hold for generated fills" (
-  current: Contents,
-  target: Contents,
+  from: AnyContents,
+  to: AnyContents,
   rating: Bar,
   temperature: Temperature,
-  gases: List<Mix>,
+  added: List<AnyMix>,
 ) {
+  (current, target, gases) = (from.contents(), to.contents(), added.map(gas => gas.mix()))
   listed = Supply.of(gases.first_items(3)) else supply.standard
   _ = check_fill(Fill { current, target, rating, temperature, supply: listed })
 }
@@ -188,13 +189,14 @@ test "the quick answers are the plain ones, on random fills" {
 }
 
 test "the quick answers are the plain ones, on generated fills" (
-  current: Contents,
-  target: Contents,
+  from: AnyContents,
+  to: AnyContents,
   rating: Bar,
   temperature: Temperature,
-  gases: List<Mix>,
+  added: List<AnyMix>,
   solver: Solver,
 ) {
+  (current, target, gases) = (from.contents(), to.contents(), added.map(gas => gas.mix()))
   request = Fill { current, target, rating, temperature, supply: supply.standard }
   expect_same_answers(request, solver)
   expect_same_answers(Fill { ..request, rating: 400 }, solver)

@@ -1,6 +1,6 @@
 // A gas mix as people state it, in whole parts per thousand.
 
-pub type Parts = Int where 0 <= it <= 1000
+pub type Parts = u16 where it <= 1000
 
 pub data Mix { helium: Parts, oxygen: Parts, nitrogen: Parts }
   where @helium + @oxygen + @nitrogen == 1000
@@ -25,7 +25,7 @@ pub fn from_parts(he: Int, o2: Int, n2: Int) -> Mix? {
   claim if result is some(mix) { mix.helium == he and mix.oxygen == o2 and mix.nitrogen == n2 }
 
   if not (0 <= he <= 1000 and 0 <= o2 <= 1000 and n2 == 1000 - he - o2 and n2 >= 0) { return none }
-  Mix { helium: he, oxygen: o2, nitrogen: n2 }
+  Mix { helium: u16(he), oxygen: u16(o2), nitrogen: u16(n2) }
 }
 
 // Reads a name, or parts such as "o2=210,he=350,n2=440". Each part has a label, because there's no

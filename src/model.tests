@@ -1,4 +1,5 @@
 import extra/dual
+import ./samples { blend }
 
 fn z(gas: Mix, kelvin: F64, pressure: F64) -> F64 {
   at_kelvin(kelvin).curve(Gases.of(gas)).z(pressure)
@@ -8,9 +9,7 @@ fn z(gas: Mix, kelvin: F64, pressure: F64) -> F64 {
 fn coarse_mixes() -> List<Mix> {
   var mixes = List<Mix>()
   for helium in 0..=1000 by 50 {
-    for oxygen in 0..=1000 - helium by 50 {
-      mixes.push(Mix { helium, oxygen, nitrogen: 1000 - helium - oxygen })
-    }
+    for oxygen in 0..=1000 - helium by 50 { mixes.push(blend(helium, oxygen)) }
   }
 
   mixes

@@ -1,17 +1,28 @@
-// Random inputs that several modules' tests share.
+// Inputs that several modules' tests share.
 import random
-import ./fill { Bar, Contents, Fill }
-import ./mix { Mix }
+import ./fill { Bar, Contents, Fill, Pressure }
+import ./mix { Mix, Parts }
 import ./model { Celsius }
 import ./supply
+
+// The rest is nitrogen.
+pub fn blend(helium: Int, oxygen: Int) -> Mix {
+  mix.from_parts(helium, oxygen, 1000 - helium - oxygen) else panic("the parts fit in a whole")
+}
+
+// Three generated parts seldom sum to 1000, so a test asks for two places to cut the whole.
+pub data AnyMix { a: Parts, b: Parts }
+pub data AnyContents { gas: AnyMix, pressure: Pressure }
+
+pub fn AnyMix.mix(self) -> Mix { blend(min(@a, @b), max(@a, @b) - min(@a, @b)) }
+pub fn AnyContents.contents(self) -> Contents { Contents { mix: @gas.mix(), pressure: @pressure } }
 
 pub fn random_mix(edit rng: random.Rng) -> Mix {
   if rng.below(4) == 0 {
     return [mix.helium, mix.oxygen, mix.nitrogen, mix.air][rng.below(4)]
   }
 
-  (a, b) = (rng.below(1001), rng.below(1001))
-  Mix { helium: min(a, b), oxygen: (a - b).abs(), nitrogen: 1000 - max(a, b) }
+  AnyMix { a: u16(rng.below(1001)), b: u16(rng.below(1001)) }.mix()
 }
 
 pub fn random_standard_fill(edit rng: random.Rng) -> Fill {

@@ -1,5 +1,6 @@
-import ./mix { Mix }
+import ./mix
 import ./model { Gases, Isotherm, Temperature }
+import ./samples { blend }
 
 fn expect_found(solver: Solver, curve: Curve, low: F64, answer: F64, high: F64) {
   equation = Equation { curve, amount: curve.amount_at(answer), low, high }
@@ -17,7 +18,7 @@ test "each solver finds the pressure that an amount came from, for any gas" {
   isotherm = Isotherm.at(each(-20, 20, 70))
   for helium in 0..=1000 by 100 {
     for oxygen in 0..=1000 - helium by 100 {
-      curve = isotherm.curve(Gases.of(Mix { helium, oxygen, nitrogen: 1000 - helium - oxygen }))
+      curve = isotherm.curve(Gases.of(blend(helium, oxygen)))
       for bar in 1..=401 by 10 { expect_found(solver, curve, 1.0, F64(bar), 401.1) }
     }
   }
@@ -43,7 +44,7 @@ test "any bracket that holds the answer will do" (
 fn expect_full_cylinder_solved(isotherm: Isotherm, step: Int) {
   for helium in 0..=1000 by step {
     for oxygen in 0..=1000 - helium by step {
-      curve = isotherm.curve(Gases.of(Mix { helium, oxygen, nitrogen: 1000 - helium - oxygen }))
+      curve = isotherm.curve(Gases.of(blend(helium, oxygen)))
       expect_found(:newton, curve, 1.0, 401.02, 402.0)
     }
   }

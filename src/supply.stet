@@ -13,7 +13,7 @@ pub type Supply {
 }
   claim area(@corners[0], @corners[1], @corners[2]) != 0
 
-type SpareCount = Int where 0 <= it <= 2
+type SpareCount = u8 where it <= 2
 
 pub const standard = Supply {
   corners: [mix.helium, mix.oxygen, mix.air],
@@ -39,7 +39,7 @@ pub fn Supply.of(gases: [Mix]) -> Supply? {
     }
 
     if area(corners[0], corners[1], corners[2]) != 0 {
-      return Supply { corners, spares: 3 - gases.size, is_standard: gases == standard.corners }
+      return Supply { corners, spares: u8(3 - gases.size), is_standard: gases == standard.corners }
     }
   }
 

@@ -1,3 +1,5 @@
+import ./samples { AnyMix }
+
 const nitrox_32 = Mix { helium: 0, oxygen: 320, nitrogen: 680 }
 const trimix = Mix { helium: 350, oxygen: 255, nitrogen: 395 }
 
@@ -17,7 +19,11 @@ test "gases that would leave a fill with many answers are rejected" {
   expect Supply.of([mix.helium, mix.oxygen, mix.nitrogen, mix.air]) is none
 }
 
-test "any one gas or two different ones are a supply, in the order given" (a: Mix, b: Mix) {
+test "any one gas or two different ones are a supply, in the order given" (
+  first: AnyMix,
+  second: AnyMix,
+) {
+  (a, b) = (first.mix(), second.mix())
   expect Supply.of([a]) is some(one) and one.corners[one.spares..] == [a]
   if a != b {
     expect Supply.of([a, b]) is some(two) and two.corners[two.spares..] == [a, b]
