@@ -143,12 +143,12 @@ pub fn Fill.plain_stops(self, solver: Solver) -> [Bar; 3] {
 // Gives the same answers as plain_stops, and sooner if the supply is the standard one.
 pub fn Fill.stops(self, solver: Solver) -> [Bar; 3] {
   tested claim same as Fill.plain_stops
-  tested claim if succeeds {
+  claim if succeeds {
     @current.pressure <= result[0] <= result[1] <= result[2] <= @rating
   }
 
-  tested claim if succeeds { result[2] == @target.pressure }
-  tested claim (fails Refusal.over_rating) == (@target.pressure > @rating)
+  claim if succeeds { result[2] == @target.pressure }
+  claim (fails Refusal.over_rating) == (@target.pressure > @rating)
 
   if not @supply.is_standard { return @plain_stops(solver) }
   @stops_from(estimate.for_fill(self, solver), solver)
