@@ -12,6 +12,7 @@ pub type Supply {
   pub readonly is_standard: Bool,  // Whether it's helium, oxygen and air, in that order.
 }
   claim area(@corners[0], @corners[1], @corners[2]) != 0
+  claim @is_standard == (@spares == 0 and @corners == [mix.helium, mix.oxygen, mix.air])
 
 type SpareCount = u8 where it <= 2
 
