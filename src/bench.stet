@@ -56,22 +56,23 @@ fn is_accepted(request: Fill) -> Bool {
   true
 }
 
-fn all_stops(fills: [Fill], solver: Solver) -> List<[Bar; 3]> {
-  var answers = List<[Bar; 3]>()
-  answers.reserve(fills.size)
+// The sum depends on every stop, and takes less of the measured time than storing them would.
+fn sum_of_stops(fills: [Fill], solver: Solver) -> Bar {
+  var sum: Bar = 0
   batch.each_outcome(fills, solver, outcome => {
-    if outcome is :stops(stops) { answers.push(stops) }
+    if outcome is :stops(stops) { sum += stops[0] + stops[1] + stops[2] }
   })
 
-  answers
+  sum
 }
 
 fn largest_difference(fills: [Fill]) -> Bar {
-  (newton, bisection) = (all_stops(fills, :newton), all_stops(fills, :bisection))
   var largest: Bar = 0
-  for at, stops in newton {
+  for request in fills {
+    newton = request.stops(:newton) catch _ { continue }
+    bisection = request.stops(:bisection) catch _ { panic("both solvers accept the same fills") }
     for corner in 0..3 {
-      largest = max(largest, (stops[corner] - bisection[at][corner]).abs())
+      largest = max(largest, (newton[corner] - bisection[corner]).abs())
     }
   }
 
@@ -94,7 +95,7 @@ pub fn run() -> Text {
   inputs = timing.inputs([fills[..]])
   whole = timing.run((edit bench) => {
     for solver in Solver.all {
-      bench.time(solver.name, inputs, all => all_stops(all, solver))
+      bench.time(solver.name, inputs, all => sum_of_stops(all, solver))
     }
   })
 
