@@ -2,7 +2,6 @@
 //
 // These take the same steps as the solvers in solvers.stet, but round differently. So each also
 // says how close it came to a decision that rounding could have turned the other way.
-import arrays
 import ./model { Series }
 import ./solvers { bracket_tolerance, residual_tolerance }
 
@@ -111,14 +110,12 @@ pub inline fn Pair.halve(self, brackets: Brackets) -> Brackets {
   }
 }
 
-const sixteenths: [F64; 16] = arrays.filled_by(i => F64(i))
-
 // Returns the bracket's new low end. A halving has to wait for the one before it, so this tries all
 // 15 midpoints that the next four could need, side by side, and counts those below the answer.
 inline fn Surplus.halve_four_times(self, low: F64, new_width: F64) -> F64 {
   var below: u32 = 0
   for k in 0..16 {
-    below |= if @at(sixteenths[k].mul_add(new_width, low)) >= 0.0 { u32(1) << k } else { 0 }
+    below |= if @at(F64(k).mul_add(new_width, low)) >= 0.0 { u32(1) << k } else { 0 }
   }
 
   F64((below >> 1).count_ones()).mul_add(new_width, low)
