@@ -1,6 +1,6 @@
 #!/bin/sh
-# Checks that Newton beats bisection. $PROGRAM has to be an optimized build, since dual numbers are
-# slow until they're inlined.
+# Checks that Newton beats bisection. $PROGRAM has to be an optimized build, since a development
+# build neither inlines nor vectorizes.
 set -e
 
 report=$("$PROGRAM" bench)
