@@ -1,6 +1,6 @@
 import random
 import ./mix { air }
-import ./samples { AnyContents, AnyMix, random_mix, random_standard_fill }
+import ./samples { AnyContents, AnyMix, random_mix, random_mixes_in_line, random_standard_fill }
 
 const nitrox_32 = Mix { helium: 0, oxygen: 320, nitrogen: 680 }
 const trimix_21_35 = Mix { helium: 350, oxygen: 210, nitrogen: 440 }
@@ -73,35 +73,67 @@ fn add_until(before: Gases, gas: Mix, stop: Bar, isotherm: Isotherm) -> Gases {
   now
 }
 
-// Whether the current gas and the listed ones can add up to the target, by Cramer's rule. Returns
-// none if it's too close to call.
-fn is_possible(request: Fill) -> Bool? {
-  isotherm = Isotherm.at(request.temperature)
-  needed = held(request.target, isotherm) - held(request.current, isotherm)
-  [a, b, c] = request.supply.corners.map(Gases.of) else panic("there are three corners")
-  whole = determinant(a, b, c)
-  least = min(
-    determinant(needed, b, c) / whole,
-    min(determinant(a, needed, c) / whole, determinant(a, b, needed) / whole),
-  )
-  if least.abs() < 1e-6 { none } else { least > 0.0 }
+// A direction among the amounts of helium, oxygen and nitrogen. It's in whole numbers, so a mix
+// that has nothing along it has exactly nothing.
+type Direction = [Int; 3]
+
+fn direction(gas: Mix) -> Direction { [Int(gas.helium), Int(gas.oxygen), Int(gas.nitrogen)] }
+fn dot(a: Direction, b: Direction) -> Int { a[0] * b[0] + a[1] * b[1] + a[2] * b[2] }
+
+fn cross(a: Direction, b: Direction) -> Direction {
+  [a[1] * b[2] - a[2] * b[1], a[2] * b[0] - a[0] * b[2], a[0] * b[1] - a[1] * b[0]]
 }
 
-fn determinant(a: Gases, b: Gases, c: Gases) -> F64 {
-  a.helium * (b.oxygen * c.nitrogen - b.nitrogen * c.oxygen)
-    - a.oxygen * (b.helium * c.nitrogen - b.nitrogen * c.helium)
-    + a.nitrogen * (b.helium * c.oxygen - b.oxygen * c.helium)
+// Adding the listed gases can change the cylinder in just those ways that lose nothing along any of
+// these directions. The spares play no part.
+fn one_way_directions(listed: Supply) -> List<Direction> {
+  match listed.corners[listed.spares..].map(direction) {
+    [a] => {
+      axes: [Direction; 3] = [[1, 0, 0], [0, 1, 0], [0, 0, 1]]
+      axes.map(axis => cross(a, axis)) + axes.map(axis => cross(axis, a)) + [a]
+    }
+    [a, b] => [cross(a, b), cross(b, a), cross(b, cross(a, b)), cross(cross(a, b), a)]
+    [a, b, c] if dot(a, cross(b, c)) > 0 => [cross(b, c), cross(c, a), cross(a, b)]
+    [a, b, c] => [cross(c, b), cross(a, c), cross(b, a)]
+    else => panic("there are one to three gases")
+  }
+}
+
+// Whether the current gas and the listed ones can add up to the target. Returns none if it's too
+// close to call.
+fn is_possible(request: Fill) -> Bool? {
+  if request.current == request.target { return true }
+
+  isotherm = Isotherm.at(request.temperature)
+  var verdict: Bool? = true
+  for along in one_way_directions(request.supply) {
+    want = F64(dot(along, direction(request.target.mix))) * held(request.target, isotherm).total()
+    have = F64(dot(along, direction(request.current.mix))) * held(request.current, isotherm).total()
+    if (want - have).abs() < 1e-12 * want.abs() {
+      verdict = none
+    } else if want < have {
+      return false
+    }
+  }
+
+  verdict
+}
+
+// The reason that NOTES.md gives for a fill that's refused.
+fn expected_reason(request: Fill) -> Refusal {
+  if request.target.pressure > request.rating { return :over_rating }
+  if request.target.pressure < request.current.pressure { return :needs_bleeding }
+
+  wanted = direction(request.target.mix)
+  in_a_vacuum = one_way_directions(request.supply).all(along => dot(along, wanted) >= 0)
+  if in_a_vacuum { :needs_bleeding } else { :wrong_gases }
 }
 
 // Checks the rules on one fill, and returns whether it was accepted.
 fn check_fill(request: Fill) -> Bool {
   plan = request.plan() catch reason {
-    if request.target.pressure > request.rating {
-      expect reason == :over_rating
-    } else if request.supply.spares == 0 {
-      expect is_possible(request) != true
-    }
-
+    expect reason == expected_reason(request)
+    expect reason == :over_rating or is_possible(request) != true
     return false
   }
 
@@ -142,6 +174,31 @@ test "following the stops gives the target, and only impossible fills are refuse
   }
 
   expect accepted > 500
+}
+
+// A random mix can almost never be made from one or two gases, so the mixes here are in line with
+// two of them: between them, beyond them, or one of them.
+test "with one or two gases too, exactly the impossible fills are refused" {
+  var rng = random.new(each(0..4)), accepted = 0, refused = 0
+  gas_count = each(1, 2)
+  for _ in 0..2000 {
+    line = random_mixes_in_line(edit rng)
+    [from, to, first, second] =
+      List.filled_by(4, _ => line[rng.below(line.size)]) else panic("there are four mixes")
+    end = rng.below(40_001)
+    request = Fill {
+      current: Contents { mix: from, pressure: Bar.units(rng.below(end + 1)) },
+      target: Contents { mix: to, pressure: Bar.units(end) },
+      rating: 400,
+      temperature: model.Celsius.units(rng.below(901) - 200),
+      supply: Supply.of([first, second][..gas_count]) else continue,
+    }
+
+    expect is_possible(request) is not none
+    if check_fill(request) { accepted += 1 } else { refused += 1 }
+  }
+
+  expect accepted > 50 and refused > 50
 }
 
 test "nitrox can be made from two gases, in either order" {

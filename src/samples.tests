@@ -25,6 +25,18 @@ pub fn random_mix(edit rng: random.Rng) -> Mix {
   AnyMix { a: u16(rng.below(1001)), b: u16(rng.below(1001)) }.mix()
 }
 
+// Returns up to four evenly spaced mixes. Those in the middle are exact blends of those around
+// them.
+pub fn random_mixes_in_line(edit rng: random.Rng) -> List<Mix> {
+  (from, toward) = (random_mix(edit rng), random_mix(edit rng))
+  helium_step = (Int(toward.helium) - from.helium) / 3
+  oxygen_step = (Int(toward.oxygen) - from.oxygen) / 3
+  [0, 1, 2, 3].filter_map(steps => {
+    (helium, oxygen) = (from.helium + steps * helium_step, from.oxygen + steps * oxygen_step)
+    mix.from_parts(helium, oxygen, 1000 - helium - oxygen)
+  })
+}
+
 pub fn random_standard_fill(edit rng: random.Rng) -> Fill {
   (wanted, end) = (random_mix(edit rng), rng.below(40_001))
   left_over = if rng.below(3) == 0 { wanted } else { random_mix(edit rng) }
