@@ -130,10 +130,12 @@ fn read_usual_fill(words: [Setting]) -> FillOptions? {
   }
 }
 
+fn read_any_command() -> Command { cli.read<Command>("topoff", reject_repeats: true) }
+
 fn main() -> u8 {
   if read_usual_fill(Env.args()) is some(options) { return run_fill(options) }
 
-  command = cli.read<Command>("topoff", reject_repeats: true) catch e { return cli.report(e) }
+  command = read_any_command() catch e { return cli.report(e) }
   match command {
     :fill(options) => run_fill(options)
     :bench => {

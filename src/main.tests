@@ -1,5 +1,8 @@
 // These tests run the real main on a simulated machine.
+import random
+import system { FakeEnv }
 import server/scenarios { CommandResult, run_command }
+import ./samples { random_mix }
 
 const trimix = "o2=210,he=350,n2=440"
 
@@ -140,5 +143,69 @@ test "both readers treat any value alike, and a missing or repeated option" with
     expect_read_alike("{others} {name} {usual}")
     expect_read_alike("{name} {usual} {others} {name} {usual}")
     expect_read_alike("{name} {usual} {others} --unknown 1")
+  })
+}
+
+fn pick(edit rng: random.Rng, choices: [Str]) -> Text { choices[rng.below(choices.size)] }
+
+fn random_value(edit rng: random.Rng, option: Str) -> Text {
+  match option {
+    "--mix" | "--target-mix" | "--add" => "{random_mix(edit rng)}"
+    "--solver" => pick(edit rng, ["newton", "bisection"])
+    "--temperature" => "{Celsius.units(rng.below(921) - 210)}"
+    else => "{Bar.units(rng.below(40_601) - 300)}"
+  }
+}
+
+// Puts a character in, takes one out, or does both.
+fn mistyped(edit rng: random.Rng, word: Str) -> Text {
+  at = rng.below(word.size + 1)
+  typed = pick(edit rng, ["", "", "0", "5", ".", ",", "-", "+", "=", "_", " ", "e", "A", "é"])
+  "{word[..at]}{typed}{word[min(at + rng.below(2), word.size)..]}"
+}
+
+// The options come in any order, with up to five gases. Some lines lack an option, repeat one, or
+// have a slip in one word.
+fn random_fill_line(edit rng: random.Rng) -> List<Text> {
+  var options = usual_options.map(option => option.0)
+  if rng.below(4) == 0 { options.remove(rng.below(options.size)) }
+  if rng.below(8) == 0 { options.push(options[rng.below(options.size)]) }
+  options.grow_by(rng.below(6), "--add")
+  rng.shuffle(edit options)
+
+  var words: List<Text> = ["fill"]
+  for option in options {
+    words.push(option)
+    words.push(random_value(edit rng, option))
+  }
+
+  if rng.below(2) == 0 {
+    at = rng.below(words.size)
+    words[at] = mistyped(edit rng, words[at])
+  }
+
+  words
+}
+
+test "whatever the quick reader takes, std/cli reads as the same options" (seed: Int)
+    with Env = FakeEnv { trusts_arguments: true } {
+  var rng = random.new(seed), taken_by_gas_count = [0; 6]
+  for _ in 0..600 {
+    Env.arguments = random_fill_line(edit rng)
+    options = read_usual_fill(Env.args()) else continue
+    expect read_any_command() == :fill(options)
+    taken_by_gas_count[options.add.size] += 1
+  }
+
+  expect taken_by_gas_count.all(taken => taken > 0)
+}
+
+test "both readers give the same fill, for any number of gases" with scenarios {
+  gases = ["oxygen", "air", "helium", "nitrogen"][..each(0..=4)].map(gas => " --add {gas}").join("")
+  solver = each("", " --solver newton", " --solver bisection")
+  rest = "--pressure 10 --target-mix o2=320,n2=680 --target-pressure 200 --rating 232"
+  with_tool(() => {
+    expect run_command("fill --mix air {rest} --temperature 20{gases}{solver}")
+      == run_command("fill --mix=air {rest} --temperature 20{gases}{solver}")
   })
 }
