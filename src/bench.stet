@@ -23,7 +23,7 @@ const target_pressures: [Pressure; 3] = [200, 232, 300]
 const temperatures: [Temperature; 4] = [5, 15, 25, 35]
 
 // Each cylinder starts with air, or with what's left of the mix that it's being filled with.
-fn grid() -> List<Fill> {
+pub fn grid() -> List<Fill> {
   var fills = List<Fill>()
   for (current, target) in ends() {
     for temperature in temperatures {
@@ -51,7 +51,7 @@ fn ends() -> List<(Contents, Contents)> {
   pairs
 }
 
-fn is_accepted(request: Fill) -> Bool {
+pub fn is_accepted(request: Fill) -> Bool {
   _ = request.plan() catch _ { return false }
   true
 }

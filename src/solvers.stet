@@ -68,17 +68,28 @@ fn Equation.bisection(self) -> F64 {
   (low + high) * 0.5
 }
 
-// Starts from the ideal gas's pressure. The answer is in the bracket, so moving a guess to its edge
-// only brings it closer.
+// Starts from the ideal gas's pressure.
+fn Equation.first_guess(self) -> F64 { @amount.clamp(@low, @high) }
+
+fn Equation.residual_and_slope(self, pressure: F64) -> (F64, F64) {
+  Dual { v: residual, d: [slope] } = @residual(Dual { v: pressure, d: [1.0] })
+  (residual, slope)
+}
+
+// The answer is in the bracket, so moving a guess to its edge only brings it closer.
+fn Equation.next_guess(self, pressure: F64) -> F64 {
+  (residual, slope) = @residual_and_slope(pressure)
+  (pressure - residual / slope).clamp(@low, @high)
+}
+
 fn Equation.newton(self) -> F64 {
   claim @is_answer(result)
   claim @low <= result <= @high by { unfold @is_answer(result) }
 
-  var pressure = @amount.clamp(@low, @high)
+  var pressure = @first_guess()
   for _ in 0..max_newton_steps {
-    Dual { v: residual, d: [slope] } = @residual(Dual { v: pressure, d: [1.0] })
-    if residual.abs() <= residual_tolerance { return pressure }
-    pressure = (pressure - residual / slope).clamp(@low, @high)
+    if @residual(pressure).abs() <= residual_tolerance { return pressure }
+    pressure = @next_guess(pressure)
   }
 
   panic("Newton's method didn't converge")

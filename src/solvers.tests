@@ -24,6 +24,22 @@ test "each solver finds the pressure that an amount came from, for any gas" {
   }
 }
 
+// Bisection takes 19 steps on the same bracket. slow/speed.stet compares their times.
+test "Newton's method needs at most three steps, for any gas" {
+  isotherm = Isotherm.at(each(-20, 20, 70))
+  for helium in 0..=1000 by 100 {
+    for oxygen in 0..=1000 - helium by 100 {
+      curve = isotherm.curve(Gases.of(blend(helium, oxygen)))
+      for bar in 1..=401 by 10 {
+        equation = Equation { curve, amount: curve.amount_at(F64(bar)), low: 1.0, high: 401.1 }
+        var guesses: List<F64> = [equation.first_guess()]
+        for step in 0..3 { guesses.push(equation.next_guess(guesses[step])) }
+        expect guesses.has(equation.solve(:newton))
+      }
+    }
+  }
+}
+
 test "the answer may be at either end of the bracket, or both" {
   (low, high) = each((1.0, 200.0), (200.0, 401.0), (200.0, 200.0))
   curve = Isotherm.at(-20).curve(Gases.of(each(mix.helium, mix.oxygen, mix.nitrogen)))
