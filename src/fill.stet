@@ -136,6 +136,9 @@ pub fn Fill.plain_stops(self, solver: Solver) -> [Bar; 3] {
 
   claim if succeeds { result[2] == @target.pressure }
   claim (fails Refusal.over_rating) == (@target.pressure > @rating)
+  claim if @target.pressure < @current.pressure and @target.pressure <= @rating {
+    fails Refusal.needs_bleeding
+  }
 
   @plan().stops(solver)
 }
@@ -149,6 +152,9 @@ pub fn Fill.stops(self, solver: Solver) -> [Bar; 3] {
 
   claim if succeeds { result[2] == @target.pressure }
   claim (fails Refusal.over_rating) == (@target.pressure > @rating)
+  claim if @target.pressure < @current.pressure and @target.pressure <= @rating {
+    fails Refusal.needs_bleeding
+  }
 
   if not @supply.is_standard { return @plain_stops(solver) }
   @stops_from(estimate.for_fill(self, solver), solver)
