@@ -4,7 +4,7 @@
 // ideal. So `pressure = amount * Z`, and the cylinder's volume drops out. Pressures are absolute.
 import ./mix { Mix }
 
-part series, proofs/model
+part series, proofs/bernstein, proofs/model, proofs/smooth
 
 pub type Celsius = Decimal(1)
 
@@ -117,10 +117,11 @@ fn at_kelvin(kelvin: F64) -> Isotherm {
 // percent more room than its parts do, and that excess is greatest at half and half.
 pub fn Isotherm.curve(self, fractions: Gases) -> Curve {
   Gases { helium, oxygen, nitrogen } = fractions
-  oxygen_excess = @helium_oxygen - (@helium + @oxygen) * 0.5
-  nitrogen_excess = @helium_nitrogen - (@helium + @nitrogen) * 0.5
   @helium * helium
     + @oxygen * oxygen
     + @nitrogen * nitrogen
-    + (oxygen_excess * oxygen + nitrogen_excess * nitrogen) * (4.0 * helium)
+    + (@oxygen_excess() * oxygen + @nitrogen_excess() * nitrogen) * (4.0 * helium)
 }
+
+fn Isotherm.oxygen_excess(self) -> Curve { @helium_oxygen - (@helium + @oxygen) * 0.5 }
+fn Isotherm.nitrogen_excess(self) -> Curve { @helium_nitrogen - (@helium + @nitrogen) * 0.5 }

@@ -39,8 +39,8 @@ pub type Expansion {
 }
 
 fn Isotherm.expansion(self) -> Expansion {
-  oxygen_excess = (@helium_oxygen - (@helium + @oxygen) * 0.5) * 4.0
-  nitrogen_excess = (@helium_nitrogen - (@helium + @nitrogen) * 0.5) * 4.0
+  oxygen_excess = @oxygen_excess() * 4.0
+  nitrogen_excess = @nitrogen_excess() * 4.0
   Expansion {
     nitrogen: @nitrogen.series(),
     per_helium: ((@helium - @nitrogen + nitrogen_excess) * 1e-3).series(),
