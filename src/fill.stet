@@ -4,11 +4,11 @@
 // fills. A solver is needed only for the pressures of the mixes along the way.
 import ./estimate { Estimate }
 import ./mix { Mix }
-import ./model { Gases, Isotherm, Temperature }
+import ./model { Gases, Isotherm, Portion, Temperature, is_covered }
 import ./solvers { Equation, Solver }
 import ./supply { Supply }
 
-part proofs/fill
+part proofs/fill, proofs/plan
 
 pub type Bar = Decimal(2)
 
@@ -32,6 +32,7 @@ pub type Refusal = over_rating | needs_bleeding | wrong_gases
 pub type Plan { start: Pressure, end: Pressure, first: Equation, second: Equation }
   claim @start <= @end
   claim spans(@first, @start, @end) and spans(@second, @start, @end)
+  claim @first.is_solvable() and @second.is_solvable()
 
 spec fn spans(equation: Equation, start: Pressure, end: Pressure) -> Bool {
   equation.low == absolute(start) and equation.high == absolute(end)
@@ -40,6 +41,8 @@ spec fn spans(equation: Equation, start: Pressure, end: Pressure) -> Bool {
 pub const atmosphere = 1.01325
 
 fn absolute(gauge: Pressure) -> F64 { F64(gauge.units) * 0.01 + atmosphere }
+
+spec fn at_gauge(stop: Bar) -> F64 { F64(stop.units) * 0.01 + 1.01325 }
 
 spec fn is_rounded(hundredths: Int, pressure: F64) -> Bool {
   -200 <= hundredths <= 40_300
@@ -64,20 +67,17 @@ fn Contents.amount(self, isotherm: Isotherm) -> F64 {
 fn Fill.amounts_to_add(self, current_amount: F64, target_amount: F64) -> [F64; 3] {
   claim if succeeds { result[0] >= 0.0 and result[1] >= 0.0 and result[2] >= 0.0 }
 
-  have = @supply.shares(@current.mix)
-  want = @supply.shares(@target.mix)
-  amounts = [
-    want[0] * target_amount - have[0] * current_amount,
-    want[1] * target_amount - have[1] * current_amount,
-    want[2] * target_amount - have[2] * current_amount,
-  ]
+  amounts = @supply.differences(@current.mix, current_amount, @target.mix, target_amount)
   if @supply.can_add(amounts) { return amounts }
 
   // If these gases could fill an empty cylinder, then what's in this one is in the way.
-  fail if @supply.can_add(want) { Refusal.needs_bleeding } else { Refusal.wrong_gases }
+  is_in_the_way = @supply.can_add(@supply.shares(@target.mix))
+  fail if is_in_the_way { Refusal.needs_bleeding } else { Refusal.wrong_gases }
 }
 
 pub fn Fill.plan(self) -> Plan {
+  claim never panics
+
   (start, end) = (@current.pressure, @target.pressure)
   if end > @rating { fail Refusal.over_rating }
   if end < start { fail Refusal.needs_bleeding }
@@ -86,8 +86,16 @@ pub fn Fill.plan(self) -> Plan {
   current_amount = @current.amount(isotherm)
   amounts = @amounts_to_add(current_amount, @target.amount(isotherm))
 
-  after_first = Gases.of(@current.mix) * current_amount + Gases.of(@supply.corners[0]) * amounts[0]
-  after_second = after_first + Gases.of(@supply.corners[1]) * amounts[1]
+  [after_first, after_second, _] =
+    @supply.after_adding(Gases.of(@current.mix) * current_amount, amounts)
+  proof stages_are_solvable(self)
+  proof {
+    unfold @added()
+    unfold @stage(0)
+    unfold @stage(1)
+    unfold @isotherm()
+  }
+
   Plan {
     start,
     end,
@@ -98,6 +106,10 @@ pub fn Fill.plan(self) -> Plan {
 
 // Adding gas always raises the pressure, so each stop lies between the two ends of the fill.
 fn equation_for(gases: Gases, isotherm: Isotherm, start: Pressure, end: Pressure) -> Equation {
+  proved require 0.0 <= gases.total() <= 400.0, start <= end
+  claim never panics
+
+  proof absolute_rises(start, end)
   amount = gases.total()
   Equation {
     curve: isotherm.curve(gases / amount),
@@ -119,16 +131,24 @@ pub fn Plan.stops(self, solver: Solver) -> [Bar; 3] {
 }
 
 fn Plan.stop(self, equation: Equation, solver: Solver) -> Bar {
-  claim if spans(equation, @start, @end) { @start <= result <= @end }
+  proved require equation.is_solvable(), spans(equation, @start, @end)
+  claim never panics
+  claim @start <= result <= @end
+  claim (at_gauge(result) - equation.root()).abs() <= 0.0061
 
   pressure = equation.solve(solver)
+  proof stop_is_in_range(pressure, @start, @end)
   stop = gauge(pressure)
+  proof rounds_near(stop, pressure, equation.root())
   proof rounds_within(stop.units, pressure, @start, @end)
   stop
 }
 
 // Returns the stop for each of the supply's corners, or fails with a Refusal.
 pub fn Fill.plain_stops(self, solver: Solver) -> [Bar; 3] {
+  claim never panics
+  claim terminates
+
   // The stops never fall, and end at the target, which is within the rating.
   claim if succeeds {
     @current.pressure <= result[0] <= result[1] <= result[2] <= @rating

@@ -4,7 +4,7 @@
 // ideal. So `pressure = amount * Z`, and the cylinder's volume drops out. Pressures are absolute.
 import ./mix { Mix }
 
-part series, proofs/bernstein, proofs/model, proofs/smooth
+part series, proofs/bernstein, proofs/model, proofs/room, proofs/smooth
 
 pub type Celsius = Decimal(1)
 
@@ -39,17 +39,6 @@ pub fn Curve.z<T: Float>(self, pressure: T) -> T {
 }
 
 pub fn Curve.amount_at(self, pressure: F64) -> F64 { pressure / @z(pressure) }
-
-// Whether the coefficients are within the bounds that every curve of this model keeps. The
-// steepest curves, of cold oxygen and nitrogen, come close to them.
-pub fn Curve.is_gentle(self) -> Bool {
-  0.8 <= @c0 <= 1.2
-    and 0.0 <= @c1 <= 0.17
-    and -0.01 <= @c2 <= 0.19
-    and -0.05 <= @c3 <= 0.002
-    and -0.04 <= @c4 <= 0.005
-    and @c1 + 2.0 * @c2 <= 0.43
-}
 
 // Returns the curve that's 1 in a vacuum, and has these values at 100, 200, 300 and 400 bar.
 fn through(z100: F64, z200: F64, z300: F64, z400: F64) -> Curve {

@@ -1,15 +1,15 @@
 // Two ways to find the pressure of a known amount of gas.
 import extra/dual { Dual }
-import ./model { Curve }
+import ./model { Curve, is_covered }
 
 part proofs/solvers
 
 pub type Solver = newton | bisection
 
 // Asks for the absolute pressure at which `pressure = amount * Z(pressure)`, given that it lies
-// from `low` to `high`. The bounds on the amount and the curve leave only one such pressure.
+// from `low` to `high`.
 pub data Equation { curve: Curve, amount: F64, low: F64, high: F64 }
-  where 0.0 <= low <= high <= 402.0, 0.0 <= amount <= 400.0, curve.is_gentle()
+  where 0.0 <= low <= high <= 402.0, 0.0 <= amount <= 400.0
 
 // Each of these leaves the answer within 0.0005 bar of the true one.
 pub const bracket_tolerance = 0.001
@@ -18,22 +18,51 @@ pub const residual_tolerance = 0.0001
 // Claims leave this much room for the rounding of floats.
 pub const rounding = 1e-9
 
-// Newton's method needs about three steps.
+// Newton's method needs about three steps, and is proved to need at most six.
 const max_newton_steps = 20
 
-// This is negative below the answer, and positive above it.
-fn Equation.residual<T: Float>(self, pressure: T) -> T { pressure - @curve.z(pressure) * @amount }
+// If the gases that are listed are nearly alike, rounding can leave the answer just outside its
+// bracket. This is how far the residual may then be from zero.
+pub const bracket_slack = 9e-5
 
-// Whether a pressure is in the bracket, and satisfies the equation to within the tolerance.
-spec fn Equation.is_answer(self, pressure: F64) -> Bool {
+// This is negative below the answer, and positive above it.
+pub fn Equation.residual<T: Float>(self, pressure: T) -> T {
+  pressure - @curve.z(pressure) * @amount
+}
+
+// The residual, for proofs that needn't look at its formula.
+pub spec fn Equation.miss(self, pressure: F64) -> F64 {
   opaque
-  0.0 <= pressure <= 402.0
-    and @low <= pressure <= @high
-    and @residual(pressure).abs() <= residual_tolerance
+  @residual(pressure)
+}
+
+// Whether there's one answer, and it's in the bracket.
+pub spec fn Equation.is_solvable(self) -> Bool {
+  @curve.is_smooth()
+    and 1.0 <= @low
+    and @high <= 401.5
+    and @miss(@low) <= bracket_slack
+    and @miss(@high) >= -bracket_slack
+}
+
+// The exact answer, to within a millionth of a bar.
+pub spec fn Equation.root(self) -> F64 {
+  opaque
+
+  claim is_covered(result) and @low - 0.00031 <= result <= @high + 0.00031
+  claim if @is_solvable() { @miss(result).abs() <= 3e-7 }
+
+  if not @is_solvable() { return @low }
+  proof root_is_bracketed(self)
+  @root_between(@low - 0.0003, @high + 0.0003)
 }
 
 pub fn Equation.solve(self, solver: Solver) -> F64 {
+  proved require @is_solvable()
+  claim never panics
+  claim terminates
   claim @low - rounding <= result <= @high + rounding
+  claim (result - @root()).abs() <= 0.001
 
   match solver {
     :newton => @newton()
@@ -42,27 +71,23 @@ pub fn Equation.solve(self, solver: Solver) -> F64 {
 }
 
 fn Equation.bisection(self) -> F64 {
+  proved require @is_solvable()
+  claim terminates
   claim @low - rounding <= result <= @high + rounding
-  claim every answer: F64 {
-    if @is_answer(answer) { (result - answer).abs() <= 0.003 }
-  }
+  claim (result - @root()).abs() <= 0.001
 
   var low = @low, high = @high
+  spec var fuel = 5_000_000
   while high - low > bracket_tolerance {
-    invariant 0.0 <= low <= 402.0 and 0.0 <= high <= 402.0
     invariant @low <= low <= high <= @high
-    invariant low == @low or @residual(low) <= 0.0
-    invariant high == @high or @residual(high) > 0.0
+    invariant low - 0.00041 <= @root() <= high + 0.00041
+    invariant 0 <= fuel <= 5_000_000 and high - low <= F64(fuel) * 1e-4
+    decreases fuel
 
     middle = (low + high) * 0.5
+    proof residual_locates(self, middle)
     if @residual(middle) > 0.0 { high = middle } else { low = middle }
-  }
-
-  prove every answer: F64 {
-    if @is_answer(answer) { low - 0.002 <= answer <= high + 0.002 }
-  } by {
-    residual_rises(self, answer, low)
-    residual_rises(self, high, answer)
+    spec fuel -= 1
   }
 
   (low + high) * 0.5
@@ -83,12 +108,21 @@ fn Equation.next_guess(self, pressure: F64) -> F64 {
 }
 
 fn Equation.newton(self) -> F64 {
-  claim @is_answer(result)
-  claim @low <= result <= @high by { unfold @is_answer(result) }
+  proved require @is_solvable()
+  claim never panics
+  claim @low <= result <= @high
+  claim (result - @root()).abs() <= 0.001
 
   var pressure = @first_guess()
-  for _ in 0..max_newton_steps {
+  proof first_guess_is_near(self)
+  for steps in 0..max_newton_steps {
+    invariant steps <= 6 and @low <= pressure <= @high
+    invariant (pressure - @best_guess()).abs() <= newton_error(steps)
+
+    proof residual_locates(self, pressure)
+    proof near_guess_is_accepted(self, pressure)
     if @residual(pressure).abs() <= residual_tolerance { return pressure }
+    proof next_guess_is_nearer(self, pressure, steps)
     pressure = @next_guess(pressure)
   }
 

@@ -56,7 +56,7 @@ test "any bracket that holds the answer will do" (
   expect_found(solver, Isotherm.at(temperature).curve(Gases.of(mix.oxygen)), low, answer, high)
 }
 
-// The proof of agreement relies on an Equation's bounds, and building one that breaks them panics.
+// Building an Equation that breaks its bounds panics.
 fn expect_full_cylinder_solved(isotherm: Isotherm, step: Int) {
   for helium in 0..=1000 by step {
     for oxygen in 0..=1000 - helium by step {

@@ -3,6 +3,9 @@
 // A mix is a point in a plane, and three gases are a triangle in it. A gas's share of the mix is a
 // ratio of two areas. Those are worked out in integers, so a share of zero is exactly zero.
 import ./mix { Mix }
+import ./model { Gases }
+
+part proofs/supply
 
 // There are always three corners. If fewer gases were listed, spare ones come first to make up the
 // number, and a fill mustn't use those.
@@ -52,6 +55,13 @@ fn Supply.weights(self, wanted: Mix) -> [Int; 3] {
   claim result[0] + result[1] + result[2] != 0
   claim weighs_up(result, @corners[0].helium, @corners[1].helium, @corners[2].helium, wanted.helium)
   claim weighs_up(result, @corners[0].oxygen, @corners[1].oxygen, @corners[2].oxygen, wanted.oxygen)
+  claim weighs_up(
+    result,
+    @corners[0].nitrogen,
+    @corners[1].nitrogen,
+    @corners[2].nitrogen,
+    wanted.nitrogen,
+  )
 
   [a, b, c] = @corners
   [area(wanted, b, c), area(a, wanted, c), area(a, b, wanted)]
@@ -67,6 +77,23 @@ pub fn Supply.shares(self, wanted: Mix) -> [F64; 3] {
   [a, b, c] = @weights(wanted)
   whole = F64(a + b + c)
   [F64(a) / whole, F64(b) / whole, F64(c) / whole]
+}
+
+// Returns how much more of each corner there is in an amount of one mix than in that of another.
+pub fn Supply.differences(self, from: Mix, from_amount: F64, to: Mix, to_amount: F64) -> [F64; 3] {
+  (have, want) = (@shares(from), @shares(to))
+  [
+    want[0] * to_amount - have[0] * from_amount,
+    want[1] * to_amount - have[1] * from_amount,
+    want[2] * to_amount - have[2] * from_amount,
+  ]
+}
+
+// Returns what the cylinder holds after each corner's amount has been added.
+pub fn Supply.after_adding(self, start: Gases, amounts: [F64; 3]) -> [Gases; 3] {
+  first = start + Gases.of(@corners[0]) * amounts[0]
+  second = first + Gases.of(@corners[1]) * amounts[1]
+  [first, second, second + Gases.of(@corners[2]) * amounts[2]]
 }
 
 // Whether these quantities of the corners can be added: none is negative, and no spare is used.

@@ -15,24 +15,19 @@ pub proof fn stops_agree(request: Fill) {
 }
 
 proof fn one_stop_agrees(plan: Plan, equation: Equation) {
-  claim if plan.stop(equation, :newton) returns newton {
-    if plan.stop(equation, :bisection) returns bisection { -0.01 <= newton - bisection <= 0.01 }
-  }
+  require equation.is_solvable(), spans(equation, plan.start, plan.end)
 
-  solvers.solvers_agree(equation)
-  if equation.solve(:newton) returns newton {
-    if equation.solve(:bisection) returns bisection {
-      if 0.0 <= newton <= 403.0 and 0.0 <= bisection <= 403.0 {
-        rounds_alike(gauge(bisection).units, bisection, gauge(newton).units, newton)
-      }
-    }
-  }
+  claim -0.01 <= plan.stop(equation, :newton) - plan.stop(equation, :bisection) <= 0.01
+
+  rounds_alike(plan.stop(equation, :newton), plan.stop(equation, :bisection), equation.root())
 }
 
-proof fn rounds_alike(a: Int, exact_a: F64, b: Int, exact_b: F64) {
-  require is_rounded(a, exact_a), is_rounded(b, exact_b), (exact_a - exact_b).abs() <= 0.003
+// Two whole hundredths that are this near to one pressure are at most a hundredth apart.
+proof fn rounds_alike(a: Bar, b: Bar, root: F64) {
+  require 0 <= a <= 400, 0 <= b <= 400, is_covered(root)
+  require (at_gauge(a) - root).abs() <= 0.009, (at_gauge(b) - root).abs() <= 0.009
 
-  claim -1 <= a - b <= 1
+  claim -0.01 <= a - b <= 0.01
 }
 
 // The two ends of a fill are whole hundredths, so rounding doesn't take a stop past them.
@@ -41,4 +36,23 @@ proof fn rounds_within(hundredths: Int, pressure: F64, start: Pressure, end: Pre
 
   claim if absolute(start) - solvers.rounding <= pressure { start.units <= hundredths }
   claim if pressure <= absolute(end) + solvers.rounding { hundredths <= end.units }
+}
+
+proof fn absolute_rises(start: Pressure, end: Pressure) {
+  claim 1.01 <= absolute(start) <= 401.1 and 1.01 <= absolute(end) <= 401.1
+  claim if start <= end { absolute(start) <= absolute(end) } by { cases start == end }
+}
+
+proof fn stop_is_in_range(pressure: F64, start: Pressure, end: Pressure) {
+  require absolute(start) - solvers.rounding <= pressure <= absolute(end) + solvers.rounding
+
+  claim 1.0 <= pressure <= 402.0
+
+  absolute_rises(start, end)
+}
+
+proof fn rounds_near(stop: Bar, pressure: F64, root: F64) {
+  require is_rounded(stop.units, pressure), is_covered(root), (pressure - root).abs() <= 0.001
+
+  claim (at_gauge(stop) - root).abs() <= 0.0061
 }

@@ -1,25 +1,56 @@
+// How a smooth curve changes from one pressure to another.
 part of model
 
-// From one pressure to a higher one, Z rises by at most 0.00235 a bar.
-pub proof fn z_rises_slowly(curve: Curve, low: F64, high: F64) {
-  require curve.is_gentle(), 0.0 <= low <= 402.0, 0.0 <= high <= 402.0, low <= high
+// Z's slope and its second derivative, per bar.
+pub spec fn Curve.slope(self, pressure: F64) -> F64 { @derivative().z(pressure) * 0.005 }
+spec fn Curve.bend(self, pressure: F64) -> F64 { @derivative().derivative().z(pressure) * 0.000025 }
 
-  claim curve.z(high) - curve.z(low) <= 0.00235 * (high - low) + 1e-11
+pub proof fn smooth_at(curve: Curve, pressure: F64) {
+  require curve.is_smooth(), is_covered(pressure)
 
-  // The difference is (u - v) times the slope of the chord between the two points.
-  u = scaled(high)
-  v = scaled(low)
-  sum = u + v
-  squares = u * u + v * v
-  cubic = u * u + u * v + v * v
-  prove -2.001 <= sum <= 2.021
-  prove 0.0 <= squares <= 2.05
-  prove -0.001 <= cubic <= 3.1
-  bend = curve.c2 + curve.c4 * squares
-  prove -0.1 <= bend <= curve.c2 + 0.0103
-  prove curve.c1 + bend * sum <= 0.46
-  prove curve.c3 * cubic <= 0.007
-  chord = curve.c1 + bend * sum + curve.c3 * cubic
-  prove -2.0 <= chord <= 0.468
-  prove (curve.z(high) - curve.z(low) - (high - low) * 0.005 * chord).abs() <= 1e-12
+  claim curve.is_under(4.0) and curve.is_smooth_at(pressure) by { unfold curve.is_smooth() }
+}
+
+pub proof fn z_changes_slowly(curve: Curve, low: F64, high: F64) {
+  require curve.is_smooth(), is_covered(low), is_covered(high), low <= high
+
+  claim curve.z(high) - curve.z(low) <= 0.00156 * (high - low) + 1e-10
+  claim curve.z(high) - curve.z(low) >= -0.00141 * (high - low) - 1e-10
+
+  // Simpson's rule is exact for a polynomial of this degree.
+  middle = (low + high) * 0.5
+  smooth_at(curve, low)
+  smooth_at(curve, middle)
+  smooth_at(curve, high)
+  chord = (curve.slope(low) + 4.0 * curve.slope(middle) + curve.slope(high)) / 6.0
+  prove -0.001406 <= chord <= 0.001556
+  prove (curve.z(high) - curve.z(low) - (high - low) * chord).abs() <= 5e-11
+}
+
+pub proof fn z_is_near_its_tangent(curve: Curve, from: F64, to: F64) {
+  require curve.is_smooth(), is_covered(from), is_covered(to)
+
+  spec gap = to - from
+  claim (curve.z(to) - curve.z(from) - gap * curve.slope(from)).abs() <= 6.2e-6 * gap * gap + 1e-10
+
+  middle = (from + to) * 0.5
+  smooth_at(curve, from)
+  smooth_at(curve, middle)
+  bend = (curve.bend(from) + 2.0 * curve.bend(middle)) / 6.0
+  prove bend.abs() <= 6.15e-6
+  prove (curve.z(to) - curve.z(from) - gap * curve.slope(from) - gap * gap * bend).abs() <= 5e-11
+}
+
+// So no cylinder holds more than an Equation allows.
+pub proof fn amount_is_bounded(curve: Curve, pressure: F64) {
+  require curve.is_smooth(), 1.0 <= pressure <= 402.0
+
+  claim 0.7 <= curve.amount_at(pressure) <= 399.0
+  claim (curve.z(pressure) * curve.amount_at(pressure) - pressure).abs() <= 1e-9
+
+  smooth_at(curve, pressure)
+  smooth_at(curve, 402.0)
+  prove curve.z(402.0) >= 1.01 by { unfold curve.is_smooth() }
+  z_changes_slowly(curve, pressure, 402.0)
+  prove pressure <= 398.5 * curve.z(pressure)
 }

@@ -80,6 +80,8 @@ fn Isotherm.passes_survey(self) -> Bool {
     and @derivative().stays_within(-0.28, 0.31)
     and @derivative().derivative().stays_within(-0.49, 0.49)
     and @is_within_at(402.0, 1.02, 1.33)
+    and @oxygen_excess().stays_within(-0.001, 0.125)
+    and @nitrogen_excess().stays_within(-0.001, 0.125)
 }
 
 // The temperatures that have passed, in tenths of a degree.

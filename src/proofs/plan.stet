@@ -1,0 +1,251 @@
+// Each of an accepted fill's equations has its answer between the two ends of the fill.
+part of fill
+
+// These name the values that Fill.plan works out, so that a proof needn't look at their formulas.
+spec fn Fill.isotherm(self) -> Isotherm {
+  opaque
+
+  claim result.is_smooth() by { model.isotherm_is_smooth(@temperature) }
+
+  Isotherm.at(@temperature)
+}
+
+spec fn Contents.portion(self, isotherm: Isotherm) -> Portion {
+  opaque
+  Portion { fractions: Gases.of(@mix), amount: @amount(isotherm) }
+}
+
+spec fn Fill.before(self) -> Portion { @current.portion(@isotherm()) }
+spec fn Fill.after(self) -> Portion { @target.portion(@isotherm()) }
+
+spec fn Fill.added(self) -> [F64; 3] {
+  opaque
+  @supply.differences(@current.mix, @before().amount, @target.mix, @after().amount)
+}
+
+spec fn Fill.stage(self, corner: Int) -> Gases {
+  opaque
+
+  require 0 <= corner < 3
+
+  @supply.after_adding(@before().gases(), @added())[corner]
+}
+
+spec fn Fill.has_plan(self) -> Bool {
+  @current.pressure <= @target.pressure and @supply.can_add(@added())
+}
+
+// Whether a portion is what a cylinder holds at this pressure.
+spec fn fills_to(isotherm: Isotherm, portion: Portion, pressure: F64) -> Bool {
+  portion.fits()
+    and 0.7 <= portion.amount <= 399.0
+    and 1.01 <= pressure <= 401.1
+    and (isotherm.room(portion, pressure) - pressure).abs() <= 1e-9
+}
+
+proof fn portion_fills_cylinder(contents: Contents, isotherm: Isotherm) {
+  require isotherm.is_smooth()
+
+  claim identical(contents.portion(isotherm).fractions, Gases.of(contents.mix))
+  claim identical(contents.portion(isotherm).amount, contents.amount(isotherm))
+  claim fills_to(isotherm, contents.portion(isotherm), absolute(contents.pressure))
+
+  unfold contents.portion(isotherm)
+  model.mix_is_whole(contents.mix)
+  model.amount_fills_cylinder(isotherm, Gases.of(contents.mix), absolute(contents.pressure))
+}
+
+proof fn stages_rise(request: Fill) {
+  require request.supply.can_add(request.added())
+
+  claim fills_to(request.isotherm(), request.before(), absolute(request.current.pressure))
+  claim fills_to(request.isotherm(), request.after(), absolute(request.target.pressure))
+  claim request.stage(2).is_near(request.after().gases(), 1.5e-5)
+  claim are_rising(request.before(), request.stage(0), request.stage(1), request.after())
+
+  (current, target, listed) = (request.current, request.target, request.supply)
+  portion_fills_cylinder(current, request.isotherm())
+  portion_fills_cylinder(target, request.isotherm())
+  unfold request.added()
+  unfold request.stage(0)
+  unfold request.stage(1)
+  unfold request.stage(2)
+  supply.differences_add_up(
+    listed,
+    current.mix,
+    request.before().amount,
+    target.mix,
+    request.after().amount,
+  )
+  amounts_rise(listed, request.before(), request.added(), request.after())
+}
+
+spec fn lies_between(before: Portion, gases: Gases, after: Portion) -> Bool {
+  is_within(before.gases(), 405.0)
+    and is_within(after.gases(), 405.0)
+    and gases.fits()
+    and gases.covers(before.gases(), 1e-8)
+    and after.gases().covers(gases, 1.51e-5)
+}
+
+spec fn are_rising(before: Portion, first: Gases, second: Gases, after: Portion) -> Bool {
+  opaque
+  lies_between(before, first, after)
+    and lies_between(before, second, after)
+    and second.covers(first, 1e-8)
+}
+
+proof fn amounts_rise(listed: Supply, before: Portion, added: [F64; 3], after: Portion) {
+  spec stages = listed.after_adding(before.gases(), added)
+
+  require before.fits(), after.fits(), 0.7 <= before.amount <= 399.0, 0.7 <= after.amount <= 399.0
+  require 0.0 <= added[0] <= 1e9, 0.0 <= added[1] <= 1e9, 0.0 <= added[2] <= 1e9
+  require stages[2].is_near(after.gases(), 1.5e-5)
+
+  claim are_rising(before, stages[0], stages[1], after)
+
+  portion_adds_up(before)
+  portion_adds_up(after)
+  adding_covers(before.gases(), listed.corners[0], added[0])
+  adding_covers(stages[0], listed.corners[1], added[1])
+  adding_covers(stages[1], listed.corners[2], added[2])
+  chain_rises(before, stages[0], stages[1], stages[2], after)
+}
+
+spec fn is_within(gases: Gases, limit: F64) -> Bool {
+  0.0 <= gases.helium <= limit and 0.0 <= gases.oxygen <= limit and 0.0 <= gases.nitrogen <= limit
+}
+
+spec fn is_at_least(more: Gases, less: Gases) -> Bool {
+  more.helium >= less.helium and more.oxygen >= less.oxygen and more.nitrogen >= less.nitrogen
+}
+
+proof fn portion_adds_up(portion: Portion) {
+  require portion.fits()
+
+  claim is_within(portion.gases(), 405.0)
+    and (portion.gases().total() - portion.amount).abs() <= 1e-10
+}
+
+proof fn adding_covers(gases: Gases, gas: Mix, amount: F64) {
+  require is_within(gases, 1e12), 0.0 <= amount <= 1e9
+
+  claim is_at_least(gases + Gases.of(gas) * amount, gases)
+}
+
+proof fn chain_rises(before: Portion, first: Gases, second: Gases, third: Gases, after: Portion) {
+  require is_within(before.gases(), 405.0), is_within(after.gases(), 405.0)
+  require before.gases().total() >= 0.6, after.gases().total() <= 399.5
+  require is_at_least(first, before.gases()), is_at_least(second, first), is_at_least(third, second)
+  require third.is_near(after.gases(), 1.5e-5)
+
+  claim are_rising(before, first, second, after) by {
+    unfold are_rising(before, first, second, after)
+  }
+}
+
+// Whether equation_for gives a solvable equation for these gases, which is about their room.
+spec fn is_solvable(gases: Gases, isotherm: Isotherm, start: Pressure, end: Pressure) -> Bool {
+  0.0 <= gases.total() <= 400.0
+    and start <= end
+    and equation_for(gases, isotherm, start, end).is_solvable()
+}
+
+proof fn stages_are_solvable(request: Fill) {
+  require request.has_plan()
+
+  spec (start, end) = (request.current.pressure, request.target.pressure)
+  claim identical(request.before(), Portion {
+    fractions: Gases.of(request.current.mix),
+    amount: request.current.amount(request.isotherm()),
+  })
+
+  claim is_solvable(request.stage(0), request.isotherm(), start, end)
+  claim is_solvable(request.stage(1), request.isotherm(), start, end)
+
+  stages_rise(request)
+  unfold are_rising(request.before(), request.stage(0), request.stage(1), request.after())
+  stage_is_solvable(
+    request.isotherm(),
+    request.before(),
+    request.stage(0),
+    request.after(),
+    start,
+    end,
+  )
+  stage_is_solvable(
+    request.isotherm(),
+    request.before(),
+    request.stage(1),
+    request.after(),
+    start,
+    end,
+  )
+}
+
+proof fn stage_is_solvable(
+  isotherm: Isotherm,
+  before: Portion,
+  gases: Gases,
+  after: Portion,
+  start: Pressure,
+  end: Pressure,
+) {
+  require isotherm.is_smooth(), start <= end, lies_between(before, gases, after)
+  require fills_to(isotherm, before, absolute(start)), fills_to(isotherm, after, absolute(end))
+
+  claim is_solvable(gases, isotherm, start, end)
+
+  model.portion_has_its_gases(gases)
+  model.curve_is_smooth(isotherm, Portion.of(gases).fractions)
+  room_is_between(isotherm, before, Portion.of(gases), gases, after, absolute(start), absolute(end))
+  miss_is_room(gases, isotherm, start, end, absolute(start))
+  miss_is_room(gases, isotherm, start, end, absolute(end))
+}
+
+proof fn room_is_between(
+  isotherm: Isotherm,
+  before: Portion,
+  between: Portion,
+  gases: Gases,
+  after: Portion,
+  low: F64,
+  high: F64,
+) {
+  require isotherm.is_smooth(), lies_between(before, gases, after)
+  require between.fits(), between.gases().is_near(gases, 1e-12)
+  require fills_to(isotherm, before, low), fills_to(isotherm, after, high)
+
+  claim low - isotherm.room(between, low) <= solvers.bracket_slack
+  claim high - isotherm.room(between, high) >= -solvers.bracket_slack
+
+  portion_adds_up(between)
+  model.more_gas_takes_more_room(isotherm, before, between, low, 1e-7)
+  covers_its_twin(after.gases(), gases, between.gases())
+  model.more_gas_takes_more_room(isotherm, between, after, high, 1.52e-5)
+}
+
+proof fn covers_its_twin(more: Gases, less: Gases, twin: Gases) {
+  require is_within(more, 405.0), is_within(less, 405.0), is_within(twin, 405.0)
+  require more.covers(less, 1.51e-5), twin.is_near(less, 1e-12)
+
+  claim more.covers(twin, 1.52e-5)
+}
+
+proof fn miss_is_room(
+  gases: Gases,
+  isotherm: Isotherm,
+  start: Pressure,
+  end: Pressure,
+  pressure: F64,
+) {
+  require 0.0 <= gases.total() <= 400.0, start <= end
+
+  claim identical(
+    equation_for(gases, isotherm, start, end).miss(pressure),
+    pressure - isotherm.room(Portion.of(gases), pressure),
+  )
+
+  unfold equation_for(gases, isotherm, start, end).miss(pressure)
+  unfold isotherm.room(Portion.of(gases), pressure)
+}
