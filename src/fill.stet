@@ -8,7 +8,7 @@ import ./model { Gases, Isotherm, Portion, Temperature, is_covered }
 import ./solvers { Equation, Solver }
 import ./supply { Supply }
 
-part proofs/fill, proofs/plan
+part rules, proofs/fill, proofs/plan, proofs/stops
 
 pub type Bar = Decimal(2)
 
@@ -41,8 +41,6 @@ spec fn spans(equation: Equation, start: Pressure, end: Pressure) -> Bool {
 pub const atmosphere = 1.01325
 
 fn absolute(gauge: Pressure) -> F64 { F64(gauge.units) * 0.01 + atmosphere }
-
-spec fn at_gauge(stop: Bar) -> F64 { F64(stop.units) * 0.01 + 1.01325 }
 
 spec fn is_rounded(hundredths: Int, pressure: F64) -> Bool {
   -200 <= hundredths <= 40_300
@@ -77,6 +75,10 @@ fn Fill.amounts_to_add(self, current_amount: F64, target_amount: F64) -> [F64; 3
 
 pub fn Fill.plan(self) -> Plan {
   claim never panics
+  claim succeeds == (@has_plan() and @target.pressure <= @rating)
+  claim if succeeds {
+    identical(result.first.root(), @root(0)) and identical(result.second.root(), @root(1))
+  }
 
   (start, end) = (@current.pressure, @target.pressure)
   if end > @rating { fail Refusal.over_rating }
@@ -84,13 +86,15 @@ pub fn Fill.plan(self) -> Plan {
 
   isotherm = Isotherm.at(@temperature)
   current_amount = @current.amount(isotherm)
+  proof added_is_the_difference(self)
   amounts = @amounts_to_add(current_amount, @target.amount(isotherm))
 
   [after_first, after_second, _] =
     @supply.after_adding(Gases.of(@current.mix) * current_amount, amounts)
   proof stages_are_solvable(self)
   proof {
-    unfold @added()
+    unfold @root(0)
+    unfold @root(1)
     unfold @stage(0)
     unfold @stage(1)
     unfold @isotherm()
@@ -122,12 +126,17 @@ fn equation_for(gases: Gases, isotherm: Isotherm, start: Pressure, end: Pressure
 // Returns the gauge pressure at which to stop adding each of the supply's corners.
 pub fn Plan.stops(self, solver: Solver) -> [Bar; 3] {
   claim @start <= result[0] <= result[1] <= result[2] and result[2] == @end
+  claim is_near(result[0], @first.root(), 0.007)
+  claim if @second.root() >= @first.root() - 0.0004 { is_near(result[1], @second.root(), 0.007) }
 
   first = @stop(@first, solver)
+  second = @stop(@second, solver)
+  proof if @second.root() >= @first.root() - 0.0004 {
+    later_stop_is_near(first, second, @first.root(), @second.root())
+  }
 
   // If the second gas adds almost nothing, a solver's error can round its stop below the first.
-  second = max(first, @stop(@second, solver))
-  [first, second, @end]
+  [first, max(first, second), @end]
 }
 
 fn Plan.stop(self, equation: Equation, solver: Solver) -> Bar {
@@ -148,6 +157,7 @@ fn Plan.stop(self, equation: Equation, solver: Solver) -> Bar {
 pub fn Fill.plain_stops(self, solver: Solver) -> [Bar; 3] {
   claim never panics
   claim terminates
+  claim if succeeds { @is_answered_by(result) and @is_reached_by(result) }
 
   // The stops never fall, and end at the target, which is within the rating.
   claim if succeeds {
@@ -160,7 +170,14 @@ pub fn Fill.plain_stops(self, solver: Solver) -> [Bar; 3] {
     fails Refusal.needs_bleeding
   }
 
-  @plan().stops(solver)
+  stops = @plan().stops(solver)
+  proof {
+    roots_rise(self)
+    prove @is_answered_by(stops) by { unfold @is_answered_by(stops) }
+    answer_reaches_target(self, stops)
+  }
+
+  stops
 }
 
 // Gives the same answers as plain_stops, and sooner if the supply is the standard one.

@@ -7,19 +7,12 @@ pub proof fn stops_agree(request: Fill) {
       every corner in 0..3 { -0.01 <= newton[corner] - bisection[corner] <= 0.01 }
     }
   } by {
-    if request.plan() returns plan {
-      one_stop_agrees(plan, plan.first)
-      one_stop_agrees(plan, plan.second)
+    if request.plain_stops(:newton) returns newton {
+      if request.plain_stops(:bisection) returns bisection {
+        answers_agree(request, newton, bisection)
+      }
     }
   }
-}
-
-proof fn one_stop_agrees(plan: Plan, equation: Equation) {
-  require equation.is_solvable(), spans(equation, plan.start, plan.end)
-
-  claim -0.01 <= plan.stop(equation, :newton) - plan.stop(equation, :bisection) <= 0.01
-
-  rounds_alike(plan.stop(equation, :newton), plan.stop(equation, :bisection), equation.root())
 }
 
 // Two whole hundredths that are this near to one pressure are at most a hundredth apart.

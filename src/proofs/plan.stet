@@ -37,7 +37,8 @@ spec fn Fill.has_plan(self) -> Bool {
 
 // Whether a portion is what a cylinder holds at this pressure.
 spec fn fills_to(isotherm: Isotherm, portion: Portion, pressure: F64) -> Bool {
-  portion.fits()
+  portion.holds(portion.gases())
+    and portion.fits()
     and 0.7 <= portion.amount <= 399.0
     and 1.01 <= pressure <= 401.1
     and (isotherm.room(portion, pressure) - pressure).abs() <= 1e-9
@@ -53,6 +54,26 @@ proof fn portion_fills_cylinder(contents: Contents, isotherm: Isotherm) {
   unfold contents.portion(isotherm)
   model.mix_is_whole(contents.mix)
   model.amount_fills_cylinder(isotherm, Gases.of(contents.mix), absolute(contents.pressure))
+  model.portion_holds_itself(contents.portion(isotherm))
+}
+
+proof fn added_is_the_difference(request: Fill) {
+  spec isotherm = Isotherm.at(request.temperature)
+  claim identical(request.isotherm(), isotherm)
+  claim identical(
+    request.added(),
+    request.supply.differences(
+      request.current.mix,
+      request.current.amount(isotherm),
+      request.target.mix,
+      request.target.amount(isotherm),
+    ),
+  )
+
+  unfold request.isotherm()
+  unfold request.added()
+  portion_fills_cylinder(request.current, request.isotherm())
+  portion_fills_cylinder(request.target, request.isotherm())
 }
 
 proof fn stages_rise(request: Fill) {
@@ -198,7 +219,7 @@ proof fn stage_is_solvable(
 
   model.portion_has_its_gases(gases)
   model.curve_is_smooth(isotherm, Portion.of(gases).fractions)
-  room_is_between(isotherm, before, Portion.of(gases), gases, after, absolute(start), absolute(end))
+  room_is_between(isotherm, before, gases, after, absolute(start), absolute(end))
   miss_is_room(gases, isotherm, start, end, absolute(start))
   miss_is_room(gases, isotherm, start, end, absolute(end))
 }
@@ -206,30 +227,60 @@ proof fn stage_is_solvable(
 proof fn room_is_between(
   isotherm: Isotherm,
   before: Portion,
-  between: Portion,
   gases: Gases,
   after: Portion,
   low: F64,
   high: F64,
 ) {
   require isotherm.is_smooth(), lies_between(before, gases, after)
-  require between.fits(), between.gases().is_near(gases, 1e-12)
   require fills_to(isotherm, before, low), fills_to(isotherm, after, high)
 
-  claim low - isotherm.room(between, low) <= solvers.bracket_slack
-  claim high - isotherm.room(between, high) >= -solvers.bracket_slack
+  claim low - isotherm.room(Portion.of(gases), low) <= solvers.bracket_slack
+  claim high - isotherm.room(Portion.of(gases), high) >= -solvers.bracket_slack
 
-  portion_adds_up(between)
-  model.more_gas_takes_more_room(isotherm, before, between, low, 1e-7)
-  covers_its_twin(after.gases(), gases, between.gases())
-  model.more_gas_takes_more_room(isotherm, between, after, high, 1.52e-5)
+  model.portion_has_its_gases(gases)
+  model.more_gas_takes_more_room(
+    isotherm,
+    before,
+    before.gases(),
+    Portion.of(gases),
+    gases,
+    low,
+    1e-8,
+  )
+  model.more_gas_takes_more_room(
+    isotherm,
+    Portion.of(gases),
+    gases,
+    after,
+    after.gases(),
+    high,
+    1.51e-5,
+  )
 }
 
-proof fn covers_its_twin(more: Gases, less: Gases, twin: Gases) {
-  require is_within(more, 405.0), is_within(less, 405.0), is_within(twin, 405.0)
-  require more.covers(less, 1.51e-5), twin.is_near(less, 1e-12)
+proof fn later_takes_more_room(isotherm: Isotherm, first: Gases, second: Gases, pressure: F64) {
+  require isotherm.is_smooth(),
+    first.fits(),
+    second.fits(),
+    second.covers(first, 1e-8),
+    is_covered(pressure)
 
-  claim more.covers(twin, 1.52e-5)
+  spec rooms =
+    (isotherm.room(Portion.of(first), pressure), isotherm.room(Portion.of(second), pressure))
+  claim pressure - rooms.0 >= (pressure - rooms.1) - 2e-6
+
+  model.portion_has_its_gases(first)
+  model.portion_has_its_gases(second)
+  model.more_gas_takes_more_room(
+    isotherm,
+    Portion.of(first),
+    first,
+    Portion.of(second),
+    second,
+    pressure,
+    1e-8,
+  )
 }
 
 proof fn miss_is_room(

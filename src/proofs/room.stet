@@ -38,11 +38,23 @@ pub spec fn Gases.fits(self) -> Bool {
     and 0.5 <= @total() <= 400.0
 }
 
+// Whether a portion consists of these gases, apart from rounding.
+pub spec fn Portion.holds(self, gases: Gases) -> Bool {
+  opaque
+  @fits() and @gases().is_near(gases, 1e-8)
+}
+
+pub proof fn portion_holds_itself(portion: Portion) {
+  require portion.fits()
+
+  claim portion.holds(portion.gases()) by { unfold portion.holds(portion.gases()) }
+}
+
 pub proof fn portion_has_its_gases(gases: Gases) {
   require gases.fits()
 
   claim Portion.of(gases).fits()
-  claim Portion.of(gases).gases().is_near(gases, 1e-12)
+  claim Portion.of(gases).holds(gases) by { unfold Portion.of(gases).holds(gases) }
 }
 
 pub proof fn mix_is_whole(gas: Mix) { claim Gases.of(gas).is_whole() }
@@ -50,22 +62,86 @@ pub proof fn mix_is_whole(gas: Mix) { claim Gases.of(gas).is_whole() }
 pub proof fn more_gas_takes_more_room(
   isotherm: Isotherm,
   less: Portion,
+  less_gases: Gases,
   more: Portion,
+  more_gases: Gases,
   pressure: F64,
   shortfall: F64,
 ) {
-  require isotherm.is_smooth(), less.fits(), more.fits(), is_covered(pressure)
-  require 0.0 <= shortfall <= 0.001, more.gases().covers(less.gases(), shortfall)
+  require isotherm.is_smooth(), less.holds(less_gases), more.holds(more_gases), is_covered(pressure)
+  require 0.0 <= shortfall <= 0.0001, more_gases.covers(less_gases, shortfall)
 
   claim 0.0 <= isotherm.room(less, pressure) <= 600.0
     and 0.0 <= isotherm.room(more, pressure) <= 600.0
-  claim isotherm.room(more, pressure) >= isotherm.room(less, pressure) - 5.7 * shortfall - 1e-7
+  claim isotherm.room(more, pressure) >= isotherm.room(less, pressure) - 5.7 * shortfall - 3e-7
 
   isobar = isotherm.isobar(pressure)
+  portion_covers(less, less_gases, more, more_gases, shortfall)
   isobar_is_bounded(isotherm, pressure)
   room_by_isobar(isotherm, less, pressure)
   room_by_isobar(isotherm, more, pressure)
-  more_gas_on_isobar(isobar, less, more, shortfall)
+  more_gas_on_isobar(isobar, less, more, shortfall + 3e-8)
+  order_carries_over(
+    isotherm.room(less, pressure),
+    isobar.room(less),
+    isotherm.room(more, pressure),
+    isobar.room(more),
+    shortfall,
+  )
+}
+
+proof fn order_carries_over(less: F64, near_less: F64, more: F64, near_more: F64, shortfall: F64) {
+  require 0.0 <= less <= 600.0, 0.0 <= more <= 600.0, 0.0 <= shortfall <= 0.0001
+  require (less - near_less).abs() <= 1e-8, (more - near_more).abs() <= 1e-8
+  require near_more >= near_less - 5.7 * (shortfall + 3e-8) - 5e-8
+
+  claim more >= less - 5.7 * shortfall - 3e-7
+}
+
+proof fn portion_covers(
+  less: Portion,
+  less_gases: Gases,
+  more: Portion,
+  more_gases: Gases,
+  shortfall: F64,
+) {
+  require less.holds(less_gases), more.holds(more_gases)
+  require 0.0 <= shortfall <= 0.0001, more_gases.covers(less_gases, shortfall)
+
+  claim less.fits() and more.fits() and more.gases().covers(less.gases(), shortfall + 3e-8)
+
+  unfold less.holds(less_gases)
+  unfold more.holds(more_gases)
+  gas_covers(
+    less.gases().helium,
+    less_gases.helium,
+    more.gases().helium,
+    more_gases.helium,
+    shortfall,
+  )
+  gas_covers(
+    less.gases().oxygen,
+    less_gases.oxygen,
+    more.gases().oxygen,
+    more_gases.oxygen,
+    shortfall,
+  )
+  gas_covers(
+    less.gases().nitrogen,
+    less_gases.nitrogen,
+    more.gases().nitrogen,
+    more_gases.nitrogen,
+    shortfall,
+  )
+}
+
+proof fn gas_covers(less: F64, near_less: F64, more: F64, near_more: F64, shortfall: F64) {
+  require 0.0 <= less <= 405.0, 0.0 <= more <= 405.0, 0.0 <= shortfall <= 0.0001
+  require (less - near_less).abs() <= 1e-8,
+    (more - near_more).abs() <= 1e-8,
+    near_more >= near_less - shortfall
+
+  claim more >= less - (shortfall + 3e-8)
 }
 
 spec fn Isobar.is_bounded(self) -> Bool {

@@ -1,0 +1,157 @@
+// Stops that are near the exact pressures lead to the target, and are near each other.
+part of fill
+
+// The exact pressure after the first or the second corner has been added.
+spec fn Fill.root(self, corner: Int) -> F64 {
+  opaque
+
+  require 0 <= corner < 2
+  claim is_covered(result)
+
+  if not (0.0 <= @stage(corner).total() <= 400.0 and @has_plan()) { return 0.0 }
+  equation_for(@stage(corner), @isotherm(), @current.pressure, @target.pressure).root()
+}
+
+// This is negative below that pressure, and positive above it.
+spec fn Fill.miss(self, corner: Int, pressure: F64) -> F64 {
+  opaque
+
+  require 0 <= corner < 2
+
+  pressure - @isotherm().room(Portion.of(@stage(corner)), pressure)
+}
+
+// What every way of working out a fill has to give, if it accepts the fill.
+pub spec fn Fill.is_answered_by(self, stops: [Bar; 3]) -> Bool {
+  opaque
+  @has_plan()
+    and @current.pressure <= stops[0] <= stops[1] <= stops[2]
+    and stops[2] == @target.pressure
+    and @target.pressure <= @rating
+    and is_near(stops[0], @root(0), 0.007)
+    and is_near(stops[1], @root(1), 0.007)
+}
+
+spec fn is_near(stop: Bar, root: F64, tolerance: F64) -> Bool {
+  0 <= stop <= 400 and (at_gauge(stop) - root).abs() <= tolerance
+}
+
+proof fn miss_locates(request: Fill, corner: Int, pressure: F64) {
+  require request.has_plan(), 0 <= corner < 2, is_covered(pressure)
+
+  spec (miss, root) = (request.miss(corner, pressure), request.root(corner))
+  claim absolute(request.current.pressure) - 0.00031
+    <= root
+    <= absolute(request.target.pressure) + 0.00031
+  claim miss.abs() <= 600.0 and request.miss(corner, root).abs() <= 3e-7
+  claim if miss <= 0.00011 { pressure <= root + 0.0004 }
+  claim if miss >= -0.00011 { pressure >= root - 0.0004 }
+
+  (start, end) = (request.current.pressure, request.target.pressure)
+  stages_are_solvable(request)
+  prove is_solvable(request.stage(corner), request.isotherm(), start, end) by { cases corner }
+  unfold request.root(corner)
+  unfold request.miss(corner, pressure)
+  unfold request.miss(corner, root)
+  miss_is_room(request.stage(corner), request.isotherm(), start, end, pressure)
+  miss_is_room(request.stage(corner), request.isotherm(), start, end, root)
+  solvers.residual_locates(
+    equation_for(request.stage(corner), request.isotherm(), start, end),
+    pressure,
+  )
+}
+
+proof fn roots_rise(request: Fill) {
+  require request.has_plan()
+
+  claim request.root(1) >= request.root(0) - 0.0004
+
+  miss_locates(request, 1, request.root(1))
+  miss_locates(request, 0, request.root(1))
+  misses_fall(request, request.root(1))
+}
+
+proof fn misses_fall(request: Fill, pressure: F64) {
+  require request.has_plan(), is_covered(pressure)
+
+  claim request.miss(0, pressure) >= request.miss(1, pressure) - 2e-6
+
+  stages_rise(request)
+  unfold are_rising(request.before(), request.stage(0), request.stage(1), request.after())
+  later_takes_more_room(request.isotherm(), request.stage(0), request.stage(1), pressure)
+  unfold request.miss(0, pressure)
+  unfold request.miss(1, pressure)
+}
+
+// If the second gas adds almost nothing, the first stop can stand in for the second.
+proof fn later_stop_is_near(first: Bar, second: Bar, first_root: F64, second_root: F64) {
+  require is_covered(first_root), is_covered(second_root), second_root >= first_root - 0.0004
+  require is_near(first, first_root, 0.0065), is_near(second, second_root, 0.0065)
+
+  claim is_near(max(first, second), second_root, 0.007) by { cases first <= second }
+}
+
+pub proof fn answers_agree(request: Fill, some_stops: [Bar; 3], others: [Bar; 3]) {
+  require request.is_answered_by(some_stops), request.is_answered_by(others)
+
+  claim every corner in 0..3 { -0.01 <= some_stops[corner] - others[corner] <= 0.01 }
+
+  unfold request.is_answered_by(some_stops)
+  unfold request.is_answered_by(others)
+  rounds_alike(some_stops[0], others[0], request.root(0))
+  rounds_alike(some_stops[1], others[1], request.root(1))
+}
+
+pub proof fn answer_reaches_target(request: Fill, stops: [Bar; 3]) {
+  require request.is_answered_by(stops)
+
+  claim request.is_reached_by(stops)
+
+  unfold request.is_answered_by(stops)
+  stages_rise(request)
+  stages_are_the_rules(request, request.added())
+  unfold request.stage(0)
+  unfold request.stage(1)
+  unfold request.stage(2)
+  gauge_shows_stop(request, 0, stops[0])
+  gauge_shows_stop(request, 1, stops[1])
+  prove request.goes_by(request.added(), stops)
+  unfold request.is_reached_by(stops)
+}
+
+proof fn stages_are_the_rules(request: Fill, added: [F64; 3]) {
+  claim identical(request.isotherm(), Isotherm.at(request.temperature))
+  claim identical(request.target_gases(), request.after().gases())
+  claim identical(
+    request.gases_after(added),
+    request.supply.after_adding(request.before().gases(), added),
+  )
+
+  unfold request.isotherm()
+  unfold request.target_gases()
+  unfold request.gases_after(added)
+  unfold request.current.portion(request.isotherm())
+  unfold request.target.portion(request.isotherm())
+}
+
+proof fn gauge_shows_stop(request: Fill, corner: Int, stop: Bar) {
+  require request.has_plan(), 0 <= corner < 2, is_near(stop, request.root(corner), 0.007)
+
+  claim gauge_shows(stop, request.stage(corner), request.isotherm())
+
+  (below, above) = (at_gauge(stop) - 0.008, at_gauge(stop) + 0.008)
+  surrounds_root(stop, request.root(corner))
+  miss_locates(request, corner, below)
+  miss_locates(request, corner, above)
+  prove request.miss(corner, below) < -0.0001 and request.miss(corner, above) > 0.0001
+  unfold request.miss(corner, below)
+  unfold request.miss(corner, above)
+  unfold gauge_shows(stop, request.stage(corner), request.isotherm())
+}
+
+proof fn surrounds_root(stop: Bar, root: F64) {
+  require is_covered(root), is_near(stop, root, 0.007)
+
+  claim is_covered(at_gauge(stop) - 0.008) and at_gauge(stop) - 0.008 < root - 0.0004
+  claim is_covered(at_gauge(stop) + 0.008) and at_gauge(stop) + 0.008 > root + 0.0004
+}

@@ -1,0 +1,49 @@
+// What a fill's stops have to do, in the operator's terms. It shares the model of Z with the code.
+part of fill
+
+// The absolute pressure at which the gauge shows this reading.
+spec fn at_gauge(reading: Bar) -> F64 { F64(reading.units) * 0.01 + 1.01325 }
+
+// How much of each gas a cylinder holds.
+spec fn gases_in(contents: Contents, isotherm: Isotherm) -> Gases {
+  (fractions, pressure) = (Gases.of(contents.mix), at_gauge(contents.pressure))
+  fractions * (pressure / isotherm.curve(fractions).z(pressure))
+}
+
+// Whether a cylinder that holds these gases has a pressure within 0.008 bar of the reading.
+spec fn gauge_shows(reading: Bar, gases: Gases, isotherm: Isotherm) -> Bool {
+  opaque
+  (below, above) = (at_gauge(reading) - 0.008, at_gauge(reading) + 0.008)
+  below - isotherm.room(Portion.of(gases), below) < 0.0
+    and above - isotherm.room(Portion.of(gases), above) > 0.0
+}
+
+// What the cylinder holds after each of the supply's corners has had this much let in.
+spec fn Fill.gases_after(self, added: [F64; 3]) -> [Gases; 3] {
+  opaque
+  first = gases_in(@current, Isotherm.at(@temperature)) + Gases.of(@supply.corners[0]) * added[0]
+  second = first + Gases.of(@supply.corners[1]) * added[1]
+  [first, second, second + Gases.of(@supply.corners[2]) * added[2]]
+}
+
+spec fn Fill.target_gases(self) -> Gases {
+  opaque
+  gases_in(@target, Isotherm.at(@temperature))
+}
+
+// Whether adding these amounts bleeds nothing off, uses only the listed gases, and gives the
+// target, with the gauge at each stop on the way.
+spec fn Fill.goes_by(self, added: [F64; 3], stops: [Bar; 3]) -> Bool {
+  (every corner in 0..3 {
+    if corner < @supply.spares { added[corner] == 0.0 } else { added[corner] >= 0.0 }
+  })
+    and gauge_shows(stops[0], @gases_after(added)[0], Isotherm.at(@temperature))
+    and gauge_shows(stops[1], @gases_after(added)[1], Isotherm.at(@temperature))
+    and @gases_after(added)[2].is_near(@target_gases(), 1.5e-5)
+    and stops[2] == @target.pressure
+}
+
+pub spec fn Fill.is_reached_by(self, stops: [Bar; 3]) -> Bool {
+  opaque
+  any added: [F64; 3] { @goes_by(added, stops) }
+}
