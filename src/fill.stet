@@ -8,7 +8,7 @@ import ./model { Gases, Isotherm, Portion, Temperature, is_covered }
 import ./solvers { Equation, Solver }
 import ./supply { Supply }
 
-part rules, proofs/fill, proofs/plan, proofs/stops
+part rules, proofs/fill, proofs/plan, proofs/refusals, proofs/stops
 
 pub type Bar = Decimal(2)
 
@@ -75,11 +75,13 @@ fn Fill.amounts_to_add(self, current_amount: F64, target_amount: F64) -> [F64; 3
 
 pub fn Fill.plan(self) -> Plan {
   claim never panics
-  claim succeeds == (@has_plan() and @target.pressure <= @rating)
+  claim if @refusal() is some(reason) { fails reason } else { succeeds }
+  claim if succeeds { @has_plan() }
   claim if succeeds {
     identical(result.first.root(), @root(0)) and identical(result.second.root(), @root(1))
   }
 
+  proof unfold @refusal()
   (start, end) = (@current.pressure, @target.pressure)
   if end > @rating { fail Refusal.over_rating }
   if end < start { fail Refusal.needs_bleeding }
@@ -157,6 +159,7 @@ fn Plan.stop(self, equation: Equation, solver: Solver) -> Bar {
 pub fn Fill.plain_stops(self, solver: Solver) -> [Bar; 3] {
   claim never panics
   claim terminates
+  claim if @refusal() is some(reason) { fails reason } else { succeeds }
   claim if succeeds { @is_answered_by(result) and @is_reached_by(result) }
 
   // The stops never fall, and end at the target, which is within the rating.

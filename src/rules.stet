@@ -47,3 +47,31 @@ pub spec fn Fill.is_reached_by(self, stops: [Bar; 3]) -> Bool {
   opaque
   any added: [F64; 3] { @goes_by(added, stops) }
 }
+
+// Whether adding these amounts is a way to do the fill.
+pub spec fn Fill.is_possible_by(self, added: [F64; 3]) -> Bool {
+  @target.pressure <= @rating
+    and (every corner in 0..3 { @may_add(corner, added[corner]) })
+    and @gases_after(added)[2].is_near(@target_gases(), 1e-10)
+}
+
+// This leaves out a fill that needs less than 0.001 bar of a gas, which rounding may decide, unless
+// neither mix has any of that gas in it.
+spec fn Fill.may_add(self, corner: Int, amount: F64) -> Bool {
+  require 0 <= corner < 3
+
+  if @supply.does_without(corner, @current.mix) and @supply.does_without(corner, @target.mix) {
+    amount == 0.0
+  } else {
+    corner >= @supply.spares and 0.001 <= amount <= 400.0
+  }
+}
+
+// The reason for refusing a fill, if there is one, as NOTES.md gives it.
+pub spec fn Fill.refusal(self) -> Refusal? {
+  opaque
+  if @target.pressure > @rating { return :over_rating }
+  if @target.pressure < @current.pressure { return :needs_bleeding }
+  if @supply.can_add(@added()) { return none }
+  if @supply.can_add(@supply.shares(@target.mix)) { :needs_bleeding } else { :wrong_gases }
+}

@@ -34,6 +34,7 @@ proof fn rounds_within(hundredths: Int, pressure: F64, start: Pressure, end: Pre
 proof fn absolute_rises(start: Pressure, end: Pressure) {
   claim 1.01 <= absolute(start) <= 401.1 and 1.01 <= absolute(end) <= 401.1
   claim if start <= end { absolute(start) <= absolute(end) } by { cases start == end }
+  claim if start < end { absolute(end) - absolute(start) >= 0.009 }
 }
 
 proof fn stop_is_in_range(pressure: F64, start: Pressure, end: Pressure) {

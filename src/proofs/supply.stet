@@ -23,11 +23,36 @@ proof fn shares_make_gas(weights: [Int; 3], parts: [Int; 3], wanted: Int) {
   )
 
   [a, b, c] = weights
+  products_convert(weights, parts, whole, wanted)
+  divisor_converts(whole)
+  divides_through(
+    [F64(a), F64(b), F64(c)],
+    F64(whole),
+    [F64(parts[0]), F64(parts[1]), F64(parts[2])],
+    F64(wanted),
+  )
+}
+
+proof fn products_convert(weights: [Int; 3], parts: [Int; 3], whole: Int, wanted: Int) {
+  require weights[0].abs() <= 1_000_000,
+    weights[1].abs() <= 1_000_000,
+    weights[2].abs() <= 1_000_000
+  require 0 <= parts[0] <= 1000, 0 <= parts[1] <= 1000, 0 <= parts[2] <= 1000, 0 <= wanted <= 1000
+  require whole.abs() <= 1_000_000
+  require weights[0] * parts[0] + weights[1] * parts[1] + weights[2] * parts[2] == whole * wanted
+
+  claim (
+    F64(weights[0]) * F64(parts[0])
+      + F64(weights[1]) * F64(parts[1])
+      + F64(weights[2]) * F64(parts[2])
+      - F64(whole) * F64(wanted)
+  ).abs() <= 6e-6
+
+  [a, b, c] = weights
   product_converts(a, parts[0])
   product_converts(b, parts[1])
   product_converts(c, parts[2])
   product_converts(whole, wanted)
-  divisor_converts(whole)
   sum_converts(a * parts[0], b * parts[1], c * parts[2], whole * wanted)
   errors_add_up(
     [
@@ -37,12 +62,6 @@ proof fn shares_make_gas(weights: [Int; 3], parts: [Int; 3], wanted: Int) {
       F64(whole) * F64(wanted),
     ],
     [F64(a * parts[0]), F64(b * parts[1]), F64(c * parts[2]), F64(whole * wanted)],
-  )
-  divides_through(
-    [F64(a), F64(b), F64(c)],
-    F64(whole),
-    [F64(parts[0]), F64(parts[1]), F64(parts[2])],
-    F64(wanted),
   )
 }
 
