@@ -4,7 +4,7 @@
 // ideal. So `pressure = amount * Z`, and the cylinder's volume drops out. Pressures are absolute.
 import ./mix { Mix }
 
-part series, proofs/bernstein, proofs/model, proofs/room, proofs/smooth
+part series, proofs/bernstein, proofs/model, proofs/room, proofs/series, proofs/smooth
 
 pub type Celsius = Decimal(1)
 

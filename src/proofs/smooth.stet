@@ -87,27 +87,56 @@ fn Isotherm.passes_survey(self) -> Bool {
 // The temperatures that have passed, in tenths of a degree.
 type Survey { from: Int, to: Int }
   claim -200 <= @from and @to <= 701
-  claim every tenths in @from..@to { Isotherm.at(Celsius.units(tenths)).is_smooth() }
+  claim every tenths in @from..@to { has_passed(tenths) }
+
+spec fn has_passed(tenths: Int) -> Bool {
+  opaque
+
+  require -200 <= tenths <= 700
+
+  isotherm = Isotherm.at(Celsius.units(tenths))
+  isotherm.is_smooth() and Expansion.at(F64(tenths)).matches(isotherm)
+}
+
+fn survey_one(tenths: Int) {
+  require -200 <= tenths <= 700
+
+  claim has_passed(tenths)
+
+  (isotherm, model) = (Isotherm.at(Celsius.units(tenths)), Expansion.at(F64(tenths)))
+  if not isotherm.passes_survey() {
+    panic("the model's data is outside the bounds that the proofs need")
+  }
+
+  if not model.passes_survey(isotherm) { panic("the series isn't the same model as the curves") }
+  proof {
+    unfold has_passed(tenths)
+    unfold isotherm.is_smooth()
+    unfold model.matches(isotherm)
+  }
+}
 
 fn Survey.take_all() -> Survey {
   for tenths in -200..701 {
-    invariant every done in -200..tenths { Isotherm.at(Celsius.units(done)).is_smooth() }
+    invariant every done in -200..tenths { has_passed(done) }
 
-    if not Isotherm.at(Celsius.units(tenths)).passes_survey() {
-      panic("the model's data is outside the bounds that the proofs need")
-    }
+    survey_one(tenths)
   }
 
   Survey { from: -200, to: 701 }
 }
 
+// The build works this out, so it stops if a temperature doesn't pass.
 const survey = Survey.take_all()
 
 pub proof fn isotherm_is_smooth(temperature: Temperature) {
   claim Isotherm.at(temperature).is_smooth()
+  claim Expansion.at(F64(temperature.units)).matches(Isotherm.at(temperature))
 
   prove survey.from <= temperature.units < survey.to
-  prove Isotherm.at(Celsius.units(temperature.units)).is_smooth()
+  prove has_passed(temperature.units)
+
+  unfold has_passed(temperature.units)
 }
 
 pub proof fn curve_is_smooth(isotherm: Isotherm, fractions: Gases) {
