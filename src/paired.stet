@@ -2,8 +2,10 @@
 //
 // These take the same steps as the solvers in solvers.stet, but round differently. So each also
 // says how close it came to a decision that rounding could have turned the other way.
-import ./model { Series }
+import ./model { Series, is_covered }
 import ./solvers { bracket_tolerance, residual_tolerance }
+
+part proofs/paired
 
 // `amount * Z(p) - p`, as a polynomial in p. It's positive below the answer, and negative above it.
 pub data Surplus { amount: F64, k1: F64, k2: F64, k3: F64, k4: F64 }
@@ -44,10 +46,18 @@ pub inline fn greater(a: F64, b: F64) -> F64 {
   if a > b { a } else { b }
 }
 
-inline fn Pair.within(self, pressure: F64) -> F64 { lesser(greater(pressure, @low), @high) }
+inline fn Pair.within(self, pressure: F64) -> F64 {
+  claim if @is_in_range() { @low <= result <= @high }
+
+  lesser(greater(pressure, @low), @high)
+}
 
 // Two steps finish almost every fill.
 pub inline fn Pair.newton(self) -> Solution {
+  claim if @is_in_range() {
+    @low <= result.first <= @high and @low <= result.second <= @high
+  }
+
   ideal = Solution {
     first: @within(@first.amount),
     second: @within(@second.amount),
@@ -61,6 +71,10 @@ pub inline fn Pair.newton(self) -> Solution {
 
 // A guess that's within the tolerance stays where it is. The two steps share one division.
 inline fn Pair.newton_step(self, guess: Solution) -> Solution {
+  claim if @is_in_range() and @low <= guess.first <= @high and @low <= guess.second <= @high {
+    @low <= result.first <= @high and @low <= result.second <= @high
+  }
+
   (first, first_slope) = @first.with_slope(guess.first)
   (second, second_slope) = @second.with_slope(guess.second)
   inverse = -1.0 / (first_slope * second_slope)
@@ -81,26 +95,62 @@ inline fn Pair.newton_step(self, guess: Solution) -> Solution {
 pub data Brackets { first: F64, second: F64, width: F64 }
 
 pub inline fn Pair.brackets(self) -> Brackets {
+  claim if @is_in_range() { result.are_in_range() }
+
   Brackets { first: @low, second: @low, width: @high - @low }
 }
 
 pub inline fn Pair.bisection(self) -> Solution {
+  proved require @is_in_range()
+
+  @middles(@narrow_brackets())
+}
+
+pub inline fn Pair.narrow_brackets(self) -> Brackets {
+  proved require @is_in_range()
+  claim terminates
+  claim result.are_narrow()
+
   var brackets = @brackets()
+  spec var fuel = 5_000_000
   while brackets.width > 8.0 * bracket_tolerance {
+    invariant brackets.are_in_range()
+    invariant 0 <= fuel <= 5_000_000 and brackets.width <= F64(fuel) * 1e-4
+    decreases fuel
+
     width = brackets.width / 16.0
     brackets = Brackets {
       first: @first.halve_four_times(brackets.first, width),
       second: @second.halve_four_times(brackets.second, width),
       width,
     }
+
+    spec fuel -= 1
   }
 
-  while brackets.width > bracket_tolerance { brackets = @halve(brackets) }
-  @middles(brackets)
+  while brackets.width > bracket_tolerance {
+    invariant brackets.are_in_range()
+    invariant 0 <= fuel <= 5_000_000 and brackets.width <= F64(fuel) * 1e-4
+    decreases fuel
+
+    brackets = @halve(brackets)
+    spec fuel -= 1
+  }
+
+  brackets
 }
 
 // Brackets that are narrow enough stay as they are.
 pub inline fn Pair.halve(self, brackets: Brackets) -> Brackets {
+  claim if brackets.are_in_range() {
+    result.are_in_range()
+      and if brackets.width > bracket_tolerance {
+        result.width <= brackets.width * 0.5 + 1e-9
+      } else {
+        result.width <= bracket_tolerance
+      }
+  }
+
   step = if brackets.width > bracket_tolerance { brackets.width * 0.5 } else { 0.0 }
   (first, second) = (brackets.first + step, brackets.second + step)
   Brackets {
@@ -113,11 +163,18 @@ pub inline fn Pair.halve(self, brackets: Brackets) -> Brackets {
 // Returns the bracket's new low end. A halving has to wait for the one before it, so this tries all
 // 15 midpoints that the next four could need, side by side, and counts those below the answer.
 inline fn Surplus.halve_four_times(self, low: F64, new_width: F64) -> F64 {
+  claim if is_covered(low) and 0.0 <= new_width <= 26.0 {
+    low - 1e-9 <= result <= low + 15.0 * new_width + 1e-9
+  }
+
   var below: u32 = 0
   for k in 0..16 {
+    invariant below < 1 << 16
+
     below |= if @at(F64(k).mul_add(new_width, low)) >= 0.0 { u32(1) << k } else { 0 }
   }
 
+  prove (below >> 1).count_ones() <= 15
   F64((below >> 1).count_ones()).mul_add(new_width, low)
 }
 
