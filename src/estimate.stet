@@ -3,10 +3,14 @@
 // Its arithmetic is rearranged, so its pressures differ from the plain ones by about 1e-12 bar. The
 // answers are still the same, because it gives up whenever a decision is within a margin of going
 // the other way. No step branches, so a loop over many fills can be vectorized.
-import ./fill { Contents, Fill, atmosphere }
-import ./model { Expansion }
-import ./paired { Pair, Solution, Surplus, greater, lesser }
+import ./fill { Bar, Contents, Fill, Refusal, atmosphere }
+import ./mix { Mix }
+import ./model { Expansion, Gases, Isotherm, Portion, Series, is_covered }
+import ./paired { Brackets, Pair, Solution, Surplus, greater, lesser }
 import ./solvers { Solver }
+import ./supply
+
+part proofs/draft, proofs/estimate, proofs/verdict
 
 // This is in bar for a pressure, and relative for an amount.
 const margin = 1e-9
@@ -38,7 +42,7 @@ inline fn Gas.nitrogen(self) -> F64 { @not_helium() - @oxygen }
 
 // 79 times the oxygen that doesn't come with the nitrogen as air. It's a whole number, so it's
 // exact.
-inline fn Gas.extra_oxygen(self) -> F64 { @oxygen.mul_add(100.0, @not_helium() * -21.0) }
+inline fn Gas.extra_oxygen(self) -> F64 { @oxygen * 100.0 - @not_helium() * 21.0 }
 
 // These are numbers, because a loop that chooses among a variant's cases isn't vectorized.
 pub type Verdict = Int where accepted <= it <= too_close
@@ -52,52 +56,97 @@ pub data Draft { verdict: Verdict, equations: Pair }
 
 // Plans the fill with helium, oxygen and air, and leaves its rating to the caller.
 pub inline fn Request.draft(self) -> Draft {
-  Request { current, target, temperature } = self
-  model = Expansion.at(temperature)
-  (current_z, target_z) = (current.z(model), target.z(model))
-
-  // To save divisions, each amount below is `scale` times too large.
-  scale = current_z * target_z
-  have = current.absolute() * target_z
-  want = target.absolute() * current_z
-  helium = Need.of(target.helium * want, current.helium, have)
-  oxygen = Need.of(target.extra_oxygen() * want, current.extra_oxygen(), have)
-  air = Need.of(target.nitrogen() * want, current.nitrogen(), have)
-
-  // These are in thousandths as well. The helium is all in by the first stop.
-  first_oxygen = current.oxygen * have
-  first_total = current.not_helium().mul_add(have, helium.wanted)
-  second_oxygen = oxygen.missing.mul_add(1.0 / 79.0, first_oxygen)
-  second_total = oxygen.missing.mul_add(1.0 / 79.0, first_total)
-
-  // One division gives the inverses of the two totals and of the scale.
-  totals = first_total * second_total
-  inverse = 1000.0 / (totals * scale)
-  to_bar = inverse * totals * 1e-6
-  to_first_parts = inverse * scale * second_total
-  to_second_parts = inverse * scale * first_total
-  first = model.series(helium.wanted * to_first_parts, first_oxygen * to_first_parts)
-  second = model.series(helium.wanted * to_second_parts, second_oxygen * to_second_parts)
-
+  model = Expansion.at(@temperature)
+  ends = @ends(model)
+  needs = @needs(ends)
+  (first, second) = @stages(ends, needs)
   Draft {
-    verdict: if target.pressure < current.pressure {
-      needs_bleeding
-    } else if helium.is_close() | oxygen.is_close() | air.is_close() {
-      too_close
-    } else if lesser(helium.missing, lesser(oxygen.missing, air.missing)) >= 0.0 {
-      accepted
-    } else if target.extra_oxygen() >= 0.0 {
-      needs_bleeding
-    } else {
-      wrong_gases
-    },
+    verdict: @verdict(needs),
     equations: Pair {
-      first: Surplus.of(first_total * to_bar, first),
-      second: Surplus.of(second_total * to_bar, second),
-      low: current.absolute(),
-      high: target.absolute(),
+      first: first.surplus(model),
+      second: second.surplus(model),
+      low: @current.absolute(),
+      high: @target.absolute(),
     },
   }
+}
+
+// The amounts at the two ends of the fill. To save divisions, each is `scale` times too large.
+data Ends { have: F64, want: F64, scale: F64 }
+
+inline fn Request.ends(self, model: Expansion) -> Ends {
+  (current_z, target_z) = (@current.z(model), @target.z(model))
+  Ends {
+    have: @current.absolute() * target_z,
+    want: @target.absolute() * current_z,
+    scale: current_z * target_z,
+  }
+}
+
+data Needs { helium: Need, oxygen: Need, air: Need }
+
+inline fn Request.needs(self, ends: Ends) -> Needs {
+  Needs {
+    helium: Need.of(@target.helium * ends.want, @current.helium, ends.have),
+    oxygen: Need.of(@target.extra_oxygen() * ends.want, @current.extra_oxygen(), ends.have),
+    air: Need.of(@target.nitrogen() * ends.want, @current.nitrogen(), ends.have),
+  }
+}
+
+inline fn Request.verdict(self, needs: Needs) -> Verdict {
+  Needs { helium, oxygen, air } = needs
+  if @target.pressure < @current.pressure {
+    needs_bleeding
+  } else if helium.is_close() | oxygen.is_close() | air.is_close() {
+    too_close
+  } else if lesser(helium.missing, lesser(oxygen.missing, air.missing)) >= 0.0 {
+    accepted
+  } else if @target.extra_oxygen() >= 0.0 {
+    needs_bleeding
+  } else {
+    wrong_gases
+  }
+}
+
+// What the cylinder holds at a stop, in thousandths, and `scale` times too large.
+data Held { helium: F64, oxygen: F64, total: F64 }
+
+// The helium is all in by the first stop.
+inline fn Request.held(self, ends: Ends, needs: Needs) -> (Held, Held) {
+  helium = needs.helium.wanted
+  oxygen = @current.oxygen * ends.have
+  total = @current.not_helium().mul_add(ends.have, helium)
+  second = Held {
+    helium,
+    oxygen: needs.oxygen.missing.mul_add(1.0 / 79.0, oxygen),
+    total: needs.oxygen.missing.mul_add(1.0 / 79.0, total),
+  }
+
+  (Held { helium, oxygen, total }, second)
+}
+
+// The mix at a stop in parts per thousand, and its amount in bar.
+data Stage { helium: F64, oxygen: F64, amount: F64 }
+
+inline fn Request.stages(self, ends: Ends, needs: Needs) -> (Stage, Stage) {
+  (first, second) = @held(ends, needs)
+
+  // One division gives the inverses of the two totals and of the scale.
+  totals = first.total * second.total
+  inverse = 1000.0 / (totals * ends.scale)
+  to_bar = inverse * totals * 1e-6
+  (
+    first.stage(inverse * ends.scale * second.total, to_bar),
+    second.stage(inverse * ends.scale * first.total, to_bar),
+  )
+}
+
+inline fn Held.stage(self, to_parts: F64, to_bar: F64) -> Stage {
+  Stage { helium: @helium * to_parts, oxygen: @oxygen * to_parts, amount: @total * to_bar }
+}
+
+inline fn Stage.surplus(self, model: Expansion) -> Surplus {
+  Surplus.of(@amount, model.series(@helium, @oxygen))
 }
 
 // How much of one of the supply's gases the target holds, and how much of that has to be added.
@@ -116,7 +165,7 @@ pub data Estimate { verdict: Verdict, first: Int, second: Int }
 pub inline fn Estimate.of(verdict: Verdict, found: Solution) -> Estimate {
   exact_first = found.first.mul_add(100.0, atmosphere * -100.0)
   exact_second = found.second.mul_add(100.0, atmosphere * -100.0)
-  (first, second) = (exact_first.round_half_even(), exact_second.round_half_even())
+  (first, second) = ((exact_first + 0.5).floor(), (exact_second + 0.5).floor())
   rounded_by = greater((exact_first - first).abs(), (exact_second - second).abs())
   is_clear = (found.clearance > margin) & (rounded_by < 0.5 - 100.0 * margin)
   Estimate {
@@ -131,9 +180,18 @@ pub inline fn Estimate.of(verdict: Verdict, found: Solution) -> Estimate {
 inline fn whole(hundredths: F64) -> Int { hundredths.to_int_clamped(-1, 40_001) }
 
 pub simd fn for_fill(request: Fill, solver: Solver) -> Estimate {
-  Draft { verdict, equations } = Request.of(request).draft()
+  proved require request.supply.is_standard
+  claim never panics
+  claim terminates
+  claim result.is_right(request)
+
+  draft = Request.of(request).draft()
+  proof draft_is_right(request)
+  proof estimates_are_right(request, draft)
+  Draft { verdict, equations } = draft
   if verdict != accepted { return Estimate { verdict, first: 0, second: 0 } }
 
+  proof bisected_is_right(request, draft, equations.narrow_brackets())
   Estimate.of(verdict, match solver {
     :newton => equations.newton()
     :bisection => equations.bisection()

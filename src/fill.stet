@@ -40,7 +40,7 @@ spec fn spans(equation: Equation, start: Pressure, end: Pressure) -> Bool {
 
 pub const atmosphere = 1.01325
 
-fn absolute(gauge: Pressure) -> F64 { F64(gauge.units) * 0.01 + atmosphere }
+pub fn absolute(gauge: Pressure) -> F64 { F64(gauge.units) * 0.01 + atmosphere }
 
 spec fn is_rounded(hundredths: Int, pressure: F64) -> Bool {
   -200 <= hundredths <= 40_300
@@ -186,6 +186,10 @@ pub fn Fill.plain_stops(self, solver: Solver) -> [Bar; 3] {
 // Gives the same answers as plain_stops, and sooner if the supply is the standard one.
 pub fn Fill.stops(self, solver: Solver) -> [Bar; 3] {
   tested claim same as Fill.plain_stops
+  claim never panics
+  claim terminates
+  claim if @refusal() is some(reason) { fails reason } else { succeeds }
+  claim if succeeds { @is_answered_by(result) and @is_reached_by(result) }
   claim if succeeds {
     @current.pressure <= result[0] <= result[1] <= result[2] <= @rating
   }
@@ -197,17 +201,34 @@ pub fn Fill.stops(self, solver: Solver) -> [Bar; 3] {
   }
 
   if not @supply.is_standard { return @plain_stops(solver) }
-  @stops_from(estimate.for_fill(self, solver), solver)
+  stops = @stops_from(estimate.for_fill(self, solver), solver)
+  proof answer_reaches_target(self, stops)
+  stops
 }
 
 // Takes the estimate's answer if it has one, and otherwise works the fill out again.
 pub inline fn Fill.stops_from(self, estimated: Estimate, solver: Solver) -> [Bar; 3] {
+  claim never panics
+  claim terminates
+  claim if estimated.is_right(self) {
+    if @refusal() is some(reason) { fails reason } else { succeeds }
+  }
+
+  claim if estimated.is_right(self) and succeeds { @is_answered_by(result) }
+
+  proof {
+    unfold estimated.is_right(self)
+    unfold @refusal()
+  }
+
   (start, end) = (@current.pressure, @target.pressure)
   if end > @rating { fail Refusal.over_rating }
 
   Estimate { verdict, first, second } = estimated
   if verdict == estimate.accepted and start.units <= first <= second <= end.units {
-    return [Bar.units(first), Bar.units(second), end]
+    stops = [Bar.units(first), Bar.units(second), end]
+    proof unfold @is_answered_by(stops)
+    return stops
   }
 
   if verdict == estimate.needs_bleeding { fail Refusal.needs_bleeding }

@@ -2,7 +2,7 @@
 part of fill
 
 // The absolute pressure at which the gauge shows this reading.
-spec fn at_gauge(reading: Bar) -> F64 { F64(reading.units) * 0.01 + 1.01325 }
+pub spec fn at_gauge(reading: Bar) -> F64 { F64(reading.units) * 0.01 + 1.01325 }
 
 // How much of each gas a cylinder holds.
 spec fn gases_in(contents: Contents, isotherm: Isotherm) -> Gases {

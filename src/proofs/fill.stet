@@ -15,6 +15,19 @@ pub proof fn stops_agree(request: Fill) {
   }
 }
 
+// The same holds of Fill.stops, even if one solver's answer is estimated and the other's isn't.
+pub proof fn quick_stops_agree(request: Fill) {
+  claim if request.stops(:newton) returns newton {
+    if request.stops(:bisection) returns bisection {
+      every corner in 0..3 { -0.01 <= newton[corner] - bisection[corner] <= 0.01 }
+    }
+  } by {
+    if request.stops(:newton) returns newton {
+      if request.stops(:bisection) returns bisection { answers_agree(request, newton, bisection) }
+    }
+  }
+}
+
 // Two whole hundredths that are this near to one pressure are at most a hundredth apart.
 proof fn rounds_alike(a: Bar, b: Bar, root: F64) {
   require 0 <= a <= 400, 0 <= b <= 400, is_covered(root)

@@ -54,3 +54,26 @@ pub proof fn amount_is_bounded(curve: Curve, pressure: F64) {
   z_changes_slowly(curve, pressure, 402.0)
   prove pressure <= 398.5 * curve.z(pressure)
 }
+
+pub proof fn z_is_steady(curve: Curve, a: F64, b: F64) {
+  require curve.is_smooth(), is_covered(a), is_covered(b), (a - b).abs() <= 1e-12
+
+  claim 0.76 <= curve.z(b) <= 1.34 and (curve.z(a) - curve.z(b)).abs() <= 3e-12
+
+  smooth_at(curve, b)
+  (u, v) = (scaled(a), scaled(b))
+  chord = curve.c1
+    + curve.c2 * (u + v)
+    + curve.c3 * (u * u + u * v + v * v)
+    + curve.c4 * (u + v) * (u * u + v * v)
+  prove chord.abs() <= 50.0
+  prove (u - v).abs() <= 1e-14
+  prove (curve.z(a) - curve.z(b) - (u - v) * chord).abs() <= 1e-12
+  small_step(curve.z(a) - curve.z(b), u - v, chord)
+}
+
+proof fn small_step(change: F64, step: F64, chord: F64) {
+  require chord.abs() <= 50.0, step.abs() <= 1e-14, (change - step * chord).abs() <= 1e-12
+
+  claim change.abs() <= 3e-12
+}

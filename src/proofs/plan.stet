@@ -2,7 +2,7 @@
 part of fill
 
 // These name the values that Fill.plan works out, so that a proof needn't look at their formulas.
-spec fn Fill.isotherm(self) -> Isotherm {
+pub spec fn Fill.isotherm(self) -> Isotherm {
   opaque
 
   claim result.is_smooth() by { model.isotherm_is_smooth(@temperature) }
@@ -10,20 +10,20 @@ spec fn Fill.isotherm(self) -> Isotherm {
   Isotherm.at(@temperature)
 }
 
-spec fn Contents.portion(self, isotherm: Isotherm) -> Portion {
+pub spec fn Contents.portion(self, isotherm: Isotherm) -> Portion {
   opaque
   Portion { fractions: Gases.of(@mix), amount: @amount(isotherm) }
 }
 
-spec fn Fill.before(self) -> Portion { @current.portion(@isotherm()) }
-spec fn Fill.after(self) -> Portion { @target.portion(@isotherm()) }
+pub spec fn Fill.before(self) -> Portion { @current.portion(@isotherm()) }
+pub spec fn Fill.after(self) -> Portion { @target.portion(@isotherm()) }
 
-spec fn Fill.added(self) -> [F64; 3] {
+pub spec fn Fill.added(self) -> [F64; 3] {
   opaque
   @supply.differences(@current.mix, @before().amount, @target.mix, @after().amount)
 }
 
-spec fn Fill.stage(self, corner: Int) -> Gases {
+pub spec fn Fill.stage(self, corner: Int) -> Gases {
   opaque
 
   require 0 <= corner < 3
@@ -31,12 +31,12 @@ spec fn Fill.stage(self, corner: Int) -> Gases {
   @supply.after_adding(@before().gases(), @added())[corner]
 }
 
-spec fn Fill.has_plan(self) -> Bool {
+pub spec fn Fill.has_plan(self) -> Bool {
   @current.pressure <= @target.pressure and @supply.can_add(@added())
 }
 
 // Whether a portion is what a cylinder holds at this pressure.
-spec fn fills_to(isotherm: Isotherm, portion: Portion, pressure: F64) -> Bool {
+pub spec fn fills_to(isotherm: Isotherm, portion: Portion, pressure: F64) -> Bool {
   portion.holds(portion.gases())
     and portion.fits()
     and 0.7 <= portion.amount <= 399.0
@@ -44,7 +44,7 @@ spec fn fills_to(isotherm: Isotherm, portion: Portion, pressure: F64) -> Bool {
     and (isotherm.room(portion, pressure) - pressure).abs() <= 1e-9
 }
 
-proof fn portion_fills_cylinder(contents: Contents, isotherm: Isotherm) {
+pub proof fn portion_fills_cylinder(contents: Contents, isotherm: Isotherm) {
   require isotherm.is_smooth()
 
   claim identical(contents.portion(isotherm).fractions, Gases.of(contents.mix))
@@ -299,4 +299,36 @@ proof fn miss_is_room(
 
   unfold equation_for(gases, isotherm, start, end).miss(pressure)
   unfold isotherm.room(Portion.of(gases), pressure)
+}
+
+// What the estimate's proof needs to know of the plain code's values.
+pub proof fn ends_are_known(request: Fill) {
+  spec (isotherm, before, after) = (request.isotherm(), request.before(), request.after())
+  claim model.Expansion.at(F64(request.temperature.units)).matches(isotherm)
+  claim 0.7 <= before.amount <= 399.0 and 0.7 <= after.amount <= 399.0
+  claim identical(before, Portion {
+    fractions: Gases.of(request.current.mix),
+    amount: isotherm.curve(Gases.of(request.current.mix))
+      .amount_at(absolute(request.current.pressure)),
+  })
+
+  claim identical(after, Portion {
+    fractions: Gases.of(request.target.mix),
+    amount: isotherm.curve(Gases.of(request.target.mix))
+      .amount_at(absolute(request.target.pressure)),
+  })
+
+  unfold request.isotherm()
+  model.isotherm_is_smooth(request.temperature)
+  portion_fills_cylinder(request.current, isotherm)
+  portion_fills_cylinder(request.target, isotherm)
+}
+
+pub proof fn stages_fit(request: Fill) {
+  require request.has_plan()
+
+  claim request.stage(0).fits() and request.stage(1).fits()
+
+  stages_rise(request)
+  unfold are_rising(request.before(), request.stage(0), request.stage(1), request.after())
 }

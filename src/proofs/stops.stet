@@ -2,7 +2,7 @@
 part of fill
 
 // The exact pressure after the first or the second corner has been added.
-spec fn Fill.root(self, corner: Int) -> F64 {
+pub spec fn Fill.root(self, corner: Int) -> F64 {
   opaque
 
   require 0 <= corner < 2
@@ -13,7 +13,7 @@ spec fn Fill.root(self, corner: Int) -> F64 {
 }
 
 // This is negative below that pressure, and positive above it.
-spec fn Fill.miss(self, corner: Int, pressure: F64) -> F64 {
+pub spec fn Fill.miss(self, corner: Int, pressure: F64) -> F64 {
   opaque
 
   require 0 <= corner < 2
@@ -32,11 +32,11 @@ pub spec fn Fill.is_answered_by(self, stops: [Bar; 3]) -> Bool {
     and is_near(stops[1], @root(1), 0.007)
 }
 
-spec fn is_near(stop: Bar, root: F64, tolerance: F64) -> Bool {
+pub spec fn is_near(stop: Bar, root: F64, tolerance: F64) -> Bool {
   0 <= stop <= 400 and (at_gauge(stop) - root).abs() <= tolerance
 }
 
-proof fn miss_locates(request: Fill, corner: Int, pressure: F64) {
+pub proof fn miss_locates(request: Fill, corner: Int, pressure: F64) {
   require request.has_plan(), 0 <= corner < 2, is_covered(pressure)
 
   spec (miss, root) = (request.miss(corner, pressure), request.root(corner))
@@ -61,7 +61,7 @@ proof fn miss_locates(request: Fill, corner: Int, pressure: F64) {
   )
 }
 
-proof fn roots_rise(request: Fill) {
+pub proof fn roots_rise(request: Fill) {
   require request.has_plan()
 
   claim request.root(1) >= request.root(0) - 0.0004

@@ -223,3 +223,35 @@ proof fn gas_adds_up(
     from * from_amount + fractions[0] * a + fractions[1] * b + fractions[2] * c - to * to_amount
   ).abs() <= 1.5e-5
 }
+
+// Whether a share is a whole number of units. A share of zero is exact.
+pub spec fn is_share(share: F64, units: F64, units_in_all: F64) -> Bool {
+  (share == 0.0 and units == 0.0)
+    or (1.0 <= units.abs() <= 8e4
+      and share.abs() <= 2.0
+      and (share * units_in_all - units).abs() <= 1e-14 * units.abs())
+}
+
+pub proof fn standard_shares(supply: Supply, gas: Mix) {
+  require supply.is_standard
+
+  claim is_share(supply.shares(gas)[0], F64(gas.helium), 1000.0)
+  claim is_share(supply.shares(gas)[1], F64(79 * gas.oxygen - 21 * gas.nitrogen), 79_000.0)
+  claim is_share(supply.shares(gas)[2], F64(gas.nitrogen), 790.0)
+
+  extra_oxygen = 79 * gas.oxygen - 21 * gas.nitrogen
+  prove supply.corners == [mix.helium, mix.oxygen, mix.air]
+  prove supply.weights(gas) == [790 * gas.helium, 10 * extra_oxygen, 1000 * gas.nitrogen]
+  ratios_are_shares(gas.helium, extra_oxygen, gas.nitrogen)
+}
+
+proof fn ratios_are_shares(helium: Int, extra_oxygen: Int, nitrogen: Int) {
+  require 0 <= helium <= 1000, -21_000 <= extra_oxygen <= 79_000, 0 <= nitrogen <= 1000
+
+  claim is_share(F64(790 * helium) / 790_000.0, F64(helium), 1000.0) by { cases helium == 0 }
+  claim is_share(F64(10 * extra_oxygen) / 790_000.0, F64(extra_oxygen), 79_000.0) by {
+    cases extra_oxygen == 0, extra_oxygen > 0
+  }
+
+  claim is_share(F64(1000 * nitrogen) / 790_000.0, F64(nitrogen), 790.0) by { cases nitrogen == 0 }
+}
