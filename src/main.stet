@@ -73,7 +73,25 @@ fn chosen_supply(gases: [Mix]) -> Supply? {
   if gases.is_empty() { supply.standard } else { Supply.of(gases) }
 }
 
+spec fn FillOptions.ask_for(self, request: Fill) -> Bool {
+  listed = request.supply.corners[request.supply.spares..]
+  request.current.mix == @mix
+    and request.current.pressure == @pressure
+    and request.target.mix == @target_mix
+    and request.target.pressure == @target_pressure
+    and request.rating == @rating
+    and request.temperature == @temperature
+    and if @add.is_empty() { listed == [mix.helium, mix.oxygen, mix.air] } else { listed == @add }
+}
+
 fn run_fill(options: FillOptions) -> u8 {
+  // The only stops that are ever written out are right ones, for the fill that was asked for.
+  claim before instructions(asked, given) {
+    options.ask_for(asked) and asked.is_answered_by(given) and asked.is_reached_by(given)
+  }
+
+  claim before Console.print(_) { instructions returned _ }
+
   listed = chosen_supply(options.add) else return cli.report(
     cli.invalid("topoff", "--add takes up to three gases, none of them a blend of the others")
   )
@@ -86,7 +104,7 @@ fn run_fill(options: FillOptions) -> u8 {
     supply: listed,
   }
 
-  // A run has only one fill, which takes a thousandth of its time, so it uses the proved code.
+  // A run has only one fill, which takes a thousandth of its time, so it uses the plain code.
   stops = request.plain_stops(options.solver) catch refusal {
     return io.report(1, "topoff: refused: {explain(refusal)}")
   }

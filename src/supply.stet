@@ -33,6 +33,8 @@ fn area(a: Mix, b: Mix, c: Mix) -> Int {
 // Returns none unless there are one to three gases, and none can be made from the others.
 // Otherwise a fill would have many answers.
 pub fn Supply.of(gases: [Mix]) -> Supply? {
+  claim if result is some(listed) { listed.corners[listed.spares..] == gases }
+
   pure_pairs = [(mix.helium, mix.oxygen), (mix.oxygen, mix.nitrogen), (mix.nitrogen, mix.helium)]
   for (first_spare, second_spare) in pure_pairs {
     corners = match gases {

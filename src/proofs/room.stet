@@ -57,6 +57,13 @@ pub proof fn portion_has_its_gases(gases: Gases) {
   claim Portion.of(gases).holds(gases) by { unfold Portion.of(gases).holds(gases) }
 }
 
+// The code and the rules both use Gases.of, so a slip in it would otherwise go unseen.
+pub proof fn fractions_are_parts(gas: Mix) {
+  claim (Gases.of(gas).helium * 1000.0 - F64(gas.helium)).abs() <= 1e-12
+  claim (Gases.of(gas).oxygen * 1000.0 - F64(gas.oxygen)).abs() <= 1e-12
+  claim (Gases.of(gas).nitrogen * 1000.0 - F64(gas.nitrogen)).abs() <= 1e-12
+}
+
 pub proof fn mix_is_whole(gas: Mix) { claim Gases.of(gas).is_whole() }
 
 pub proof fn more_gas_takes_more_room(
