@@ -35,7 +35,7 @@ for a typical fill, on one core of a machine with AVX-512.
 
 | Function | Newton | Bisection | How it works |
 |-|-|-|-|
-| `Fill.plain_stops` | 155 ns | 360 ns | The plain code, which the proof of agreement is about |
+| `Fill.plain_stops` | 155 ns | 360 ns | The plain code |
 | `Fill.stops` | 79 ns | 150 ns | An estimate, with rearranged arithmetic (src/estimate.stet) |
 | `batch.each_outcome` | 14 ns | 20 ns | The same estimate, for 32 fills at a time |
 
@@ -47,6 +47,8 @@ The `fill` command uses the plain code, since a run takes about 0.2 ms, and near
 on starting the process.
 
 - slow/load.stet times 20 million fills, and slow/runs.py times 2,000 runs of `fill`.
+- slow/speed.stet checks that Newton's method is the faster in the first two ways, and slow/speed.sh
+  in the third.
 - slow/compare.stet compares the three ways on 200 million random fills.
 - src/main.counts is a profile that the build uses. After a large change, take it again with
   `stet build --profile -- sh -c 'slow/runs.py tmp/main; tmp/main bench'`.
@@ -60,24 +62,39 @@ means exact under this model, whose own error is much larger than the solvers'.
 
 ## What's proved, and what's tested
 
-Proved of the `fill` command's stops, with floating-point rounding taken into account:
-- On every fill that both solvers answer, their stops are within 0.01 bar of each other.
-- No stop is below the current pressure or the stop before it, and the last is the target pressure.
-- No stop is above the rating, and a fill is refused for its rating exactly when the target is above it.
+The proofs take floating-point rounding into account. They're about the model above, and say nothing
+of how near it is to real gases. src/rules.stet says what a fill has to do, and the lemmas are in
+src/proofs/.
 
-The last two are proved of `Fill.stops` as well, which checks an estimate's order before it uses it.
-It's also proved that a mix is made from three whole parts exactly when none is negative and they
-sum to 1000.
+Proved of all three ways to work out a fill, for every mix, pressure, temperature and list of gases:
+- **The solvers agree.** They accept the same fills, and their stops are within 0.01 bar.
+- **The stops lead to the target.** There are amounts of the listed gases, none of them negative,
+  that bring each of helium, oxygen and nitrogen to within 0.000015 bar of its target amount. Each
+  stop but the last is within 0.008 bar of the pressure once its gas is in, and the last is the
+  target pressure. So a fill that needs bleeding is refused.
+- **A possible fill is accepted,** if it's within the rating. That leaves out a fill that needs less
+  than 0.001 bar of some gas, which rounding may decide, unless neither mix has any of that gas in it.
+- **No stop is below the current pressure** or the stop before it, and none is above the rating.
+- **A fill is refused for its rating** exactly when the target is above it. Otherwise, a target below
+  the current pressure is refused for bleeding. All three ways give the same reason for any refusal.
 
-The plain code checks on every fill, with a panic if it fails, that Z stays within the bounds that
-the proof of agreement needs, and that Newton's method converges. Tests try both on a full cylinder
-of every mix, at -20 and 70 °C.
+Also proved:
+- `Fill.plain_stops` and `Fill.stops` always end, and never panic. Newton's method converges in at
+  most six steps. This rests on bounds on the model's data, which the build checks at each of the 901
+  temperatures, so new data that breaks them won't build.
+- `batch.each_outcome` reports once on each fill, in order. That's proved for `bench`'s use of it.
+- `fill` works out the fill that its options ask for, once they've been read, with the gases in the
+  order given. It prints stops only for a fill that's accepted.
+- A mix is made from three whole parts exactly when none is negative and they sum to 1000.
 
 Only tested:
-- `Fill.stops` and `batch.each_outcome` give the plain code's answers, and so their solvers agree too.
-- Following the stops gives the target mix. A simulated operator who follows them on random fills
-  ends within 0.015 bar of each gas's target amount.
-- A fill that needs bleeding is refused, and a possible one isn't. It's proved only that the plain
-  code plans no negative amount of any gas.
-- The model's accuracy, reading the command line, and printing the stops.
-- Newton's method is the faster, which slow/speed.sh checks on an optimized build.
+- The three ways give exactly the same stops. It's proved only that they're within 0.01 bar.
+- An operator who stops at the rounded pressures ends within 0.015 bar of each gas's target amount.
+  The proof is about each stop alone, and not about how their roundings add up.
+- A refusal blames bleeding or the gases as NOTES.md says, which is compared with a separate model
+  on random fills of one, two and three gases. So is accepting a cylinder that's already at its target.
+- Reading the command line, with its two readers compared on generated lines, and the wording of the
+  printed stops.
+- The model's accuracy.
+- Newton's method is the faster. The gate tests that it takes at most three steps on a grid of
+  gases and pressures. The times themselves need an optimized build, so they're checked in slow/.
