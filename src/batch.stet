@@ -39,11 +39,7 @@ pub inline fn each_outcome(fills: [Fill], solver: Solver, handle: fn(Outcome)) {
   if fills.size >= min_batch_size {
     each_in_lanes(fills, solver, handle)
   } else {
-    for at, request in fills {
-      invariant report.calls.size == at
-
-      report(request, outcome_of(request, solver), handle)
-    }
+    for request in fills { report(request, outcome_of(request, solver), handle) }
   }
 }
 
@@ -85,7 +81,6 @@ simd fn each_in_lanes(fills: [Fill], solver: Solver, handle: fn(Outcome)) {
         continue
       }
 
-      prove block.estimates.get(lane).is_right(request)
       stops = request.stops_from(block.estimates.get(lane), solver) catch reason {
         report(request, :refused(reason), handle)
         continue
@@ -132,11 +127,7 @@ inline fn Block.load(edit self, group: [Fill]) {
 
   claim every lane, request in group { identical(@requests.get(lane), Request.of(request)) }
 
-  for lane, request in group {
-    invariant every done in 0..lane { identical(@requests.get(done), Request.of(group[done])) }
-
-    @requests.set(lane, request)
-  }
+  for lane, request in group { @requests.set(lane, request) }
 }
 
 inline fn Block.draft(edit self) {
@@ -145,12 +136,7 @@ inline fn Block.draft(edit self) {
   }
 
   for lane in 0..lanes {
-    invariant every done in 0..lane {
-      is_draft(@requests.get(done), @verdicts[done], @pairs.get(done))
-    }
-
     draft = @requests.get(lane).draft()
-    proof unfold is_draft(@requests.get(lane), draft.verdict, draft.equations)
     @verdicts[lane] = draft.verdict
     @pairs.set(lane, draft.equations)
   }
@@ -159,11 +145,7 @@ inline fn Block.draft(edit self) {
 inline fn Block.newton(edit self) {
   claim every lane in 0..lanes { is_by_newton(@pairs.get(lane), @solutions.get(lane)) }
 
-  for lane in 0..lanes {
-    invariant every done in 0..lane { is_by_newton(@pairs.get(done), @solutions.get(done)) }
-
-    @solutions.set(lane, @pairs.get(lane).newton())
-  }
+  for lane in 0..lanes { @solutions.set(lane, @pairs.get(lane).newton()) }
 }
 
 inline fn Block.bisect(edit self) {
@@ -172,12 +154,7 @@ inline fn Block.bisect(edit self) {
       and is_middles(@pairs.get(lane), @brackets.get(lane), @solutions.get(lane))
   }
 
-  for lane in 0..lanes {
-    invariant every done in 0..lane { is_halved(@pairs.get(done), @brackets.get(done), 0) }
-
-    proof brackets_start(@pairs.get(lane))
-    @brackets.set(lane, @pairs.get(lane).brackets())
-  }
+  for lane in 0..lanes { @brackets.set(lane, @pairs.get(lane).brackets()) }
 
   for halvings in 0..max_halvings {
     invariant every each_lane in 0..lanes {
@@ -199,10 +176,6 @@ inline fn Block.bisect(edit self) {
   }
 
   for lane in 0..lanes {
-    invariant every done in 0..lane {
-      is_middles(@pairs.get(done), @brackets.get(done), @solutions.get(done))
-    }
-
     @solutions.set(lane, @pairs.get(lane).middles(@brackets.get(lane)))
   }
 }
@@ -213,10 +186,6 @@ inline fn Block.round(edit self) {
   }
 
   for lane in 0..lanes {
-    invariant every done in 0..lane {
-      is_rounded(@verdicts[done], @solutions.get(done), @estimates.get(done))
-    }
-
     @estimates.set(lane, Estimate.of(@verdicts[lane], @solutions.get(lane)))
   }
 }

@@ -115,7 +115,6 @@ fn equation_for(gases: Gases, isotherm: Isotherm, start: Pressure, end: Pressure
   proved require 0.0 <= gases.total() <= 400.0, start <= end
   claim never panics
 
-  proof absolute_rises(start, end)
   amount = gases.total()
   Equation {
     curve: isotherm.curve(gases / amount),
@@ -176,7 +175,6 @@ pub fn Fill.plain_stops(self, solver: Solver) -> [Bar; 3] {
   stops = @plan().stops(solver)
   proof {
     roots_rise(self)
-    prove @is_answered_by(stops) by { unfold @is_answered_by(stops) }
     answer_reaches_target(self, stops)
   }
 
@@ -216,19 +214,12 @@ pub inline fn Fill.stops_from(self, estimated: Estimate, solver: Solver) -> [Bar
 
   claim if estimated.is_right(self) and succeeds { @is_answered_by(result) }
 
-  proof {
-    unfold estimated.is_right(self)
-    unfold @refusal()
-  }
-
   (start, end) = (@current.pressure, @target.pressure)
   if end > @rating { fail Refusal.over_rating }
 
   Estimate { verdict, first, second } = estimated
   if verdict == estimate.accepted and start.units <= first <= second <= end.units {
-    stops = [Bar.units(first), Bar.units(second), end]
-    proof unfold @is_answered_by(stops)
-    return stops
+    return [Bar.units(first), Bar.units(second), end]
   }
 
   if verdict == estimate.needs_bleeding { fail Refusal.needs_bleeding }

@@ -112,7 +112,7 @@ pub inline fn Pair.narrow_brackets(self) -> Brackets {
   claim result.are_narrow()
 
   var brackets = @brackets()
-  spec var fuel = 5_000_000
+  spec var fuel = 5_000_000  // A whole number that bounds the width, to show that the loops end.
   while brackets.width > 8.0 * bracket_tolerance {
     invariant brackets.are_in_range()
     invariant 0 <= fuel <= 5_000_000 and brackets.width <= F64(fuel) * 1e-4

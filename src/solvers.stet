@@ -77,7 +77,7 @@ fn Equation.bisection(self) -> F64 {
   claim (result - @root()).abs() <= 0.001
 
   var low = @low, high = @high
-  spec var fuel = 5_000_000
+  spec var fuel = 5_000_000  // A whole number that bounds the width, to show that the loop ends.
   while high - low > bracket_tolerance {
     invariant @low <= low <= high <= @high
     invariant low - 0.00041 <= @root() <= high + 0.00041

@@ -39,26 +39,10 @@ spec fn widest(halvings: Int) -> F64 {
   F64(1 << (max_halvings - halvings)) * 0.00077 + 1e-6
 }
 
-proof fn brackets_start(pair: Pair) {
-  claim is_halved(pair, pair.brackets(), 0) by { unfold is_halved(pair, pair.brackets(), 0) }
-}
-
 proof fn halving_narrows(pair: Pair, brackets: Brackets, halvings: Int) {
   require 0 <= halvings < max_halvings, is_halved(pair, brackets, halvings)
 
   claim is_halved(pair, pair.halve(brackets), halvings + 1)
-
-  unfold is_halved(pair, brackets, halvings)
-  unfold is_halved(pair, pair.halve(brackets), halvings + 1)
-  if pair.is_in_range() { limit_halves(brackets.width, halvings) }
-}
-
-proof fn limit_halves(width: F64, halvings: Int) {
-  require 0 <= halvings < max_halvings, 0.0 <= width <= 401.0
-
-  claim if width <= widest(halvings) { width * 0.5 + 1e-9 <= widest(halvings + 1) } by {
-    cases halvings
-  }
 }
 
 spec fn Block.has_worked_out(self, lane: Lane, request: Fill, solver: Solver) -> Bool {
@@ -80,16 +64,9 @@ proof fn lane_is_right(block: Block, lane: Lane, request: Fill, solver: Solver) 
     (block.pairs.get(lane), block.brackets.get(lane), block.solutions.get(lane))
   draft = Draft { verdict: block.verdicts[lane], equations: pair }
   estimate.draft_is_right(request)
-  prove draft.is_right(request) by { unfold is_draft(Request.of(request), draft.verdict, pair) }
   estimate.estimates_are_right(request, draft)
   unfold is_rounded(draft.verdict, found, block.estimates.get(lane))
-  if solver is :newton {
-    unfold is_by_newton(pair, found)
-  } else {
-    unfold is_halved(pair, brackets, max_halvings)
-    unfold is_middles(pair, brackets, found)
-    estimate.bisected_is_right(request, draft, brackets)
-  }
+  if solver is :bisection { estimate.bisected_is_right(request, draft, brackets) }
 }
 
 // So the solvers agree on each fill of a list, and its stops lead to its target.
@@ -104,10 +81,7 @@ pub proof fn right_outcomes_agree(request: Fill, newton: Outcome, bisection: Out
       and every corner in 0..3 { -0.01 <= stops[corner] - others[corner] <= 0.01 }
   }
 
-  unfold newton.is_right(request)
-  unfold bisection.is_right(request)
   if newton is :stops(stops) and bisection is :stops(others) {
-    unfold request.is_answered_by(stops)
     fill.answer_reaches_target(request, stops)
     fill.answers_agree(request, stops, others)
   }

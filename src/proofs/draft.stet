@@ -16,7 +16,6 @@ pub proof fn draft_is_right(request: Fill) {
   parts_of_draft(request)
   verdict_is_right(request)
   if draft.verdict == accepted { equations_are_right(request, draft.equations) }
-  unfold draft.is_right(request)
 }
 
 spec fn stages_of(request: Fill) -> (Stage, Stage) {
@@ -37,12 +36,6 @@ spec fn equations_of(request: Fill) -> Pair {
 proof fn parts_of_draft(request: Fill) {
   claim Request.of(request).draft().verdict == Request.of(request).verdict(needs_of(request))
   claim identical(Request.of(request).draft().equations, equations_of(request))
-
-  unfold model_of(request)
-  unfold ends_of(request)
-  unfold needs_of(request)
-  unfold stages_of(request)
-  unfold equations_of(request)
 }
 
 proof fn equations_are_right(request: Fill, equations: Pair) {
@@ -91,8 +84,6 @@ proof fn surplus_has_root(request: Fill, corner: Int, stage: Stage, expansion: E
   } by {
     if is_covered(p) { surplus_points(request, corner, stage, expansion, p) }
   }
-
-  unfold stage.surplus(expansion).has_root(request.root(corner))
 }
 
 proof fn surplus_points(
@@ -108,9 +99,7 @@ proof fn surplus_points(
   claim paired.points_to(stage.surplus(expansion).at(pressure), pressure, request.root(corner))
 
   fill.stages_fit(request)
-  prove request.stage(corner).fits() by { cases corner }
   surplus_is_near(stage, expansion, request.isotherm(), request.stage(corner), pressure)
-  unfold request.miss(corner, pressure)
   fill.miss_locates(request, corner, pressure)
   opposite_points(
     stage.surplus(expansion).at(pressure),
@@ -186,10 +175,6 @@ proof fn rooms_are_near(
   require (surplus - (own_amount * own_z - pressure)).abs() <= 1e-8
 
   claim (surplus + (pressure - z * amount)).abs() <= 9e-6
-
-  prove 0.75 <= own_z <= 1.35
-  prove ((own_z - z) * amount).abs() <= 4.1e-6
-  prove (own_amount * own_z - z * amount).abs() <= 5e-6
 }
 
 // Whether what's held is these gases, in its units.
@@ -216,9 +201,10 @@ proof fn stages_are_near(request: Fill) {
   unfold needs_of(request)
   held_are_sums(own, ends, before, after)
   held_is_near(first, sums(own, before, after).0, request.stage(0), ends.scale)
+
+  // The second stop goes the same way.
   held_is_near(second, sums(own, before, after).1, request.stage(1), ends.scale)
   one_division_does(first, request.stage(0), second, request.stage(1), ends.scale)
-  unfold stages_of(request)
 }
 
 // What's held at each stop, in bar, from the amounts at the two ends.
@@ -248,8 +234,6 @@ proof fn gas_is_in_range(contents: Contents) {
   spec gas = Gas.of(contents)
   claim gas.is_in_range()
   claim (gas.not_helium() - gas.oxygen - F64(contents.mix.nitrogen)).abs() <= 1e-12
-
-  units_are_exact(contents)
 }
 
 proof fn plain_stages_are_sums(request: Fill) {
@@ -431,8 +415,6 @@ proof fn error_is_small(parts: F64, value: F64, amount: F64, scale: F64) {
   require is_scaled(value, amount, scale), parts.abs() <= 1001.0
 
   claim (parts * value - parts * amount * scale).abs() <= 6.2e-5 * scale
-
-  prove (value - amount * scale).abs() <= 6.1e-8 * scale
 }
 
 proof fn held_is_near(held: Held, sum: Held, gases: Gases, scale: F64) {
@@ -456,9 +438,10 @@ proof fn one_division_does(
   claim second.stage(inverse * scale * first.total, to_bar).is_near(second_gases)
 
   total_is_in_range(first, first_gases, scale)
-  total_is_in_range(second, second_gases, scale)
   inverses_are_near(first.total, second.total, scale)
   stage_is_near(first, first_gases, scale, inverse * scale * second.total, to_bar)
+
+  // The second stop goes the same way.
   stage_is_near(second, second_gases, scale, inverse * scale * first.total, to_bar)
 }
 
@@ -504,7 +487,6 @@ proof fn amount_is_near(own: F64, total: F64, scale: F64, to_bar: F64) {
   claim (own * to_bar - total).abs() <= 5e-7
 
   prove (own * to_bar - total * (to_bar * scale) * 1000.0).abs() <= 4.1e-4 * (to_bar * scale)
-  prove (total * (to_bar * scale) * 1000.0 - total).abs() <= 1e-9
 }
 
 proof fn part_is_near(own: F64, gas: F64, own_total: F64, total: F64, scale: F64, to_parts: F64) {

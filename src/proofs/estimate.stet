@@ -24,8 +24,6 @@ pub proof fn estimates_are_right(request: Fill, draft: Draft) {
 
   claim Estimate.of(draft.verdict, draft.equations.newton()).is_right(request)
 
-  unfold draft.is_right(request)
-  unfold Estimate { verdict: draft.verdict, first: 0, second: 0 }.is_right(request)
   if draft.verdict == accepted {
     paired.newton_is_near(draft.equations, request.root(0), request.root(1))
   }
@@ -38,7 +36,6 @@ pub proof fn bisected_is_right(request: Fill, draft: Draft, brackets: Brackets) 
 
   claim Estimate.of(draft.verdict, draft.equations.middles(brackets)).is_right(request)
 
-  unfold draft.is_right(request)
   if draft.verdict == accepted {
     paired.middles_are_near(draft.equations, brackets, request.root(0), request.root(1))
   }
@@ -53,16 +50,11 @@ proof fn rounded_is_right(request: Fill, draft: Draft, found: Solution) {
   claim Estimate.of(draft.verdict, found).is_right(request)
 
   estimated = Estimate.of(draft.verdict, found)
-  prove estimated.verdict == draft.verdict or estimated.verdict == too_close
   if estimated.verdict == accepted {
     fill.roots_rise(request)
     root_is_in_range(request, 0)
-    root_is_in_range(request, 1)
-    prove found.clearance > 0.0
     stops_are_near(found, request.root(0), request.root(1))
   }
-
-  unfold estimated.is_right(request)
 }
 
 proof fn root_is_in_range(request: Fill, corner: Int) {

@@ -46,7 +46,7 @@ proof fn rounds_within(hundredths: Int, pressure: F64, start: Pressure, end: Pre
 
 proof fn absolute_rises(start: Pressure, end: Pressure) {
   claim 1.01 <= absolute(start) <= 401.1 and 1.01 <= absolute(end) <= 401.1
-  claim if start <= end { absolute(start) <= absolute(end) } by { cases start == end }
+  claim if start <= end { absolute(start) <= absolute(end) }
   claim if start < end { absolute(end) - absolute(start) >= 0.009 }
 }
 
@@ -54,8 +54,6 @@ proof fn stop_is_in_range(pressure: F64, start: Pressure, end: Pressure) {
   require absolute(start) - solvers.rounding <= pressure <= absolute(end) + solvers.rounding
 
   claim 1.0 <= pressure <= 402.0
-
-  absolute_rises(start, end)
 }
 
 proof fn rounds_near(stop: Bar, pressure: F64, root: F64) {

@@ -62,16 +62,9 @@ proof fn weights_are_linear(supply: Supply, corner: Int, gas: Mix) {
   require 0 <= corner < 3
 
   claim supply.weight(corner, mix.helium) * gas.helium
-        + supply.weight(corner, mix.oxygen) * gas.oxygen
-        + supply.weight(corner, mix.nitrogen) * gas.nitrogen
-      == supply.weight(corner, gas) * 1000 by {
-    cases corner
-  }
-
-  unfold supply.weight(corner, mix.helium)
-  unfold supply.weight(corner, mix.oxygen)
-  unfold supply.weight(corner, mix.nitrogen)
-  unfold supply.weight(corner, gas)
+      + supply.weight(corner, mix.oxygen) * gas.oxygen
+      + supply.weight(corner, mix.nitrogen) * gas.nitrogen
+    == supply.weight(corner, gas) * 1000
 }
 
 proof fn normal_measures(supply: Supply, corner: Int, gas: Mix) {
@@ -102,7 +95,7 @@ proof fn scales_to_fractions(normal: Gases, parts: Gases, weight: F64) {
       - weight * 1000.0
   ).abs() <= 6e-6
 
-  claim measures(normal, parts * 0.001, weight) by { unfold dot(normal, parts * 0.001) }
+  claim measures(normal, parts * 0.001, weight)
 }
 
 proof fn weights_of_corners(supply: Supply, corner: Int, from: Mix) {
@@ -110,23 +103,13 @@ proof fn weights_of_corners(supply: Supply, corner: Int, from: Mix) {
 
   claim every other in 0..3 {
     supply.weight(corner, supply.corners[other]) == if other == corner { supply.whole() } else { 0 }
-  } by {
-    cases corner, other
   }
 
   claim supply.does_without(corner, from) == (supply.weight(corner, from) == 0)
   claim identical(
     supply.shares(from)[corner],
     F64(supply.weight(corner, from)) / F64(supply.whole()),
-  ) by {
-    cases corner
-  }
-
-  unfold supply.whole()
-  unfold supply.weight(corner, from)
-  unfold supply.weight(corner, supply.corners[0])
-  unfold supply.weight(corner, supply.corners[1])
-  unfold supply.weight(corner, supply.corners[2])
+  )
 }
 
 pub proof fn differences_are_the_only_way(
@@ -172,12 +155,6 @@ pub proof fn differences_are_the_only_way(
   )
   one_corner_counts(own, added, corner, F64(supply.whole()), have, from_amount, want, to_amount)
   difference_is_near(F64(supply.whole()), added[corner], have, from_amount, want, to_amount)
-  prove identical(
-    difference,
-    want / F64(supply.whole()) * to_amount - have / F64(supply.whole()) * from_amount,
-  ) by {
-    cases corner
-  }
 }
 
 // The five are the first mix, the three corners, and the mix that they add up to.
@@ -216,15 +193,8 @@ proof fn weights_balance(normal: Gases, mixes: [Gases; 5], weights: [F64; 5], am
     dot(normal, mixes[3]),
     dot(normal, mixes[4]),
   ]
-  dot_is_small(normal, sum - mixes[4] * amounts[4])
   dot_distributes(normal, mixes, amounts)
   balances_are_near(dots, weights, amounts)
-}
-
-proof fn dot_is_small(normal: Gases, gases: Gases) {
-  require is_under(normal, 1e6), is_under(gases, 1e-10)
-
-  claim dot(normal, gases).abs() <= 3.1e-4 by { unfold dot(normal, gases) }
 }
 
 proof fn dot_distributes(normal: Gases, mixes: [Gases; 5], amounts: [F64; 5]) {
@@ -247,14 +217,6 @@ proof fn dot_distributes(normal: Gases, mixes: [Gases; 5], amounts: [F64; 5]) {
     dot(normal, mixes[4]),
   ]
   claim (dot(normal, rest) - balance(dots, amounts)).abs() <= 8e-5
-
-  unfold dot(normal, rest)
-  unfold balance(dots, amounts)
-  unfold dot(normal, mixes[0])
-  unfold dot(normal, mixes[1])
-  unfold dot(normal, mixes[2])
-  unfold dot(normal, mixes[3])
-  unfold dot(normal, mixes[4])
 }
 
 proof fn balances_are_near(dots: [F64; 5], weights: [F64; 5], amounts: [F64; 5]) {
@@ -315,6 +277,4 @@ proof fn difference_is_near(
   spec difference = want / whole * to_amount - have / whole * from_amount
   claim if added >= 0.001 { difference >= 0.0 }
   claim if have == 0.0 and want == 0.0 { difference == 0.0 }
-
-  prove (difference - added).abs() <= 8e-4 by { cases whole > 0.0 }
 }

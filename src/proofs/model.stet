@@ -8,7 +8,7 @@ spec fn Curve.bend(self, pressure: F64) -> F64 { @derivative().derivative().z(pr
 pub proof fn smooth_at(curve: Curve, pressure: F64) {
   require curve.is_smooth(), is_covered(pressure)
 
-  claim curve.is_under(4.0) and curve.is_smooth_at(pressure) by { unfold curve.is_smooth() }
+  claim curve.is_under(4.0) and curve.is_smooth_at(pressure)
 }
 
 pub proof fn z_changes_slowly(curve: Curve, low: F64, high: F64) {
@@ -60,7 +60,6 @@ pub proof fn z_is_steady(curve: Curve, a: F64, b: F64) {
 
   claim 0.76 <= curve.z(b) <= 1.34 and (curve.z(a) - curve.z(b)).abs() <= 3e-12
 
-  smooth_at(curve, b)
   (u, v) = (scaled(a), scaled(b))
   chord = curve.c1
     + curve.c2 * (u + v)

@@ -34,7 +34,7 @@ pub spec fn Solution.is_near(self, first: F64, second: F64) -> Bool {
 proof fn surplus_points(surplus: Surplus, root: F64, pressure: F64) {
   require surplus.has_root(root), is_covered(pressure)
 
-  claim points_to(surplus.at(pressure), pressure, root) by { unfold surplus.has_root(root) }
+  claim points_to(surplus.at(pressure), pressure, root)
 }
 
 pub proof fn newton_is_near(pair: Pair, first: F64, second: F64) {
@@ -102,6 +102,7 @@ proof fn middle_is_near(pair: Pair, surplus: Surplus, low: F64, width: F64, root
   claim clearance.abs() <= 1000.0
   claim if clearance > 0.0 { (width.mul_add(0.5, low) - root).abs() <= 0.0014 }
 
+  // The surplus's signs at the two ends put the answer between them.
   surplus_points(surplus, root, low)
   surplus_points(surplus, root, low + width)
   ends_surround_root(

@@ -70,10 +70,7 @@ proof fn added_is_the_difference(request: Fill) {
     ),
   )
 
-  unfold request.isotherm()
   unfold request.added()
-  portion_fills_cylinder(request.current, request.isotherm())
-  portion_fills_cylinder(request.target, request.isotherm())
 }
 
 proof fn stages_rise(request: Fill) {
@@ -87,10 +84,6 @@ proof fn stages_rise(request: Fill) {
   (current, target, listed) = (request.current, request.target, request.supply)
   portion_fills_cylinder(current, request.isotherm())
   portion_fills_cylinder(target, request.isotherm())
-  unfold request.added()
-  unfold request.stage(0)
-  unfold request.stage(1)
-  unfold request.stage(2)
   supply.differences_add_up(
     listed,
     current.mix,
@@ -185,7 +178,6 @@ proof fn stages_are_solvable(request: Fill) {
   claim is_solvable(request.stage(1), request.isotherm(), start, end)
 
   stages_rise(request)
-  unfold are_rising(request.before(), request.stage(0), request.stage(1), request.after())
   stage_is_solvable(
     request.isotherm(),
     request.before(),
@@ -296,9 +288,6 @@ proof fn miss_is_room(
     equation_for(gases, isotherm, start, end).miss(pressure),
     pressure - isotherm.room(Portion.of(gases), pressure),
   )
-
-  unfold equation_for(gases, isotherm, start, end).miss(pressure)
-  unfold isotherm.room(Portion.of(gases), pressure)
 }
 
 // What the estimate's proof needs to know of the plain code's values.
@@ -318,7 +307,6 @@ pub proof fn ends_are_known(request: Fill) {
       .amount_at(absolute(request.target.pressure)),
   })
 
-  unfold request.isotherm()
   model.isotherm_is_smooth(request.temperature)
   portion_fills_cylinder(request.current, isotherm)
   portion_fills_cylinder(request.target, isotherm)
@@ -330,5 +318,4 @@ pub proof fn stages_fit(request: Fill) {
   claim request.stage(0).fits() and request.stage(1).fits()
 
   stages_rise(request)
-  unfold are_rising(request.before(), request.stage(0), request.stage(1), request.after())
 }

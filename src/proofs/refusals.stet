@@ -7,17 +7,11 @@ pub proof fn possible_fill_is_accepted(request: Fill, added: [F64; 3], solver: S
   claim request.refusal() is none
   claim request.plain_stops(solver)[2] == request.target.pressure
 
-  prove request.may_add(0, added[0])
-    and request.may_add(1, added[1])
-    and request.may_add(2, added[2])
-
   stages_are_the_rules(request, added)
   amount_is_found(request, added, 0)
   amount_is_found(request, added, 1)
   amount_is_found(request, added, 2)
-  prove request.supply.can_add(request.added())
   adding_raises_pressure(request)
-  unfold request.refusal()
 }
 
 proof fn amount_is_found(request: Fill, added: [F64; 3], corner: Int) {
@@ -31,7 +25,6 @@ proof fn amount_is_found(request: Fill, added: [F64; 3], corner: Int) {
 
   portion_fills_cylinder(request.current, request.isotherm())
   portion_fills_cylinder(request.target, request.isotherm())
-  unfold request.added()
   supply.differences_are_the_only_way(
     request.supply,
     request.current.mix,

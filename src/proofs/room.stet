@@ -47,14 +47,14 @@ pub spec fn Portion.holds(self, gases: Gases) -> Bool {
 pub proof fn portion_holds_itself(portion: Portion) {
   require portion.fits()
 
-  claim portion.holds(portion.gases()) by { unfold portion.holds(portion.gases()) }
+  claim portion.holds(portion.gases())
 }
 
 pub proof fn portion_has_its_gases(gases: Gases) {
   require gases.fits()
 
   claim Portion.of(gases).fits()
-  claim Portion.of(gases).holds(gases) by { unfold Portion.of(gases).holds(gases) }
+  claim Portion.of(gases).holds(gases)
 }
 
 // The code and the rules both use Gases.of, so a slip in it would otherwise go unseen.
@@ -184,8 +184,6 @@ proof fn room_by_isobar(isotherm: Isotherm, portion: Portion, pressure: F64) {
   claim 0.0 <= isotherm.room(portion, pressure) <= 600.0
   claim (isotherm.room(portion, pressure) - isotherm.isobar(pressure).room(portion)).abs() <= 1e-8
 
-  unfold isotherm.room(portion, pressure)
-  unfold isotherm.isobar(pressure).room(portion)
   curve_is_smooth(isotherm, portion.fractions)
   smooth_at(isotherm.curve(portion.fractions), pressure)
   z_mixes(isotherm, portion.fractions, pressure)
@@ -255,10 +253,6 @@ proof fn rates_are_positive(isobar: Isobar, from: Gases, helium: F64) {
   require isobar.is_bounded(), from.is_whole(), 0.0 <= helium <= 1.01
 
   claim isobar.rates(from, helium).are_rates()
-
-  prove -0.003 <= isobar.excess(from) <= 0.127
-
-  unfold isobar.rates(from, helium)
 }
 
 proof fn sum_of_gains(rates: Gases, gains: Gases, shortfall: F64) {
@@ -267,8 +261,6 @@ proof fn sum_of_gains(rates: Gases, gains: Gases, shortfall: F64) {
   require -shortfall - 1e-12 <= gains.nitrogen <= 500.0
 
   claim -5.7 * shortfall - 1e-9 <= rates.dot(gains) <= 1e4
-
-  unfold rates.dot(gains)
 }
 
 pub proof fn amount_fills_cylinder(isotherm: Isotherm, fractions: Gases, pressure: F64) {
@@ -278,7 +270,6 @@ pub proof fn amount_fills_cylinder(isotherm: Isotherm, fractions: Gases, pressur
   claim 0.7 <= portion.amount <= 399.0
   claim (isotherm.room(portion, pressure) - pressure).abs() <= 1e-9
 
-  unfold isotherm.room(portion, pressure)
   curve_is_smooth(isotherm, fractions)
   amount_is_bounded(isotherm.curve(fractions), pressure)
 }

@@ -155,7 +155,6 @@ proof fn values_are_the_terms(model: Expansion, isotherm: Isotherm, pressure: F6
   claim model.is_small() and are_within(model.values(pressure), -25.0, 25.0)
   claim are_near(model.values(pressure), isotherm.term_values(pressure), 4e-12)
 
-  unfold model.matches(isotherm)
   (own, terms) = (model.in_fractions(), isotherm.terms())
   term_matches(own.nitrogen, terms[0], pressure)
   term_matches(own.per_helium, terms[1], pressure)
@@ -239,9 +238,6 @@ proof fn quadratics_are_near(a: [F64; 5], b: [F64; 5], helium: F64, oxygen: F64)
 
   claim quadratic(a, helium, oxygen).abs() <= 200.0
   claim (quadratic(a, helium, oxygen) - quadratic(b, helium, oxygen)).abs() <= 4.5e-11
-
-  unfold quadratic(a, helium, oxygen)
-  unfold quadratic(b, helium, oxygen)
 }
 
 proof fn quadratic_is_steady(terms: [F64; 5], h: F64, o: F64, helium: F64, oxygen: F64, gap: F64) {
@@ -255,27 +251,6 @@ proof fn quadratic_is_steady(terms: [F64; 5], h: F64, o: F64, helium: F64, oxyge
 
   claim quadratic(terms, h, o).abs() <= 200.0 and quadratic(terms, helium, oxygen).abs() <= 200.0
   claim (quadratic(terms, h, o) - quadratic(terms, helium, oxygen)).abs() <= 3.9 * gap + 1e-12
-
-  unfold quadratic(terms, h, o)
-  unfold quadratic(terms, helium, oxygen)
-  by_helium = terms[1] + terms[3] * (h + helium) + terms[4] * o
-  by_oxygen = terms[2] + terms[4] * helium
-  prove (
-    quadratic(terms, h, o)
-      - quadratic(terms, helium, oxygen)
-      - (by_helium * (h - helium) + by_oxygen * (o - oxygen))
-  ).abs() <= 1e-13
-  steps_are_small(by_helium, h - helium, by_oxygen, o - oxygen, gap)
-}
-
-proof fn steps_are_small(by_helium: F64, helium: F64, by_oxygen: F64, oxygen: F64, gap: F64) {
-  require by_helium.abs() <= 2.72,
-    by_oxygen.abs() <= 1.15,
-    0.0 <= gap <= 1e-5,
-    helium.abs() <= gap,
-    oxygen.abs() <= gap
-
-  claim (by_helium * helium + by_oxygen * oxygen).abs() <= 3.88 * gap + 1e-13
 }
 
 proof fn isobar_is_a_quadratic(isobar: Isobar, fractions: Gases) {
@@ -284,8 +259,6 @@ proof fn isobar_is_a_quadratic(isobar: Isobar, fractions: Gases) {
   claim isobar.z(fractions).abs() <= 10.0
   claim (quadratic(isobar.terms(), fractions.helium, fractions.oxygen) - isobar.z(fractions)).abs()
     <= 1e-12
-
-  unfold quadratic(isobar.terms(), fractions.helium, fractions.oxygen)
 }
 
 pub proof fn series_is_near_curve(

@@ -109,11 +109,6 @@ fn survey_one(tenths: Int) {
   }
 
   if not model.passes_survey(isotherm) { panic("the series isn't the same model as the curves") }
-  proof {
-    unfold has_passed(tenths)
-    unfold isotherm.is_smooth()
-    unfold model.matches(isotherm)
-  }
 }
 
 fn Survey.take_all() -> Survey {
@@ -135,8 +130,6 @@ pub proof fn isotherm_is_smooth(temperature: Temperature) {
 
   prove survey.from <= temperature.units < survey.to
   prove has_passed(temperature.units)
-
-  unfold has_passed(temperature.units)
 }
 
 pub proof fn curve_is_smooth(isotherm: Isotherm, fractions: Gases) {

@@ -53,9 +53,6 @@ proof fn gap_remains(amount: F64, low: F64, high: F64, z_low: F64, z_high: F64) 
 
   claim (high - z_high * amount) - (low - z_low * amount) >= 0.37 * (high - low) - 1e-7
   claim (high - z_high * amount) - (low - z_low * amount) <= 1.57 * (high - low) + 1e-7
-
-  prove (z_high - z_low) * amount <= 0.625 * (high - low) + 5e-8
-  prove (z_high - z_low) * amount >= -0.565 * (high - low) - 5e-8
 }
 
 // The residual tells on which side of the answer a pressure is, unless it's very near.
@@ -70,9 +67,19 @@ pub proof fn residual_locates(equation: Equation, pressure: F64) {
   root = equation.root()
   if pressure <= root {
     residual_rises(equation, pressure, root)
+    small_rise_is_short(pressure, root, equation.miss(pressure), equation.miss(root))
   } else {
     residual_rises(equation, root, pressure)
+    small_rise_is_short(root, pressure, equation.miss(root), equation.miss(pressure))
   }
+}
+
+proof fn small_rise_is_short(low: F64, high: F64, at_low: F64, at_high: F64) {
+  require is_covered(low), is_covered(high), at_low.abs() <= 600.0, at_high.abs() <= 600.0
+  require at_high - at_low >= 0.37 * (high - low) - 1e-7
+
+  claim if at_low >= -0.00011 and at_high.abs() <= 3e-7 { low >= high - 0.0004 }
+  claim if at_high <= 0.00011 and at_low.abs() <= 3e-7 { high <= low + 0.0004 }
 }
 
 // The pressure in the bracket that's nearest to the answer.
@@ -131,7 +138,6 @@ proof fn first_guess_is_near(equation: Equation) {
 
   root = equation.root()
   model.smooth_at(equation.curve, root)
-  unfold equation.miss(root)
   ideal_is_near(equation.amount, equation.curve.z(root), root)
   clamping_helps(equation.amount, equation.low, equation.high, root, 103.0)
 }
@@ -141,8 +147,6 @@ proof fn ideal_is_near(amount: F64, z: F64, root: F64) {
   require (root - z * amount).abs() <= 3e-7
 
   claim (amount - root).abs() <= 102.5
-
-  prove 0.76 * amount - 1e-4 <= root <= 1.34 * amount + 1e-4
 }
 
 // Each step squares the error.
@@ -156,9 +160,7 @@ proof fn next_guess_is_nearer(equation: Equation, guess: F64, steps: Int) {
   root = equation.root()
   (residual, slope) = equation.residual_and_slope(guess)
   tangent_is_near(equation, guess, root)
-  unfold equation.best_guess()
   step_is_nearer(guess, equation.best_guess(), root, residual, slope, steps)
-  prove 0.0 <= newton_error(steps + 1) <= 103.0
   clamping_helps(
     guess - residual / slope,
     equation.low,
@@ -235,8 +237,6 @@ proof fn tangent_of_numbers(
 
   off_tangent = z_root - z - (root - guess) * z_slope
   amount_scales(amount, off_tangent, root - guess)
-  prove (off_tangent * amount).abs() <= 0.002486 * (guess - root) * (guess - root) + 1e-7
-  prove (residual - slope * (guess - root) - off_tangent * amount).abs() <= 3.5e-7
 }
 
 proof fn amount_scales(amount: F64, off_tangent: F64, gap: F64) {

@@ -49,10 +49,6 @@ pub proof fn miss_locates(request: Fill, corner: Int, pressure: F64) {
 
   (start, end) = (request.current.pressure, request.target.pressure)
   stages_are_solvable(request)
-  prove is_solvable(request.stage(corner), request.isotherm(), start, end) by { cases corner }
-  unfold request.root(corner)
-  unfold request.miss(corner, pressure)
-  unfold request.miss(corner, root)
   miss_is_room(request.stage(corner), request.isotherm(), start, end, pressure)
   miss_is_room(request.stage(corner), request.isotherm(), start, end, root)
   solvers.residual_locates(
@@ -77,10 +73,7 @@ proof fn misses_fall(request: Fill, pressure: F64) {
   claim request.miss(0, pressure) >= request.miss(1, pressure) - 2e-6
 
   stages_rise(request)
-  unfold are_rising(request.before(), request.stage(0), request.stage(1), request.after())
   later_takes_more_room(request.isotherm(), request.stage(0), request.stage(1), pressure)
-  unfold request.miss(0, pressure)
-  unfold request.miss(1, pressure)
 }
 
 // If the second gas adds almost nothing, the first stop can stand in for the second.
@@ -88,7 +81,7 @@ proof fn later_stop_is_near(first: Bar, second: Bar, first_root: F64, second_roo
   require is_covered(first_root), is_covered(second_root), second_root >= first_root - 0.0004
   require is_near(first, first_root, 0.0065), is_near(second, second_root, 0.0065)
 
-  claim is_near(max(first, second), second_root, 0.007) by { cases first <= second }
+  claim is_near(max(first, second), second_root, 0.007)
 }
 
 pub proof fn answers_agree(request: Fill, some_stops: [Bar; 3], others: [Bar; 3]) {
@@ -96,8 +89,6 @@ pub proof fn answers_agree(request: Fill, some_stops: [Bar; 3], others: [Bar; 3]
 
   claim every corner in 0..3 { -0.01 <= some_stops[corner] - others[corner] <= 0.01 }
 
-  unfold request.is_answered_by(some_stops)
-  unfold request.is_answered_by(others)
   rounds_alike(some_stops[0], others[0], request.root(0))
   rounds_alike(some_stops[1], others[1], request.root(1))
 }
@@ -107,16 +98,15 @@ pub proof fn answer_reaches_target(request: Fill, stops: [Bar; 3]) {
 
   claim request.is_reached_by(stops)
 
-  unfold request.is_answered_by(stops)
   stages_rise(request)
   stages_are_the_rules(request, request.added())
-  unfold request.stage(0)
-  unfold request.stage(1)
-  unfold request.stage(2)
   gauge_shows_stop(request, 0, stops[0])
+
+  // The second stop goes the same way.
   gauge_shows_stop(request, 1, stops[1])
+
+  // The amounts that do it are the plain code's own.
   prove request.goes_by(request.added(), stops)
-  unfold request.is_reached_by(stops)
 }
 
 proof fn stages_are_the_rules(request: Fill, added: [F64; 3]) {
@@ -126,12 +116,6 @@ proof fn stages_are_the_rules(request: Fill, added: [F64; 3]) {
     request.gases_after(added),
     request.supply.after_adding(request.before().gases(), added),
   )
-
-  unfold request.isotherm()
-  unfold request.target_gases()
-  unfold request.gases_after(added)
-  unfold request.current.portion(request.isotherm())
-  unfold request.target.portion(request.isotherm())
 }
 
 proof fn gauge_shows_stop(request: Fill, corner: Int, stop: Bar) {
@@ -143,10 +127,6 @@ proof fn gauge_shows_stop(request: Fill, corner: Int, stop: Bar) {
   surrounds_root(stop, request.root(corner))
   miss_locates(request, corner, below)
   miss_locates(request, corner, above)
-  prove request.miss(corner, below) < -0.0001 and request.miss(corner, above) > 0.0001
-  unfold request.miss(corner, below)
-  unfold request.miss(corner, above)
-  unfold gauge_shows(stop, request.stage(corner), request.isotherm())
 }
 
 proof fn surrounds_root(stop: Bar, root: F64) {

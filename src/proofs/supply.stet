@@ -87,7 +87,7 @@ proof fn product_converts(weight: Int, parts: Int) {
 proof fn divisor_converts(whole: Int) {
   require whole != 0, whole.abs() <= 1_000_000
 
-  claim 1.0 <= F64(whole).abs() <= 1e6 by { cases whole > 0 }
+  claim 1.0 <= F64(whole).abs() <= 1e6
 }
 
 proof fn sum_converts(a: Int, b: Int, c: Int, sum: Int) {
@@ -136,7 +136,6 @@ pub proof fn shares_make_mix(supply: Supply, wanted: Mix) {
   area_is_bounded(a, wanted, c)
   area_is_bounded(a, b, wanted)
   area_is_bounded(a, b, c)
-  prove weights[0] + weights[1] + weights[2] == area(a, b, c)
   shares_make_gas(weights, [a.helium, b.helium, c.helium], wanted.helium)
   shares_make_gas(weights, [a.oxygen, b.oxygen, c.oxygen], wanted.oxygen)
   shares_make_gas(weights, [a.nitrogen, b.nitrogen, c.nitrogen], wanted.nitrogen)
@@ -240,7 +239,6 @@ pub proof fn standard_shares(supply: Supply, gas: Mix) {
   claim is_share(supply.shares(gas)[2], F64(gas.nitrogen), 790.0)
 
   extra_oxygen = 79 * gas.oxygen - 21 * gas.nitrogen
-  prove supply.corners == [mix.helium, mix.oxygen, mix.air]
   prove supply.weights(gas) == [790 * gas.helium, 10 * extra_oxygen, 1000 * gas.nitrogen]
   ratios_are_shares(gas.helium, extra_oxygen, gas.nitrogen)
 }

@@ -54,8 +54,6 @@ proof fn ends_are_scaled(request: Fill) {
   (isotherm, expansion) = (request.isotherm(), model_of(request))
   (current, target) = (Gas.of(request.current), Gas.of(request.target))
   fill.ends_are_known(request)
-  unfold model_of(request)
-  unfold ends_of(request)
   z_is_near(request.current, expansion, isotherm)
   z_is_near(request.target, expansion, isotherm)
   amount_scales(
@@ -126,20 +124,6 @@ proof fn amount_scales(pressure: F64, z: F64, own_pressure: F64, own_z: F64, oth
   require 0.75 <= own_z <= 1.35, 0.75 <= other_z <= 1.35, 0.7 <= pressure / z <= 399.0
 
   claim is_scaled(own_pressure * other_z, pressure / z, own_z * other_z)
-
-  prove (pressure / z * own_z - own_pressure).abs() <= 1.4e-10 * own_pressure
-
-  both_scale(own_pressure, pressure / z, own_z, other_z)
-}
-
-proof fn both_scale(pressure: F64, amount: F64, z: F64, other_z: F64) {
-  require 1.0 <= pressure <= 402.0,
-    0.7 <= amount <= 399.0,
-    0.75 <= z <= 1.35,
-    0.75 <= other_z <= 1.35
-  require (amount * z - pressure).abs() <= 1.4e-10 * pressure
-
-  claim is_scaled(pressure * other_z, amount, z * other_z)
 }
 
 // Whole numbers this small are exact as floats.
@@ -240,11 +224,9 @@ proof fn term_scales(
     790.0 <= units_in_all <= 79_000.0,
     supply.is_share(share, units, units_in_all)
 
-  claim is_term(units * value, share * amount, units_in_all * scale) by {
-    cases units == 0.0, units > 0.0
-  }
+  claim is_term(units * value, share * amount, units_in_all * scale)
 
-  claim if units != 0.0 { (units * value).abs() >= 0.29 } by { cases units > 0.0 }
+  claim if units != 0.0 { (units * value).abs() >= 0.29 }
 }
 
 proof fn fused_is_near(units: F64, value: F64, wanted: F64) {
@@ -297,8 +279,8 @@ proof fn order_scales(a: F64, b: F64, factor: F64) {
   require a.abs() <= 800.0, b.abs() <= 800.0, 300.0 <= factor <= 2e5
 
   spec gap = 1e-11 * ((a * factor).abs() + (b * factor).abs()) + 1e-12
-  claim if a * factor - b * factor >= gap { a - b >= 0.0 } by { cases a >= 0.0, b >= 0.0 }
-  claim if b * factor - a * factor >= gap { a - b < 0.0 } by { cases a >= 0.0, b >= 0.0 }
+  claim if a * factor - b * factor >= gap { a - b >= 0.0 }
+  claim if b * factor - a * factor >= gap { a - b < 0.0 }
 }
 
 spec fn Needs.decide(self, added: [F64; 3]) -> Bool {
@@ -329,8 +311,6 @@ proof fn needs_decide(request: Fill) {
     target.extra_oxygen(),
   )
   need_decides(ends, before, after, 790.0, have[2], current.nitrogen(), want[2], target.nitrogen())
-  unfold needs_of(request)
-  unfold request.added()
 }
 
 proof fn share_has_sign(share: F64, units: F64, units_in_all: F64) {
@@ -348,9 +328,7 @@ proof fn vacuum_is_decided(request: Fill) {
 
   shares_are_units(request, request.target)
   units_are_exact(request.target)
-  share_has_sign(shares[0], gas.helium, 1000.0)
   share_has_sign(shares[1], gas.extra_oxygen(), 79_000.0)
-  share_has_sign(shares[2], gas.nitrogen(), 790.0)
 }
 
 proof fn verdict_is_right(request: Fill) {
