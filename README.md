@@ -73,7 +73,8 @@ Proved of all three ways to work out a fill, for every mix, pressure, temperatur
   stop but the last is within 0.008 bar of the pressure once its gas is in, and the last is the
   target pressure. So a fill that needs bleeding is refused.
 - **A possible fill is accepted,** if it's within the rating. That leaves out a fill that needs less
-  than 0.001 bar of some gas, which rounding may decide, unless neither mix has any of that gas in it.
+  than 0.001 bar of some gas, which rounding may decide, unless both mixes do without that gas.
+  With one or two gases, it's only about mixes that both do without any other.
 - **No stop is below the current pressure** or the stop before it, and none is above the rating.
 - **A fill is refused for its rating** exactly when the target is above it. Otherwise, a target below
   the current pressure is refused for bleeding. All three ways give the same reason for any refusal.
@@ -82,7 +83,8 @@ Also proved:
 - `Fill.plain_stops` and `Fill.stops` always end, and never panic. Newton's method converges in at
   most six steps. This rests on bounds on the model's data, which the build checks at each of the 901
   temperatures, so new data that breaks them won't build.
-- `batch.each_outcome` reports once on each fill, in order. That's proved for `bench`'s use of it.
+- `batch.each_outcome` reports once on each fill, in order. That's proved for `bench`'s use of it,
+  up to the one-line helper that calls the caller back.
 - `fill` works out the fill that its options ask for, once they've been read, with the gases in the
   order given. It prints stops only for a fill that's accepted.
 - A mix is made from three whole parts exactly when none is negative and they sum to 1000.

@@ -56,7 +56,7 @@ pub spec fn Fill.is_possible_by(self, added: [F64; 3]) -> Bool {
 }
 
 // This leaves out a fill that needs less than 0.001 bar of a gas, which rounding may decide, unless
-// neither mix has any of that gas in it.
+// both mixes do without that gas.
 spec fn Fill.may_add(self, corner: Int, amount: F64) -> Bool {
   require 0 <= corner < 3
 
