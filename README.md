@@ -94,7 +94,8 @@ Only tested:
 - An operator who stops at the rounded pressures ends within 0.015 bar of each gas's target amount.
   The proof is about each stop alone, and not about how their roundings add up.
 - A refusal blames bleeding or the gases as NOTES.md says, which is compared with a separate model
-  on random fills of one, two and three gases. So is accepting a cylinder that's already at its target.
+  on random fills of one, two and three gases. So is accepting a cylinder that's already at its
+  target.
 - Reading the command line, with its two readers compared on generated lines, and the wording of the
   printed stops.
 - The model's accuracy.
