@@ -131,6 +131,22 @@ test "a wrong option is rejected" with scenarios {
   })
 }
 
+test "a rating is from 0 to 400 bar, like any other pressure" with scenarios {
+  top_off = "fill --mix air --pressure 0 --target-mix air --target-pressure 300 --temperature 20"
+  rating = each("--rating ", "--rating=")  // Each of these goes to a different reader.
+  with_tool(() => {
+    // A cylinder that's stamped 3000 psi may hold only 207 bar.
+    for wrong in ["3000", "400.01", "-0.01"] {
+      expect run_command("{top_off} {rating}{wrong}") == rejected("--rating: must be from 0 to 400")
+    }
+
+    expect run_command("{top_off} {rating}400 --add air")
+      == printed(["1. Add air up to 300.00 bar (+300.00)"])
+    expect run_command("{top_off} {rating}0")
+      == refused("the target pressure is above the cylinder's rating")
+  })
+}
+
 test "bench reports on the grid, and has a row for each solver" with scenarios {
   with_tool(() => {
     outcome = run_command("bench")
