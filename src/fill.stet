@@ -20,7 +20,7 @@ pub data Contents { mix: Mix, pressure: Pressure }
 pub data Fill {
   current: Contents,
   target: Contents,
-  rating: Bar,
+  rating: Pressure,
   temperature: Temperature,
   supply: Supply,
 }

@@ -216,7 +216,7 @@ test "a fill may go to the limits of the model" {
 test "the rules hold for generated fills" (
   from: AnyContents,
   to: AnyContents,
-  rating: Bar,
+  rating: Pressure,
   temperature: Temperature,
   added: List<AnyMix>,
 ) {
@@ -248,7 +248,7 @@ test "the quick answers are the plain ones, on random fills" {
 test "the quick answers are the plain ones, on generated fills" (
   from: AnyContents,
   to: AnyContents,
-  rating: Bar,
+  rating: Pressure,
   temperature: Temperature,
   added: List<AnyMix>,
   solver: Solver,
