@@ -19,8 +19,10 @@ To fill an empty cylinder with trimix 21/35:
     3. Add air up to 200.00 bar (+114.63)
 
 - A mix is `air`, `helium`, `oxygen`, `nitrogen`, or whole parts per thousand that sum to 1000.
-- Pressures are gauge bar, from 0 to 400. The temperature is from -20 to 70 °C, and is the gas's own
-  whenever the gauge is read, so let the cylinder cool before each stop.
+- Pressures are gauge bar, from 0 to 400. So is the rating: give 400 for a cylinder that's rated
+  higher.
+- The temperature is from -20 to 70 °C, and is the gas's own whenever the gauge is read, so let the
+  cylinder cool before each stop.
 - `--add MIX`, up to three times, gives the gases and their order. The default is helium, oxygen, air.
 - `--solver bisection` uses bisection in place of Newton's method.
 - It exits with 1 if the fill is refused, and with 2 for a wrong option.

@@ -21,7 +21,7 @@ data FillOptions {
   pressure: Pressure,  // what its gauge reads now
   target_mix: Mix,  // the mix to end with
   target_pressure: Pressure,  // the gauge pressure to end with
-  rating: Bar,  // the most that the cylinder may hold
+  rating: Pressure,  // the most that the cylinder may hold
   temperature: Temperature,  // of the gas, whenever the gauge is read
   add: List<Mix>,  // up to three gases, in the order of adding (default: helium, oxygen, air)
   solver: Solver = :newton,
@@ -141,7 +141,7 @@ fn read_usual_fill(words: [Setting]) -> FillOptions? {
     pressure: try Pressure.of(try start),
     target_mix: try target,
     target_pressure: try Pressure.of(try end),
-    rating: try rating,
+    rating: try Pressure.of(try rating),
     temperature: try Temperature.of(try temperature),
     add,
     solver: solver else :newton,
