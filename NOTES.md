@@ -6,8 +6,13 @@
    tables. Check them before a real fill relies on this tool.
 2. **Is "the gas being added" one gas or several?** SPEC.md also speaks of several stop pressures in
    order, so the tool takes a list of up to three gases, and doesn't add any that isn't listed.
+   They have to give the target exactly, so topping air with oxygen alone to make nitrox is refused.
+   Should a mix that rounds to the target be accepted?
 3. **At what temperature does the rating apply?** It's compared with the target pressure at the
-   fill's temperature. A cylinder that's filled to its rating while cold will exceed it when warm.
+   fill's temperature. A cylinder that's filled to its rating while cold will exceed it when warm:
+   232 bar of air at 5 °C is 271 bar at 35 °C.
+4. **Should a refusal blame bleeding whenever bleeding would help?** It now blames the gases if they
+   can't make the target in a vacuum, even where they could with some of what's in the cylinder.
 
 ## Rules that must always hold
 1. If I add each gas up to its stop pressure, I end with the mix and the pressure that I asked for.
