@@ -65,19 +65,22 @@ means exact under this model, whose own error is much larger than the solvers'.
 ## What's proved, and what's tested
 
 The proofs take floating-point rounding into account. They're about the model above, and say nothing
-of how near it is to real gases. src/rules.stet says what a fill has to do, and the lemmas are in
-src/proofs/.
+of how near it is to real gases. They begin once the command line has been read and its gases
+allowed, and end before the stops are printed. src/rules.stet says what a fill has to do, and the
+lemmas are in src/proofs/.
 
-Proved of all three ways to work out a fill, for every mix, pressure, temperature and list of gases:
+Proved of all three ways to work out a fill, for every mix, pressure and temperature:
 - **The solvers agree.** They accept the same fills, and their stops are within 0.01 bar.
-- **The stops lead to the target.** There are amounts of the listed gases, none of them negative,
-  that bring each of helium, oxygen and nitrogen to within 0.000015 bar of its target amount. Each
+- **The stops lead to the target.** Adding the right amounts of the listed gases, with nothing bled
+  off, brings each of helium, oxygen and nitrogen to within 0.000015 bar of its target amount. Each
   stop but the last is within 0.008 bar of the pressure once its gas is in, and the last is the
   target pressure. So a fill that needs bleeding is refused.
-- **A possible fill is accepted,** if it's within the rating. That leaves out a fill that needs less
-  than 0.001 bar of some gas, which rounding may decide, unless both mixes do without that gas.
-  With one or two gases, it's only about mixes that both do without any other.
-- **No stop is below the current pressure** or the stop before it, and none is above the rating.
+- **A fill is accepted if the listed gases give the target exactly,** and it's within the rating.
+  Coming close isn't enough, so one gas can't be relied on to change a mix (see NOTES.md). The proof
+  covers the fills that need at least 0.001 bar of each listed gas, apart from a gas that's no part
+  of either mix. With one or two gases, it covers those where both mixes are blends of them.
+- **No stop is below the current pressure** or the stop before it.
+- **No stop is above the rating,** at the fill's temperature. A cylinder that warms up can pass it.
 - **A fill is refused for its rating** exactly when the target is above it. Otherwise, a target below
   the current pressure is refused for bleeding. All three ways give the same reason for any refusal.
 
@@ -87,19 +90,21 @@ Also proved:
   temperatures, so new data that breaks them won't build.
 - `batch.each_outcome` reports once on each fill, in order. That's proved for `bench`'s use of it,
   up to the one-line helper that calls the caller back.
-- `fill` works out the fill that its options ask for, once they've been read, with the gases in the
-  order given. It prints stops only for a fill that's accepted.
+- `fill` prints only after it has worked out right stops for the fill that its options ask for, with
+  the gases in the order given.
 - A mix is made from three whole parts exactly when none is negative and they sum to 1000.
 
 Only tested:
-- The three ways give exactly the same stops. It's proved only that they're within 0.01 bar.
+- Reading the command line, with its two readers compared on generated lines.
+- `--add` allows any one to three gases, unless one is a blend of the others.
+- `fill` uses the solver that was chosen, and prints every accepted fill, with the right number
+  beside the right gas.
 - An operator who stops at the rounded pressures ends within 0.015 bar of each gas's target amount.
   The proof is about each stop alone, and not about how their roundings add up.
 - A refusal blames bleeding or the gases as NOTES.md says, which is compared with a separate model
-  on random fills of one, two and three gases. So is accepting a cylinder that's already at its
-  target.
-- Reading the command line, with its two readers compared on generated lines, and the wording of the
-  printed stops.
+  on random fills of one, two and three gases.
+- A cylinder that's already at its target is accepted.
+- The three ways give exactly the same stops. It's proved only that they're within 0.01 bar.
 - The model's accuracy.
 - Newton's method is the faster. The gate tests that it takes at most three steps on a grid of
   gases and pressures. The times themselves need an optimized build, so they're checked in slow/.
