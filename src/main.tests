@@ -113,6 +113,50 @@ test "a refused fill prints a reason and no stops" with scenarios {
   })
 }
 
+const too_full = "the cylinder would be above its rating once it warmed to 15 C"
+
+fn refused_above(highest: Str) -> CommandResult {
+  refused("{too_full}; at this temperature, fill to {highest} bar at most")
+}
+
+fn run_air(end: Str, more: Str) -> CommandResult {
+  run_command("fill --mix air --pressure 50 --target-mix air --target-pressure {end} {more}")
+}
+
+test "a cold fill is refused if it would pass the rating at 15 C" with scenarios {
+  rest = "--rating 232 --solver {each(Solver.all).name} --temperature"
+  with_tool(() => {
+    expect run_air("232", "{rest} -20") == refused_above("189.17")
+    expect run_air("189.18", "{rest} -20") == refused_above("189.17")
+    expect run_air("189.17", "{rest} -20 --add air")
+      == printed(["1. Add air up to 189.17 bar (+139.17)"])
+    expect run_air("219.8", "{rest} 5 --add air")
+      == printed(["1. Add air up to 219.80 bar (+169.80)"])
+    expect run_air("232", "{rest} 15 --add air")
+      == printed(["1. Add air up to 232.00 bar (+182.00)"])
+  })
+}
+
+test "that comes after a target above the rating, and before any other refusal" with scenarios {
+  with_tool(() => {
+    expect run_trimix("0", "232.01", "--temperature 5")
+      == refused("the target pressure is above the cylinder's rating")
+    expect run_trimix("150", "222.21", "--temperature 5") == refused_above("222.20")
+    expect run_trimix("230", "222.21", "--temperature 5") == refused_above("222.20")
+    expect run_trimix("0", "222.21", "--temperature 5 --add air") == refused_above("222.20")
+  })
+}
+
+test "no target is suggested if even 0 bar is too much" with scenarios {
+  empty = "fill --mix air --pressure 0 --target-mix air --target-pressure 0 --temperature -20"
+  with_tool(() => {
+    expect run_command("{empty} --rating 0") == refused(too_full)
+    expect run_command("{empty} --rating 0.14") == refused(too_full)
+    expect run_command("{empty} --rating 0.15 --add air") == printed(["1. Add no air"])
+    expect run_air("0.01", "--temperature -20 --rating 0.15") == refused_above("0.00")
+  })
+}
+
 test "a wrong option is rejected" with scenarios {
   with_tool(() => {
     expect run_trimix("-1", "200") == rejected("--pressure: must be from 0 to 400")
