@@ -160,6 +160,7 @@ pub fn Fill.plain_stops(self, solver: Solver) -> [Bar; 3] {
   claim terminates
   claim if @refusal() is some(reason) { fails reason } else { succeeds }
   claim if succeeds { @is_answered_by(result) and @is_reached_by(result) }
+  claim if succeeds { @keeps_to_rating() }
 
   // The stops never fall, and end at the target, which is within the rating.
   claim if succeeds {
@@ -188,6 +189,7 @@ pub fn Fill.stops(self, solver: Solver) -> [Bar; 3] {
   claim terminates
   claim if @refusal() is some(reason) { fails reason } else { succeeds }
   claim if succeeds { @is_answered_by(result) and @is_reached_by(result) }
+  claim if succeeds { @keeps_to_rating() }
   claim if succeeds {
     @current.pressure <= result[0] <= result[1] <= result[2] <= @rating
   }

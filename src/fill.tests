@@ -73,6 +73,21 @@ fn add_until(before: Gases, gas: Mix, stop: Bar, isotherm: Isotherm) -> Gases {
   now
 }
 
+// What the gauge would read at 15 C, for gases that were measured at another temperature.
+fn reading_at_15(gases: Gases, temperature: Temperature) -> F64 {
+  amount = gases.total() * 288.15 / (F64(temperature) + 273.15)
+  curve = Isotherm.at(15).curve(gases / gases.total())
+
+  // The model ends at 400 bar, so this stops a little above that.
+  var pressure = 0.0, step = 202.0
+  while step > 1e-9 {
+    if amount * curve.z(pressure + step) >= pressure + step { pressure += step }
+    step /= 2.0
+  }
+
+  pressure - 1.01325
+}
+
 // A direction among the amounts of helium, oxygen and nitrogen. It's in whole numbers, so a mix
 // that has nothing along it has exactly nothing.
 type Direction = [Int; 3]
@@ -147,6 +162,9 @@ fn check_fill(request: Fill) -> Bool {
     for corner in request.supply.spares..3 {
       expect (stops[corner] - plan.stops(:newton)[corner]).abs() <= 0.01
       gases = add_until(gases, request.supply.corners[corner], stops[corner], isotherm)
+
+      // A stop is rounded by up to 0.005 bar, which can leave that much more gas in the cylinder.
+      expect reading_at_15(gases, request.temperature) <= F64(request.rating) + 0.01
     }
 
     // Two stops are each rounded by up to 0.005 bar.

@@ -87,7 +87,10 @@ spec fn FillOptions.ask_for(self, request: Fill) -> Bool {
 fn run_fill(options: FillOptions) -> u8 {
   // The only stops that are ever written out are right ones, for the fill that was asked for.
   claim before instructions(asked, given) {
-    options.ask_for(asked) and asked.is_answered_by(given) and asked.is_reached_by(given)
+    options.ask_for(asked)
+      and asked.is_answered_by(given)
+      and asked.is_reached_by(given)
+      and asked.keeps_to_rating()
   }
 
   claim before Console.print(_) { instructions returned _ }

@@ -31,6 +31,21 @@ spec fn Fill.target_gases(self) -> Gases {
   gases_in(@target, Isotherm.at(@temperature))
 }
 
+// How far the target's gas, brought to 15 C and the rated pressure, is from fitting in the
+// cylinder. It's positive if the gauge would then read more than the rating.
+pub spec fn Fill.excess_at_15(self) -> F64 {
+  opaque
+  (fractions, pressure) = (Gases.of(@target.mix), at_gauge(@target.pressure))
+  filled = pressure / Isotherm.at(@temperature).curve(fractions).z(pressure)
+  amount = filled * 288.15 / (F64(@temperature) + 273.15)
+  Isotherm.at(15).room(Portion { fractions, amount }, at_gauge(@rating)) - at_gauge(@rating)
+}
+
+// Whether the filled cylinder is within its rating, both as it is and at 15 C.
+pub spec fn Fill.keeps_to_rating(self) -> Bool {
+  @target.pressure <= @rating and @excess_at_15() <= 1e-6
+}
+
 // Whether adding these amounts bleeds nothing off, uses only the listed gases, and gives the
 // target, with the gauge at each stop on the way.
 spec fn Fill.goes_by(self, added: [F64; 3], stops: [Bar; 3]) -> Bool {

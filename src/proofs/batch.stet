@@ -76,6 +76,7 @@ pub proof fn right_outcomes_agree(request: Fill, newton: Outcome, bisection: Out
   claim if newton is :refused(_) { bisection == newton }
   claim if newton is :stops(stops) {
     request.is_reached_by(stops)
+      and request.keeps_to_rating()
       and request.current.pressure <= stops[0] <= stops[1] <= stops[2] <= request.rating
       and bisection is :stops(others)
       and every corner in 0..3 { -0.01 <= stops[corner] - others[corner] <= 0.01 }
