@@ -8,19 +8,18 @@
    order, so the tool takes a list of up to three gases, and doesn't add any that isn't listed.
    They have to give the target exactly, so topping air with oxygen alone to make nitrox is refused.
    Should a mix that rounds to the target be accepted?
-3. **At what temperature does the rating apply?** It's compared with the target pressure at the
-   fill's temperature. A cylinder that's filled to its rating while cold will exceed it when warm:
-   232 bar of air at 5 °C is 271 bar at 35 °C.
-4. **Should a refusal blame bleeding whenever bleeding would help?** It now blames the gases if they
+3. **Should a refusal blame bleeding whenever bleeding would help?** It now blames the gases if they
    can't make the target in a vacuum, even where they could with some of what's in the cylinder.
 
 ## Rules that must always hold
 1. If I add each gas up to its stop pressure, I end with the mix and the pressure that I asked for.
 2. Both solvers give me the same stop pressures, to within 0.01 bar.
 3. No stop is below the pressure that's already in my cylinder.
-4. I'm never told to fill a cylinder past its rating.
+4. I'm never given stops that leave a cylinder above its rating, either at the fill's temperature
+   or at 15 °C.
 5. A fill that would need gas to be bled off is refused, and I'm given no stops for it.
 6. A mix is taken only if it's in whole parts per thousand that sum to exactly 1000.
+7. The highest target that I'm told of passes the rating's checks, and 0.01 bar more doesn't.
 
 ## Other rules
 - The atmosphere is 1.01325 bar. A cylinder at 0 bar still holds that much of its current mix, so
@@ -33,6 +32,9 @@
   a cylinder that already holds that mix.
 - Gases are rejected if one is a blend of the others, such as oxygen, air and nitrox, since the fill
   would have many answers.
-- A fill is refused for its rating first, and then for a target below the current pressure. Any
-  other is refused for bleeding if its gases could make the target in a vacuum, and else for its gases.
+- A fill is refused first for a target above the rating, next for passing the rating at 15 °C, and
+  then for a target below the current pressure. Any other is refused for bleeding if its gases could
+  make the target in a vacuum, and else for its gases.
+- The highest target that a refusal gives goes by the rating alone. It may be below the current
+  pressure, or be refused for another reason. If even 0 bar is too much, no target is given.
 - An option other than `--add` can't be given twice.

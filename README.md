@@ -21,6 +21,9 @@ To fill an empty cylinder with trimix 21/35:
 - A mix is `air`, `helium`, `oxygen`, `nitrogen`, or whole parts per thousand that sum to 1000.
 - Pressures are gauge bar, from 0 to 400. So is the rating: give 400 for a cylinder that's rated
   higher.
+- The rating is for 15 °C. A colder fill is refused if it would pass the rating once it warmed to
+  15 °C, and the refusal gives the highest target that wouldn't. **A cylinder can still pass its
+  rating above 15 °C:** air that's filled to 232 bar at 15 °C reads about 256 bar at 35 °C.
 - The temperature is from -20 to 70 °C, and is the gas's own whenever the gauge is read, so let the
   cylinder cool before each stop.
 - `--add MIX`, up to three times, gives the gases and their order. The default is helium, oxygen, air.

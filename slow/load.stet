@@ -40,7 +40,7 @@ fn typical_fill(edit rng: random.Rng) -> Fill {
   Fill {
     current: Contents { mix: left_over, pressure: Bar.units(100 * rng.below(101)) },
     target: Contents { mix: wanted, pressure: target_pressures[rng.below(3)] },
-    rating: if rng.below(20) == 0 { 232 } else { 300 },
+    rating: if rng.below(20) == 0 { 232 } else { 400 },
     temperature: Celsius.units(50 + rng.below(301)),
     supply: supply.standard,
   }

@@ -15,7 +15,7 @@ def typical_fill(rng):
     wanted = f"o2={oxygen},he={helium},n2={1000 - oxygen - helium}"
     return (
         f"fill --mix {rng.choice(['air', wanted])} --pressure {rng.randint(0, 100)}"
-        f" --target-mix {wanted} --target-pressure {rng.choice([200, 232, 300])} --rating 300"
+        f" --target-mix {wanted} --target-pressure {rng.choice([200, 232, 300])} --rating 400"
         f" --temperature {rng.randint(5, 35)} --solver {rng.choice(['newton', 'bisection'])}"
     ).split()
 

@@ -22,12 +22,13 @@ const start_pressures: [Pressure; 5] = [0, 10, 30, 50, 100]
 const target_pressures: [Pressure; 3] = [200, 232, 300]
 const temperatures: [Temperature; 4] = [5, 15, 25, 35]
 
-// Each cylinder starts with air, or with what's left of the mix that it's being filled with.
+// Each cylinder starts with air, or with what's left of the mix that it's being filled with. Its
+// rating leaves room for the cold fills to warm up.
 pub fn grid() -> List<Fill> {
   var fills = List<Fill>()
   for (current, target) in ends() {
     for temperature in temperatures {
-      fills.push(Fill { current, target, rating: 300, temperature, supply: supply.standard })
+      fills.push(Fill { current, target, rating: 400, temperature, supply: supply.standard })
     }
   }
 

@@ -5,7 +5,7 @@
 // the other way. No step branches, so a loop over many fills can be vectorized.
 import ./fill { Bar, Contents, Fill, Refusal, atmosphere }
 import ./mix { Mix }
-import ./model { Expansion, Gases, Isotherm, Portion, Series, is_covered }
+import ./model { Expansion, Gases, Isotherm, Portion, Series, is_covered, rated_temperature }
 import ./paired { Brackets, Pair, Solution, Surplus, greater, lesser }
 import ./solvers { Solver }
 import ./supply
@@ -16,13 +16,14 @@ part proofs/draft, proofs/estimate, proofs/verdict
 const margin = 1e-9
 
 // Mixes are in parts per thousand, pressures in hundredths of a bar, and the temperature in tenths.
-pub data Request { current: Gas, target: Gas, temperature: F64 }
+pub data Request { current: Gas, target: Gas, rating: F64, temperature: F64 }
 pub data Gas { helium: F64, oxygen: F64, pressure: F64 }
 
 pub inline fn Request.of(request: Fill) -> Request {
   Request {
     current: Gas.of(request.current),
     target: Gas.of(request.target),
+    rating: F64(request.rating.units),
     temperature: F64(request.temperature.units),
   }
 }
@@ -47,21 +48,22 @@ inline fn Gas.extra_oxygen(self) -> F64 { @oxygen * 100.0 - @not_helium() * 21.0
 // These are numbers, because a loop that chooses among a variant's cases isn't vectorized.
 pub type Verdict = Int where accepted <= it <= too_close
 pub const accepted = 0
-pub const needs_bleeding = 1
-pub const wrong_gases = 2
-pub const too_close = 3
+pub const over_rating_when_warm = 1
+pub const needs_bleeding = 2
+pub const wrong_gases = 3
+pub const too_close = 4
 
 // The equations mean nothing unless the fill is accepted.
 pub data Draft { verdict: Verdict, equations: Pair }
 
-// Plans the fill with helium, oxygen and air, and leaves its rating to the caller.
+// Plans the fill with helium, oxygen and air, and leaves a target above the rating to the caller.
 pub inline fn Request.draft(self) -> Draft {
   model = Expansion.at(@temperature)
   ends = @ends(model)
   needs = @needs(ends)
   (first, second) = @stages(ends, needs)
   Draft {
-    verdict: @verdict(needs),
+    verdict: @verdict(@headroom(model), needs),
     equations: Pair {
       first: first.surplus(model),
       second: second.surplus(model),
@@ -93,9 +95,27 @@ inline fn Request.needs(self, ends: Ends) -> Needs {
   }
 }
 
-inline fn Request.verdict(self, needs: Needs) -> Verdict {
+const rated_tenths = F64(rated_temperature.units)
+
+// How much more gas than the target the cylinder holds at its rating, with the divisions multiplied
+// out.
+inline fn Request.headroom(self, model: Expansion) -> Need {
+  rated = Gas { ..@target, pressure: @rating }
+  Need.of(
+    (@temperature + 2731.5) * (rated.absolute() * @target.z(model)),
+    rated_tenths + 2731.5,
+    @target.absolute() * rated.z(Expansion.at(rated_tenths)),
+  )
+}
+
+inline fn Request.verdict(self, headroom: Need, needs: Needs) -> Verdict {
   Needs { helium, oxygen, air } = needs
-  if @target.pressure < @current.pressure {
+  is_cold = @temperature < rated_tenths
+  if is_cold & headroom.is_close() {
+    too_close
+  } else if is_cold & (headroom.missing < 0.0) {
+    over_rating_when_warm
+  } else if @target.pressure < @current.pressure {
     needs_bleeding
   } else if helium.is_close() | oxygen.is_close() | air.is_close() {
     too_close
@@ -149,7 +169,7 @@ inline fn Stage.surplus(self, model: Expansion) -> Surplus {
   Surplus.of(@amount, model.series(@helium, @oxygen))
 }
 
-// How much of one of the supply's gases the target holds, and how much of that has to be added.
+// How much of a gas is wanted in the cylinder, and how much of that has to be added.
 data Need { wanted: F64, missing: F64 }
 
 inline fn Need.of(wanted: F64, current_share: F64, current_amount: F64) -> Need {

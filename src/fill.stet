@@ -4,7 +4,7 @@
 // fills. A solver is needed only for the pressures of the mixes along the way.
 import ./estimate { Estimate }
 import ./mix { Mix }
-import ./model { Gases, Isotherm, Portion, Temperature, is_covered }
+import ./model { Gases, Isotherm, Portion, Temperature, is_covered, rated_temperature }
 import ./solvers { Equation, Solver }
 import ./supply { Supply }
 
@@ -25,7 +25,7 @@ pub data Fill {
   supply: Supply,
 }
 
-pub type Refusal = over_rating | needs_bleeding | wrong_gases
+pub type Refusal = over_rating | over_rating_when_warm | needs_bleeding | wrong_gases
 
 // A fill that has been accepted, with the equations for its first two stops. The third stop is the
 // target.
@@ -61,6 +61,24 @@ fn Contents.amount(self, isotherm: Isotherm) -> F64 {
   isotherm.curve(Gases.of(@mix)).amount_at(absolute(@pressure))
 }
 
+// The same gas is a larger amount when it's warmer. This measure of it doesn't change.
+fn Contents.amount_per_kelvin(self, temperature: Temperature) -> F64 {
+  @amount(Isotherm.at(temperature)) / model.to_kelvin(temperature)
+}
+
+// Whether a cold fill to this pressure is more gas than the cylinder holds at its rating.
+pub fn Fill.overfills_at(self, pressure: Pressure) -> Bool {
+  (filled, rated) = (Contents { ..@target, pressure }, Contents { ..@target, pressure: @rating })
+  @temperature < rated_temperature
+    and filled.amount_per_kelvin(@temperature) > rated.amount_per_kelvin(rated_temperature)
+}
+
+// Returns the highest target pressure that the rating allows, or none if even 0 bar is too much.
+pub fn Fill.highest_target(self) -> Pressure? {
+  allowed = (@rating.units + 1).partition_point(units => not @overfills_at(Bar.units(units)))
+  Pressure.of(Bar.units(allowed - 1))
+}
+
 // Returns how much of each of the supply's corners turns the current gas into the target.
 fn Fill.amounts_to_add(self, current_amount: F64, target_amount: F64) -> [F64; 3] {
   claim if succeeds { result[0] >= 0.0 and result[1] >= 0.0 and result[2] >= 0.0 }
@@ -84,6 +102,7 @@ pub fn Fill.plan(self) -> Plan {
   proof unfold @refusal()
   (start, end) = (@current.pressure, @target.pressure)
   if end > @rating { fail Refusal.over_rating }
+  if @overfills_at(end) { fail Refusal.over_rating_when_warm }
   if end < start { fail Refusal.needs_bleeding }
 
   isotherm = Isotherm.at(@temperature)
@@ -169,7 +188,7 @@ pub fn Fill.plain_stops(self, solver: Solver) -> [Bar; 3] {
 
   claim if succeeds { result[2] == @target.pressure }
   claim (fails Refusal.over_rating) == (@target.pressure > @rating)
-  claim if @target.pressure < @current.pressure and @target.pressure <= @rating {
+  claim if @target.pressure < @current.pressure and @allows_target(@target.pressure) {
     fails Refusal.needs_bleeding
   }
 
@@ -196,7 +215,7 @@ pub fn Fill.stops(self, solver: Solver) -> [Bar; 3] {
 
   claim if succeeds { result[2] == @target.pressure }
   claim (fails Refusal.over_rating) == (@target.pressure > @rating)
-  claim if @target.pressure < @current.pressure and @target.pressure <= @rating {
+  claim if @target.pressure < @current.pressure and @allows_target(@target.pressure) {
     fails Refusal.needs_bleeding
   }
 
@@ -224,6 +243,7 @@ pub inline fn Fill.stops_from(self, estimated: Estimate, solver: Solver) -> [Bar
     return [Bar.units(first), Bar.units(second), end]
   }
 
+  if verdict == estimate.over_rating_when_warm { fail Refusal.over_rating_when_warm }
   if verdict == estimate.needs_bleeding { fail Refusal.needs_bleeding }
   if verdict == estimate.wrong_gases { fail Refusal.wrong_gases }
   @plain_stops(solver)

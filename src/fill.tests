@@ -21,6 +21,10 @@ fn Fill.using(self, gases: [Mix]) -> Fill {
   Fill { ..self, supply: Supply.of(gases) else panic("the gases are independent") }
 }
 
+fn Fill.ending_at(self, pressure: Pressure) -> Fill {
+  Fill { ..self, target: Contents { ..@target, pressure } }
+}
+
 test "a gas that isn't needed leaves the pressure where it was" {
   solver = each(Solver.all)
   expect fill(air, 50, air, 200).stops(solver) == [50, 50, 200]
@@ -134,9 +138,15 @@ fn is_possible(request: Fill) -> Bool? {
   verdict
 }
 
+fn is_too_much_gas(request: Fill) -> Bool {
+  gases = held(request.target, Isotherm.at(request.temperature))
+  request.temperature < 15 and reading_at_15(gases, request.temperature) > F64(request.rating)
+}
+
 // The reason that NOTES.md gives for a fill that's refused.
 fn expected_reason(request: Fill) -> Refusal {
   if request.target.pressure > request.rating { return :over_rating }
+  if is_too_much_gas(request) { return :over_rating_when_warm }
   if request.target.pressure < request.current.pressure { return :needs_bleeding }
 
   wanted = direction(request.target.mix)
@@ -148,7 +158,7 @@ fn expected_reason(request: Fill) -> Refusal {
 fn check_fill(request: Fill) -> Bool {
   plan = request.plan() catch reason {
     expect reason == expected_reason(request)
-    expect reason == :over_rating or is_possible(request) != true
+    expect reason is :over_rating | :over_rating_when_warm or is_possible(request) != true
     return false
   }
 
@@ -227,8 +237,35 @@ test "nitrox can be made from two gases, in either order" {
 test "a fill may go to the limits of the model" {
   gases = each([mix.oxygen, mix.nitrogen, mix.helium], [mix.nitrogen, mix.helium, mix.oxygen])
   gas = each(mix.oxygen, mix.nitrogen, mix.helium, air, trimix_10_50)
-  request = fill(gas, each(0, 399.99, 400), gas, 400).using(gases)
-  expect check_fill(Fill { ..request, rating: 400, temperature: each(-20, 70) })
+  full = Fill { ..fill(gas, 0, gas, 400).using(gases), rating: 400, temperature: each(-20, 15, 70) }
+  expect check_fill(full) == (full.temperature >= 15)
+
+  end = full.highest_target() else panic("the rating allows some gas")
+  start = each(0, end - 0.01, end)
+  expect check_fill(Fill { ..full.ending_at(end), current: Contents { mix: gas, pressure: start } })
+}
+
+// At the highest target, the cylinder is as full as it can ever be.
+test "the highest target is accepted, and 0.01 bar more is refused" {
+  var rng = random.new(each(0..4)), accepted = 0
+  for _ in 0..1000 {
+    rating = Bar.units(rng.below([30, 40_001, 40_001][rng.below(3)]))
+    drawn = Fill { ..random_standard_fill(edit rng), rating }
+    highest = drawn.highest_target()
+    if highest is some(end) {
+      expect end <= rating and not is_too_much_gas(drawn.ending_at(end))
+      if check_fill(drawn.ending_at(end)) { accepted += 1 }
+      expect_same_answers(drawn.ending_at(end), :newton)
+      if end == rating { continue }
+    }
+
+    too_high = drawn.ending_at(highest.map(end => end + 0.01) else 0)
+    expect is_too_much_gas(too_high)
+    expect too_high.plan() fails :over_rating_when_warm
+    expect_same_answers(too_high, :newton)
+  }
+
+  expect accepted > 100
 }
 
 test "the rules hold for generated fills" (
@@ -311,7 +348,15 @@ test "a fill that rounding could change is left to the plain code" {
     // What's wanted and what's there cancel.
     (fill(trimix_21_35, 80, trimix_21_35, 80), model.Celsius.units(200), Solver.bisection),
   )
-  close = Fill { ..request, temperature }
+  close = Fill { ..request, rating: 400, temperature }
   expect estimate.for_fill(close, solver).verdict == estimate.too_close
   expect_same_answers(close, solver)
+}
+
+test "so is a cold fill that's within a billionth of what the rating allows" {
+  (end, rating, temperature): (Pressure, Pressure, Temperature) =
+    each((219.58, 234.13, 3.2), (224.27, 232.58, 8.2))
+  close = Fill { ..fill(air, 0, air, end), rating, temperature }
+  expect estimate.for_fill(close, :newton).verdict == estimate.too_close
+  expect_same_answers(close, :newton)
 }

@@ -21,7 +21,7 @@ data FillOptions {
   pressure: Pressure,  // what its gauge reads now
   target_mix: Mix,  // the mix to end with
   target_pressure: Pressure,  // the gauge pressure to end with
-  rating: Pressure,  // the most that the cylinder may hold
+  rating: Pressure,  // the most that the cylinder may hold at 15 C
   temperature: Temperature,  // of the gas, whenever the gauge is read
   add: List<Mix>,  // up to three gases, in the order of adding (default: helium, oxygen, air)
   solver: Solver = :newton,
@@ -40,11 +40,18 @@ FillOptions is cli.Cli {
   solver as "--solver"
 }
 
-// A cylinder at 0 bar can't be bled, but may still hold an atmosphere of the wrong gas.
-table explain(refusal: Refusal) -> LogLine {
-  :over_rating    => "the target pressure is above the cylinder's rating"
-  :needs_bleeding => "gas would have to be bled off or flushed out first"
-  :wrong_gases    => "the gases being added can't make the target mix; choose others with --add"
+fn explain(refusal: Refusal, request: Fill) -> LogLine {
+  match refusal {
+    :over_rating => "the target pressure is above the cylinder's rating"
+    :over_rating_when_warm => {
+      problem: LogLine = "the cylinder would be above its rating once it warmed to 15 C"
+      highest = request.highest_target() else return problem
+      "{problem}; at this temperature, fill to {highest} bar at most"
+    }
+    // A cylinder at 0 bar can't be bled, but may still hold an atmosphere of the wrong gas.
+    :needs_bleeding => "gas would have to be bled off or flushed out first"
+    :wrong_gases => "the gases being added can't make the target mix; choose others with --add"
+  }
 }
 
 const usual_output_bytes = 128
@@ -109,7 +116,7 @@ fn run_fill(options: FillOptions) -> u8 {
 
   // A run has only one fill, which takes a thousandth of its time, so it uses the plain code.
   stops = request.plain_stops(options.solver) catch refusal {
-    return io.report(1, "topoff: refused: {explain(refusal)}")
+    return io.report(1, "topoff: refused: {explain(refusal, request)}")
   }
 
   Console.print(instructions(request, stops))

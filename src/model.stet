@@ -11,6 +11,11 @@ pub type Celsius = Decimal(1)
 // The temperatures that the data below covers.
 pub type Temperature = Celsius where -20 <= it <= 70, "must be from -20 to 70"
 
+// The temperature that a cylinder's rating is stamped for.
+pub const rated_temperature: Temperature = 15
+
+pub fn to_kelvin(temperature: Temperature) -> F64 { F64(temperature) + 273.15 }
+
 // A quantity of each gas: either amounts, or fractions that sum to 1.
 pub data Gases { helium: F64, oxygen: F64, nitrogen: F64 }
 pub Gases is vector
@@ -92,7 +97,7 @@ const at_350_kelvin = Isotherm {
   helium_nitrogen: through(1.0533, 1.1104, 1.1697, 1.2306),
 }
 
-pub fn Isotherm.at(temperature: Temperature) -> Isotherm { at_kelvin(F64(temperature) + 273.15) }
+pub fn Isotherm.at(temperature: Temperature) -> Isotherm { at_kelvin(to_kelvin(temperature)) }
 
 // Interpolates with a parabola in 1/T, in which Z is much straighter than it is in T.
 fn at_kelvin(kelvin: F64) -> Isotherm {

@@ -12,12 +12,14 @@ const zeros: Floats = [0.0; lanes]
 type RequestRows {
   current: GasRows = GasRows {},
   target: GasRows = GasRows {},
+  rating: Ints = [0; lanes],
   temperature: Ints = [0; lanes],
 }
 
 inline fn RequestRows.set(edit self, lane: Lane, request: Fill) {
   @current.set(lane, request.current)
   @target.set(lane, request.target)
+  @rating[lane] = request.rating.units
   @temperature[lane] = request.temperature.units
 }
 
@@ -25,6 +27,7 @@ inline fn RequestRows.get(self, lane: Lane) -> Request {
   Request {
     current: @current.get(lane),
     target: @target.get(lane),
+    rating: F64(@rating[lane]),
     temperature: F64(@temperature[lane]),
   }
 }

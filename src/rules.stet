@@ -46,6 +46,11 @@ pub spec fn Fill.keeps_to_rating(self) -> Bool {
   @target.pressure <= @rating and @excess_at_15() <= 1e-6
 }
 
+// Whether a target pressure passes both of the rating's checks.
+pub spec fn Fill.allows_target(self, pressure: Pressure) -> Bool {
+  pressure <= @rating and not @overfills_at(pressure)
+}
+
 // Whether adding these amounts bleeds nothing off, uses only the listed gases, and gives the
 // target, with the gauge at each stop on the way.
 spec fn Fill.goes_by(self, added: [F64; 3], stops: [Bar; 3]) -> Bool {
@@ -65,7 +70,7 @@ pub spec fn Fill.is_reached_by(self, stops: [Bar; 3]) -> Bool {
 
 // Whether adding these amounts is a way to do the fill.
 pub spec fn Fill.is_possible_by(self, added: [F64; 3]) -> Bool {
-  @target.pressure <= @rating
+  @allows_target(@target.pressure)
     and (every corner in 0..3 { @may_add(corner, added[corner]) })
     and @gases_after(added)[2].is_near(@target_gases(), 1e-10)
 }
@@ -86,6 +91,7 @@ spec fn Fill.may_add(self, corner: Int, amount: F64) -> Bool {
 pub spec fn Fill.refusal(self) -> Refusal? {
   opaque
   if @target.pressure > @rating { return :over_rating }
+  if @overfills_at(@target.pressure) { return :over_rating_when_warm }
   if @target.pressure < @current.pressure { return :needs_bleeding }
   if @supply.can_add(@added()) { return none }
   if @supply.can_add(@supply.shares(@target.mix)) { :needs_bleeding } else { :wrong_gases }

@@ -19,21 +19,28 @@ expect_text() {
   grep -qF -- "$2" "$1" || { echo "expected '$2' in $1, but got: $(cat "$1")"; exit 1; }
 }
 
-# Fills a 400 bar cylinder with trimix at the coldest temperature that's allowed.
+# Fills a 400 bar cylinder with trimix.
 fill_trimix() {
-  "$PROGRAM" fill --mix air --target-mix o2=210,he=350,n2=440 --rating 400 --temperature -20 "$@"
+  "$PROGRAM" fill --mix air --target-mix o2=210,he=350,n2=440 --rating 400 "$@"
 }
 
 for solver in newton bisection; do
-  expect_exit 0 fill_trimix --pressure 0 --target-pressure 400 --solver "$solver"
+  expect_exit 0 fill_trimix --pressure 0 --target-pressure 400 --temperature 15 --solver "$solver"
   expect_text out '3. Add air up to 400.00 bar'
+
+  # This is the coldest temperature that's allowed.
+  expect_exit 1 fill_trimix --pressure 0 --target-pressure 400 --temperature -20 --solver "$solver"
+  expect_text err 'fill to 337.89 bar at most'
+  test ! -s out
+  expect_exit 0 fill_trimix --pressure 0 --target-pressure 337.89 --temperature -20 --solver "$solver"
+  expect_text out '3. Add air up to 337.89 bar'
 done
 
-expect_exit 1 fill_trimix --pressure 300 --target-pressure 400
+expect_exit 1 fill_trimix --pressure 300 --target-pressure 337.89 --temperature -20
 expect_text err 'bled off'
 test ! -s out
 
-expect_exit 2 fill_trimix --pressure 0 --target-pressure 401
+expect_exit 2 fill_trimix --pressure 0 --target-pressure 401 --temperature -20
 expect_exit 0 "$PROGRAM" --help
 expect_text out usage
 

@@ -34,7 +34,7 @@ spec fn equations_of(request: Fill) -> Pair {
 }
 
 proof fn parts_of_draft(request: Fill) {
-  claim Request.of(request).draft().verdict == Request.of(request).verdict(needs_of(request))
+  claim Request.of(request).draft().verdict == verdict_of(request)
   claim identical(Request.of(request).draft().equations, equations_of(request))
 }
 

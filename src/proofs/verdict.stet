@@ -2,7 +2,7 @@
 // does.
 part of estimate
 
-// The estimate leaves the rating to its caller.
+// The estimate leaves a target above the rating to its caller.
 pub spec fn is_verdict_on(verdict: Verdict, request: Fill) -> Bool {
   (if verdict == accepted { request.has_plan() })
     and if verdict != too_close and request.target.pressure <= request.rating {
@@ -13,6 +13,8 @@ pub spec fn is_verdict_on(verdict: Verdict, request: Fill) -> Bool {
 spec fn reason_for(verdict: Verdict) -> Refusal? {
   if verdict == accepted {
     none
+  } else if verdict == over_rating_when_warm {
+    :over_rating_when_warm
   } else if verdict == needs_bleeding {
     :needs_bleeding
   } else {
@@ -35,6 +37,15 @@ spec fn ends_of(request: Fill) -> Ends {
 spec fn needs_of(request: Fill) -> Needs {
   opaque
   Request.of(request).needs(ends_of(request))
+}
+
+spec fn headroom_of(request: Fill) -> Need {
+  opaque
+  Request.of(request).headroom(model_of(request))
+}
+
+spec fn verdict_of(request: Fill) -> Verdict {
+  Request.of(request).verdict(headroom_of(request), needs_of(request))
 }
 
 // Whether a value is `scale` times an amount, apart from the series' error.
@@ -334,7 +345,7 @@ proof fn vacuum_is_decided(request: Fill) {
 proof fn verdict_is_right(request: Fill) {
   require request.supply.is_standard
 
-  spec (needs, verdict) = (needs_of(request), Request.of(request).verdict(needs_of(request)))
+  spec (needs, verdict) = (needs_of(request), verdict_of(request))
   claim is_verdict_on(verdict, request)
   claim if verdict == accepted { needs.helium.missing >= 0.0 and needs.oxygen.missing >= 0.0 }
 
