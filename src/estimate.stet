@@ -5,7 +5,9 @@
 // the other way. No step branches, so a loop over many fills can be vectorized.
 import ./fill { Bar, Contents, Fill, Refusal, atmosphere }
 import ./mix { Mix }
-import ./model { Expansion, Gases, Isotherm, Portion, Series, is_covered, rated_temperature }
+import ./model {
+  Expansion, Gases, Isotherm, Portion, Series, Temperature, is_covered, rated_temperature,
+}
 import ./paired { Brackets, Pair, Solution, Surplus, greater, lesser }
 import ./solvers { Solver }
 import ./supply

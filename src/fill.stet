@@ -8,7 +8,7 @@ import ./model { Gases, Isotherm, Portion, Temperature, is_covered, rated_temper
 import ./solvers { Equation, Solver }
 import ./supply { Supply }
 
-part rules, proofs/fill, proofs/plan, proofs/refusals, proofs/stops
+part rules, proofs/fill, proofs/plan, proofs/rating, proofs/refusals, proofs/stops
 
 pub type Bar = Decimal(2)
 
@@ -75,7 +75,17 @@ pub fn Fill.overfills_at(self, pressure: Pressure) -> Bool {
 
 // Returns the highest target pressure that the rating allows, or none if even 0 bar is too much.
 pub fn Fill.highest_target(self) -> Pressure? {
+  claim never panics
+  claim every end: Pressure {
+    @allows_target(end) == (result is some(highest) and end <= highest)
+  }
+
   allowed = (@rating.units + 1).partition_point(units => not @overfills_at(Bar.units(units)))
+  prove every end: Pressure { @allows_target(end) == (end.units < allowed) } by {
+    if allowed > 0 { higher_target_overfills(self, end, Bar.units(allowed - 1)) }
+    if allowed <= @rating.units { higher_target_overfills(self, Bar.units(allowed), end) }
+  }
+
   Pressure.of(Bar.units(allowed - 1))
 }
 
@@ -195,6 +205,7 @@ pub fn Fill.plain_stops(self, solver: Solver) -> [Bar; 3] {
   stops = @plan().stops(solver)
   proof {
     roots_rise(self)
+    unrefused_keeps_to_rating(self)
     answer_reaches_target(self, stops)
   }
 
@@ -222,6 +233,7 @@ pub fn Fill.stops(self, solver: Solver) -> [Bar; 3] {
   if not @supply.is_standard { return @plain_stops(solver) }
   stops = @stops_from(estimate.for_fill(self, solver), solver)
   proof answer_reaches_target(self, stops)
+  proof unrefused_keeps_to_rating(self)
   stops
 }
 

@@ -4,7 +4,13 @@
 // ideal. So `pressure = amount * Z`, and the cylinder's volume drops out. Pressures are absolute.
 import ./mix { Mix }
 
-part series, proofs/bernstein, proofs/model, proofs/room, proofs/series, proofs/smooth
+part series
+part proofs/bernstein
+part proofs/model
+part proofs/room
+part proofs/series
+part proofs/smooth
+part proofs/warmth
 
 pub type Celsius = Decimal(1)
 

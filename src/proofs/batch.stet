@@ -84,6 +84,7 @@ pub proof fn right_outcomes_agree(request: Fill, newton: Outcome, bisection: Out
 
   if newton is :stops(stops) and bisection is :stops(others) {
     fill.answer_reaches_target(request, stops)
+    fill.unrefused_keeps_to_rating(request)
     fill.answers_agree(request, stops, others)
   }
 }

@@ -55,6 +55,28 @@ pub proof fn amount_is_bounded(curve: Curve, pressure: F64) {
   prove pressure <= 398.5 * curve.z(pressure)
 }
 
+pub proof fn amount_rises(curve: Curve, low: F64, high: F64) {
+  require curve.is_smooth(), 1.0 <= low <= 402.0, 1.0 <= high <= 402.0, high - low >= 0.009
+
+  claim curve.amount_at(high) >= curve.amount_at(low) + 0.002
+
+  smooth_at(curve, low)
+  smooth_at(curve, high)
+  amount_is_bounded(curve, low)
+  z_changes_slowly(curve, low, high)
+  ratio_rises(low, high, curve.z(low), curve.z(high))
+}
+
+proof fn ratio_rises(low: F64, high: F64, z_low: F64, z_high: F64) {
+  require 1.0 <= low <= 402.0, 1.0 <= high <= 402.0, high - low >= 0.009
+  require 0.76 <= z_low <= 1.34, 0.76 <= z_high <= 1.34, low / z_low <= 399.0
+  require z_high - z_low <= 0.00156 * (high - low) + 1e-10
+
+  claim high / z_high >= low / z_low + 0.002
+
+  prove high - z_high * (low / z_low) >= 0.003
+}
+
 pub proof fn z_is_steady(curve: Curve, a: F64, b: F64) {
   require curve.is_smooth(), is_covered(a), is_covered(b), (a - b).abs() <= 1e-12
 

@@ -324,6 +324,99 @@ proof fn needs_decide(request: Fill) {
   need_decides(ends, before, after, 790.0, have[2], current.nitrogen(), want[2], target.nitrogen())
 }
 
+proof fn headroom_decides(request: Fill) {
+  spec headroom = headroom_of(request)
+  claim if request.temperature < rated_temperature and not headroom.is_close() {
+    (headroom.missing < 0.0) == request.overfills_at(request.target.pressure)
+  }
+
+  (target, rated) = (request.target, Contents { ..request.target, pressure: request.rating })
+  (own_z, rated_z) = (z_at(target, request.temperature), z_at(rated, rated_temperature))
+  fill.overfilling_by_amounts(request, target.pressure)
+  model.kelvin_is_bounded(request.temperature)
+  z_at_is_bounded(target, request.temperature)
+  z_at_is_bounded(rated, rated_temperature)
+  amount_is_scaled(target, request.temperature, rated_z)
+  amount_is_scaled(rated, rated_temperature, own_z)
+  quantities_compare(
+    Gas.of(target).absolute() * rated_z,
+    fill.amount_of(target.mix, target.pressure, request.temperature),
+    F64(request.temperature.units) + 2731.5,
+    model.to_kelvin(request.temperature),
+    Gas.of(rated).absolute() * own_z,
+    fill.amount_of(target.mix, request.rating, rated_temperature),
+    own_z * rated_z,
+  )
+}
+
+spec fn z_at(contents: Contents, temperature: Temperature) -> F64 {
+  opaque
+  Gas.of(contents).z(Expansion.at(F64(temperature.units)))
+}
+
+proof fn z_at_is_bounded(contents: Contents, temperature: Temperature) {
+  claim 0.75 <= z_at(contents, temperature) <= 1.35
+
+  model.isotherm_is_smooth(temperature)
+  z_is_near(contents, Expansion.at(F64(temperature.units)), Isotherm.at(temperature))
+}
+
+proof fn amount_is_scaled(contents: Contents, temperature: Temperature, other_z: F64) {
+  require 0.75 <= other_z <= 1.35
+
+  spec amount = fill.amount_of(contents.mix, contents.pressure, temperature)
+  claim is_scaled(
+    Gas.of(contents).absolute() * other_z,
+    amount,
+    z_at(contents, temperature) * other_z,
+  )
+
+  isotherm = Isotherm.at(temperature)
+  model.isotherm_is_smooth(temperature)
+  z_is_near(contents, Expansion.at(F64(temperature.units)), isotherm)
+  prove identical(amount, fill.absolute(contents.pressure) / plain_z(contents, isotherm))
+  amount_scales(
+    fill.absolute(contents.pressure),
+    plain_z(contents, isotherm),
+    Gas.of(contents).absolute(),
+    z_at(contents, temperature),
+    other_z,
+  )
+}
+
+proof fn quantities_compare(
+  own_filled: F64,
+  filled: F64,
+  tenths_kelvin: F64,
+  kelvin: F64,
+  own_rated: F64,
+  rated: F64,
+  scale: F64,
+) {
+  require is_scaled(own_filled, filled, scale), is_scaled(own_rated, rated, scale)
+  require 253.0 <= kelvin <= 344.0, 2500.0 <= tenths_kelvin <= 3500.0
+  require (kelvin * 10.0 - tenths_kelvin).abs() <= 1e-11
+
+  spec headroom = Need.of(tenths_kelvin * own_rated, rated_tenths + 2731.5, own_filled)
+  claim if not headroom.is_close() {
+    (headroom.missing < 0.0) == (filled / kelvin > rated / model.to_kelvin(rated_temperature))
+  }
+
+  (wanted, had) = (tenths_kelvin * own_rated, (rated_tenths + 2731.5) * own_filled)
+  (plain_wanted, plain_had) = (rated / model.to_kelvin(rated_temperature), filled / kelvin)
+  fused_is_near(rated_tenths + 2731.5, own_filled, wanted)
+  factor = scale * kelvin * 28.815
+  prove is_term(wanted, plain_wanted * 100.0, factor)
+  prove is_term(had, plain_had * 100.0, factor)
+  clear_need_decides(
+    wanted,
+    had,
+    headroom.missing,
+    plain_wanted * 100.0 * factor,
+    plain_had * 100.0 * factor,
+  )
+}
+
 proof fn share_has_sign(share: F64, units: F64, units_in_all: F64) {
   require 790.0 <= units_in_all <= 79_000.0, supply.is_share(share, units, units_in_all)
 
@@ -349,7 +442,9 @@ proof fn verdict_is_right(request: Fill) {
   claim is_verdict_on(verdict, request)
   claim if verdict == accepted { needs.helium.missing >= 0.0 and needs.oxygen.missing >= 0.0 }
 
+  headroom_decides(request)
   needs_decide(request)
+  prove (F64(request.temperature.units) < rated_tenths) == (request.temperature < rated_temperature)
   vacuum_is_decided(request)
   prove (F64(request.target.pressure.units) < F64(request.current.pressure.units))
     == (request.target.pressure < request.current.pressure)
