@@ -157,6 +157,27 @@ test "no target is suggested if even 0 bar is too much" with scenarios {
   })
 }
 
+fn run_lean(start: Str, more: Str = "") -> CommandResult {
+  target = "--target-mix o2=100,n2=900 --target-pressure 200"
+  run_command("fill --mix nitrogen --pressure {start} {target} --rating 232 --temperature 20{more}")
+}
+
+test "bleeding is blamed if a lower pressure would do, and otherwise the gases" with scenarios {
+  bleed = refused("gas would have to be bled off or flushed out first")
+  choose = refused("the gases being added can't make the target mix; choose others with --add")
+  with_tool(() => {
+    expect run_lean("150").exit_code == 0
+    expect run_lean("190") == bleed
+    expect run_lean("190", " --add oxygen --add air") == bleed
+    expect run_lean("50") == choose
+
+    // Oxygen alone would need a starting pressure that's between two hundredths.
+    expect run_lean("190", " --add oxygen") == choose
+    nitrox = "--target-mix o2=320,n2=680 --target-pressure 115 --rating 232 --temperature 20"
+    expect run_command("fill --mix air --pressure 100 {nitrox} --add oxygen") == choose
+  })
+}
+
 test "a wrong option is rejected" with scenarios {
   with_tool(() => {
     expect run_trimix("-1", "200") == rejected("--pressure: must be from 0 to 400")
