@@ -89,6 +89,10 @@ pub fn Fill.highest_target(self) -> Pressure? {
   Pressure.of(Bar.units(allowed - 1))
 }
 
+pub fn Fill.starting_at(self, pressure: Pressure) -> Fill {
+  Fill { ..self, current: Contents { ..@current, pressure } }
+}
+
 // Returns how much of each of the supply's corners turns the current gas into the target.
 fn Fill.amounts_to_add(self, current_amount: F64, target_amount: F64) -> [F64; 3] {
   claim if succeeds { result[0] >= 0.0 and result[1] >= 0.0 and result[2] >= 0.0 }

@@ -229,6 +229,33 @@ test "with one or two gases too, exactly the impossible fills are refused" {
   expect accepted > 50 and refused > 50
 }
 
+// The pressures are low, so that every lower one can be tried, and often only a few of them work.
+test "the gases are blamed only if no lower pressure is accepted" {
+  var rng = random.new(each(0..4)), blamed = 0
+  for _ in 0..1500 {
+    gases = List.filled_by(3, _ => random_mix(edit rng))
+    end = rng.below(60)
+    drawn = fill(random_mix(edit rng), Bar.units(end), random_mix(edit rng), Bar.units(end * 3))
+    request = if rng.below(2) == 0 {
+      drawn
+    } else {
+      Fill { ..drawn, supply: Supply.of(gases) else continue }
+    }
+
+    _ = request.stops(:newton) catch reason {
+      if reason != :wrong_gases { continue }
+      for lower in 0..end {
+        expect request.starting_at(Bar.units(lower)).plan() fails :wrong_gases
+      }
+
+      blamed += 1
+      continue
+    }
+  }
+
+  expect blamed > 100
+}
+
 test "nitrox can be made from two gases, in either order" {
   gases = each([mix.oxygen, air], [air, mix.oxygen], [mix.nitrogen, mix.oxygen])
   expect check_fill(fill(air, each(0, 100), nitrox_32, 232).using(gases))

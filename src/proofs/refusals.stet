@@ -1,4 +1,4 @@
-// No fill is refused if the listed gases can make it.
+// No fill is refused if the listed gases can make it, or blamed on them if bleeding would help.
 part of fill
 
 pub proof fn possible_fill_is_accepted(request: Fill, added: [F64; 3], solver: Solver) {
@@ -12,6 +12,13 @@ pub proof fn possible_fill_is_accepted(request: Fill, added: [F64; 3], solver: S
   amount_is_found(request, added, 1)
   amount_is_found(request, added, 2)
   adding_raises_pressure(request)
+}
+
+// Every way to work out a fill gives Fill.refusal, so this covers them all.
+pub proof fn bleeding_is_blamed_if_it_helps(request: Fill, lower: Pressure) {
+  require lower < request.current.pressure, request.starting_at(lower).refusal() is none
+
+  claim request.refusal() is none or request.refusal() == :needs_bleeding
 }
 
 proof fn amount_is_found(request: Fill, added: [F64; 3], corner: Int) {
