@@ -8,8 +8,6 @@
    order, so the tool takes a list of up to three gases, and doesn't add any that isn't listed.
    They have to give the target exactly, so topping air with oxygen alone to make nitrox is refused.
    Should a mix that rounds to the target be accepted?
-3. **Should a refusal blame bleeding whenever bleeding would help?** It now blames the gases if they
-   can't make the target in a vacuum, even where they could with some of what's in the cylinder.
 
 ## Rules that must always hold
 1. If I add each gas up to its stop pressure, I end with the mix and the pressure that I asked for.
@@ -20,6 +18,7 @@
 5. A fill that would need gas to be bled off is refused, and I'm given no stops for it.
 6. A mix is taken only if it's in whole parts per thousand that sum to exactly 1000.
 7. The highest target that I'm told of passes the rating's checks, and 0.01 bar more doesn't.
+8. I'm never told to choose other gases when starting from a lower pressure would do.
 
 ## Other rules
 - The atmosphere is 1.01325 bar. A cylinder at 0 bar still holds that much of its current mix, so
@@ -34,7 +33,8 @@
   would have many answers.
 - A fill is refused first for a target above the rating, next for passing the rating at 15 °C, and
   then for a target below the current pressure. Any other is refused for bleeding if its gases could
-  make the target in a vacuum, and else for its gases.
+  make the target in a vacuum, or if it would be accepted from a lower pressure in whole hundredths
+  of a bar. The rest are refused for their gases.
 - The highest target that a refusal gives goes by the rating alone. It may be below the current
   pressure, or be refused for another reason. If even 0 bar is too much, no target is given.
 - An option other than `--add` can't be given twice.

@@ -125,8 +125,11 @@ inline fn Request.verdict(self, headroom: Need, needs: Needs) -> Verdict {
     accepted
   } else if @target.extra_oxygen() >= 0.0 {
     needs_bleeding
-  } else {
+  } else if oxygen.missing < 0.0 {
     wrong_gases
+  } else {
+    // The cylinder's own gas is lean enough, and only a search can tell if less of it would do.
+    too_close
   }
 }
 

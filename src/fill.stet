@@ -101,8 +101,27 @@ fn Fill.amounts_to_add(self, current_amount: F64, target_amount: F64) -> [F64; 3
   if @supply.can_add(amounts) { return amounts }
 
   // If these gases could fill an empty cylinder, then what's in this one is in the way.
-  is_in_the_way = @supply.can_add(@supply.shares(@target.mix))
+  is_in_the_way = @supply.can_add(@supply.shares(@target.mix)) or @works_from_lower()
   fail if is_in_the_way { Refusal.needs_bleeding } else { Refusal.wrong_gases }
+}
+
+// Whether the gases make the target from some lower pressure. It's enough to try the highest one
+// that leaves nothing in the way, since below that, what's lacking only grows.
+fn Fill.works_from_lower(self) -> Bool {
+  claim never panics
+  claim result == @has_lower_start()
+
+  isotherm = Isotherm.at(@temperature)
+  clear = @current.pressure.units.partition_point(units => {
+    not @supply.is_blocked_by(@current.mix, @amounts_from(Bar.units(units), isotherm))
+  })
+
+  clear > 0 and @supply.can_add(@amounts_from(Bar.units(clear - 1), isotherm))
+}
+
+fn Fill.amounts_from(self, start: Pressure, isotherm: Isotherm) -> [F64; 3] {
+  left = @starting_at(start).current
+  @supply.differences(left.mix, left.amount(isotherm), @target.mix, @target.amount(isotherm))
 }
 
 pub fn Fill.plan(self) -> Plan {

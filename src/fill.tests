@@ -57,6 +57,20 @@ test "a fill that bleeding wouldn't help is refused for its gases" {
   expect fill(air, 0, trimix_21_35, 200).using([mix.oxygen, air]).plan() fails :wrong_gases
 }
 
+test "one lower pressure that would do is enough to blame bleeding, if it can be typed" {
+  lean = fill(mix.nitrogen, 1, Mix { helium: 0, oxygen: 100, nitrogen: 900 }, 1)
+
+  // These gases work from about 0.041 to 0.055 bar.
+  one = lean.using([mix.helium, air, Mix { helium: 0, oxygen: 213, nitrogen: 787 }])
+  expect one.starting_at(0.04).plan() fails :wrong_gases
+  expect one.starting_at(0.05).stops(:newton)[2] == 1
+  expect one.starting_at(each(0.06, 1)).plan() fails :needs_bleeding
+
+  // These work only up to 0.046 bar.
+  between = lean.using([mix.helium, air, Mix { helium: 0, oxygen: 211, nitrogen: 789 }])
+  expect between.plan() fails :wrong_gases
+}
+
 // The rest of this file plays the operator. It shares the model of Z with the code, and no more.
 fn held(contents: Contents, isotherm: Isotherm) -> Gases {
   pressure = F64(contents.pressure) + 1.01325
@@ -77,19 +91,21 @@ fn add_until(before: Gases, gas: Mix, stop: Bar, isotherm: Isotherm) -> Gases {
   now
 }
 
-// What the gauge would read at 15 C, for gases that were measured at another temperature.
-fn reading_at_15(gases: Gases, temperature: Temperature) -> F64 {
-  amount = gases.total() * 288.15 / (F64(temperature) + 273.15)
-  curve = Isotherm.at(15).curve(gases / gases.total())
-
-  // The model ends at 400 bar, so this stops a little above that.
+// What the gauge reads. The model ends at 400 bar, so this stops a little above that.
+fn reading(gases: Gases, isotherm: Isotherm) -> F64 {
+  curve = isotherm.curve(gases / gases.total())
   var pressure = 0.0, step = 202.0
   while step > 1e-9 {
-    if amount * curve.z(pressure + step) >= pressure + step { pressure += step }
+    if gases.total() * curve.z(pressure + step) >= pressure + step { pressure += step }
     step /= 2.0
   }
 
   pressure - 1.01325
+}
+
+// What it would read at 15 C, for gases that were measured at another temperature.
+fn reading_at_15(gases: Gases, temperature: Temperature) -> F64 {
+  reading(gases * (288.15 / (F64(temperature) + 273.15)), Isotherm.at(15))
 }
 
 // A direction among the amounts of helium, oxygen and nitrogen. It's in whole numbers, so a mix
@@ -143,6 +159,22 @@ fn is_too_much_gas(request: Fill) -> Bool {
   request.temperature < 15 and reading_at_15(gases, request.temperature) > F64(request.rating)
 }
 
+// Each direction limits how much of the current gas may stay. So if any lower pressure would do,
+// then one that's just under a limit would, or else the next one down.
+fn is_possible_from_lower(request: Fill) -> Bool {
+  (isotherm, start) = (Isotherm.at(request.temperature), request.current.pressure.units)
+  limits = one_way_directions(request.supply).filter_map(along => {
+    want = F64(dot(along, direction(request.target.mix))) * held(request.target, isotherm).total()
+    have = F64(dot(along, direction(request.current.mix)))
+    if want <= 0.0 or have <= 0.0 { return none }
+    (reading(Gases.of(request.current.mix) * (want / have), isotherm) * 100.0).floor().to_int()
+  })
+
+  (limits + [start - 1]).any(lower => {
+    0 <= lower < start and is_possible(request.starting_at(Bar.units(lower))) == true
+  })
+}
+
 // The reason that NOTES.md gives for a fill that's refused.
 fn expected_reason(request: Fill) -> Refusal {
   if request.target.pressure > request.rating { return :over_rating }
@@ -151,7 +183,7 @@ fn expected_reason(request: Fill) -> Refusal {
 
   wanted = direction(request.target.mix)
   in_a_vacuum = one_way_directions(request.supply).all(along => dot(along, wanted) >= 0)
-  if in_a_vacuum { :needs_bleeding } else { :wrong_gases }
+  if in_a_vacuum or is_possible_from_lower(request) { :needs_bleeding } else { :wrong_gases }
 }
 
 // Checks the rules on one fill, and returns whether it was accepted.

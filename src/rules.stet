@@ -87,6 +87,14 @@ spec fn Fill.may_add(self, corner: Int, amount: F64) -> Bool {
   }
 }
 
+// Whether the listed gases make the target from a lower pressure that could be typed.
+pub spec fn Fill.has_lower_start(self) -> Bool {
+  opaque
+  any lower: Pressure {
+    lower < @current.pressure and @supply.can_add(@starting_at(lower).added())
+  }
+}
+
 // The reason for refusing a fill, if there is one, as NOTES.md gives it.
 pub spec fn Fill.refusal(self) -> Refusal? {
   opaque
@@ -94,5 +102,6 @@ pub spec fn Fill.refusal(self) -> Refusal? {
   if @overfills_at(@target.pressure) { return :over_rating_when_warm }
   if @target.pressure < @current.pressure { return :needs_bleeding }
   if @supply.can_add(@added()) { return none }
-  if @supply.can_add(@supply.shares(@target.mix)) { :needs_bleeding } else { :wrong_gases }
+  if @supply.can_add(@supply.shares(@target.mix)) { return :needs_bleeding }
+  if @has_lower_start() { :needs_bleeding } else { :wrong_gases }
 }

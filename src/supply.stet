@@ -103,3 +103,16 @@ pub fn Supply.can_add(self, quantities: [F64; 3]) -> Bool {
   [a, b, c] = quantities
   a >= 0.0 and b >= 0.0 and c >= 0.0 and (@spares < 1 or a == 0.0) and (@spares < 2 or b == 0.0)
 }
+
+// Whether these quantities can't be added because the cylinder starts with too much of `current`.
+pub fn Supply.is_blocked_by(self, current: Mix, quantities: [F64; 3]) -> Bool {
+  ([a, b, c], have) = (quantities, @shares(current))
+  is_blocked(have[0], a, @spares >= 1)
+    or is_blocked(have[1], b, @spares >= 2)
+    or is_blocked(have[2], c, false)
+}
+
+// A larger start lowers a corner's quantity if its share is positive, and raises it if negative.
+fn is_blocked(share: F64, quantity: F64, is_spare: Bool) -> Bool {
+  (share > 0.0 and quantity < 0.0) or (is_spare and share < 0.0 and quantity > 0.0)
+}
