@@ -116,6 +116,7 @@ fn Fill.works_from_lower(self) -> Bool {
     not @supply.is_blocked_by(@current.mix, @amounts_from(Bar.units(units), isotherm))
   })
 
+  proof search_finds_lower_start(self, clear)
   clear > 0 and @supply.can_add(@amounts_from(Bar.units(clear - 1), isotherm))
 }
 

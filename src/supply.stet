@@ -5,7 +5,7 @@
 import ./mix { Mix }
 import ./model { Gases }
 
-part proofs/measure, proofs/supply
+part proofs/blocking, proofs/measure, proofs/supply
 
 // There are always three corners. If fewer gases were listed, spare ones come first to make up the
 // number, and a fill mustn't use those.

@@ -21,6 +21,101 @@ pub proof fn bleeding_is_blamed_if_it_helps(request: Fill, lower: Pressure) {
   claim request.refusal() is none or request.refusal() == :needs_bleeding
 }
 
+spec fn Fill.added_from(self, start: Pressure) -> [F64; 3] {
+  opaque
+  @amounts_from(start, Isotherm.at(@temperature))
+}
+
+spec fn Fill.works_from(self, start: Pressure) -> Bool { @supply.can_add(@added_from(start)) }
+
+spec fn Fill.is_blocked_at(self, start: Pressure) -> Bool {
+  @supply.is_blocked_by(@current.mix, @added_from(start))
+}
+
+proof fn added_from_is_the_difference(request: Fill, start: Pressure) {
+  spec (from, to) = (request.current.mix, request.target.mix)
+  claim identical(request.starting_at(start).added(), request.added_from(start))
+  claim identical(
+    request.added_from(start),
+    request.supply.differences(
+      from,
+      amount_of(from, start, request.temperature),
+      to,
+      amount_of(to, request.target.pressure, request.temperature),
+    ),
+  )
+
+  added_is_the_difference(request.starting_at(start))
+}
+
+proof fn higher_start_blocks(request: Fill, low: Pressure, high: Pressure) {
+  require low <= high
+
+  claim if request.is_blocked_at(low) { request.is_blocked_at(high) }
+  claim if request.works_from(low) { request.works_from(high) or request.is_blocked_at(high) }
+  claim if request.supply.shares(request.target.mix)[1] < 0.0
+      and request.added_from(low)[1] >= 0.0 {
+    request.added_from(high)[1] >= 0.0
+  }
+
+  if low < high {
+    (from, to, temperature) = (request.current.mix, request.target.mix, request.temperature)
+    added_from_is_the_difference(request, low)
+    added_from_is_the_difference(request, high)
+    amount_rises(from, low, high, temperature)
+    supply.larger_start_blocks(
+      request.supply,
+      from,
+      amount_of(from, low, temperature),
+      amount_of(from, high, temperature),
+      to,
+      amount_of(to, request.target.pressure, temperature),
+    )
+  }
+}
+
+proof fn search_finds_lower_start(request: Fill, clear: Int) {
+  require 0 <= clear <= request.current.pressure.units
+  require clear == 0 or not request.is_blocked_at(Bar.units(clear - 1))
+  require clear == request.current.pressure.units or request.is_blocked_at(Bar.units(clear))
+
+  claim request.has_lower_start() == (clear > 0 and request.works_from(Bar.units(clear - 1)))
+
+  if clear > 0 and request.works_from(Bar.units(clear - 1)) {
+    added_from_is_the_difference(request, Bar.units(clear - 1))
+  } else {
+    prove every lower: Pressure {
+      if lower < request.current.pressure {
+        not request.supply.can_add(request.starting_at(lower).added())
+      }
+    } by {
+      added_from_is_the_difference(request, lower)
+      if lower.units < clear {
+        higher_start_blocks(request, lower, Bar.units(clear - 1))
+      } else {
+        higher_start_blocks(request, Bar.units(clear), lower)
+      }
+    }
+  }
+}
+
+// With the standard supply, the second corner is oxygen.
+pub proof fn bleeding_leaves_surplus(request: Fill) {
+  require request.supply.shares(request.target.mix)[1] < 0.0, not (request.added()[1] >= 0.0)
+
+  claim not request.has_lower_start()
+
+  added_from_is_the_difference(request, request.current.pressure)
+  prove every lower: Pressure {
+    if lower < request.current.pressure {
+      not request.supply.can_add(request.starting_at(lower).added())
+    }
+  } by {
+    added_from_is_the_difference(request, lower)
+    higher_start_blocks(request, lower, request.current.pressure)
+  }
+}
+
 proof fn amount_is_found(request: Fill, added: [F64; 3], corner: Int) {
   require 0 <= corner < 3, request.may_add(corner, added[corner])
   require 0.0 <= added[0] <= 400.0, 0.0 <= added[1] <= 400.0, 0.0 <= added[2] <= 400.0

@@ -429,6 +429,7 @@ proof fn vacuum_is_decided(request: Fill) {
 
   spec (gas, shares) = (Gas.of(request.target), request.supply.shares(request.target.mix))
   claim request.supply.can_add(shares) == (gas.extra_oxygen() >= 0.0)
+  claim (shares[1] < 0.0) == (gas.extra_oxygen() < 0.0)
 
   shares_are_units(request, request.target)
   units_are_exact(request.target)
@@ -446,6 +447,7 @@ proof fn verdict_is_right(request: Fill) {
   needs_decide(request)
   prove (F64(request.temperature.units) < rated_tenths) == (request.temperature < rated_temperature)
   vacuum_is_decided(request)
+  if verdict == wrong_gases { fill.bleeding_leaves_surplus(request) }
   prove (F64(request.target.pressure.units) < F64(request.current.pressure.units))
     == (request.target.pressure < request.current.pressure)
   unfold request.refusal()
