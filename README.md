@@ -68,9 +68,8 @@ means exact under this model, whose own error is much larger than the solvers'.
 ## What's proved, and what's tested
 
 The proofs take floating-point rounding into account. They're about the model above, and say nothing
-of how near it is to real gases. They begin once the command line has been read and its gases
-allowed, and end before the stops are printed. src/rules.stet says what a fill has to do, and the
-lemmas are in src/proofs/.
+of how near it is to real gases. They begin once the command line has been read, and end before
+the answer is printed. src/rules.stet says what a fill has to do, and the lemmas are in src/proofs/.
 
 Proved of all three ways to work out a fill, for every mix, pressure and temperature:
 - **The solvers agree.** They accept the same fills, and their stops are within 0.01 bar.
@@ -95,11 +94,11 @@ Also proved:
   up to the one-line helper that calls the caller back.
 - `fill` prints only after it has worked out right stops for the fill that its options ask for, with
   the gases in the order given.
+- `--add` allows any one to three gases unless one is a blend of the others, and allows no other list.
 - A mix is made from three whole parts exactly when none is negative and they sum to 1000.
 
 Only tested:
 - Reading the command line, with its two readers compared on generated lines.
-- `--add` allows any one to three gases, unless one is a blend of the others.
 - `fill` uses the solver that was chosen, and prints every accepted fill, with the right number
   beside the right gas.
 - An operator who stops at the rounded pressures ends within 0.015 bar of each gas's target amount.

@@ -102,6 +102,9 @@ fn run_fill(options: FillOptions) -> u8 {
 
   claim before Console.print(_) { instructions returned _ }
 
+  // The gases are rejected just when they aren't allowed.
+  claim (cli.invalid called) == not (options.add.is_empty() or supply.are_allowed(options.add))
+
   listed = chosen_supply(options.add) else return cli.report(
     cli.invalid("topoff", "--add takes up to three gases, none of them a blend of the others")
   )

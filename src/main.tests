@@ -57,6 +57,18 @@ test "fill has a line for each listed gas, and no others" with scenarios {
   })
 }
 
+test "a station can blend from banked gases that are much alike" with scenarios {
+  target = "--target-mix o2=200,he=300,n2=500 --target-pressure 180 --rating 232"
+  banks = "--add o2=180,he=450,n2=370 --add {trimix} --add air"
+  with_tool(() => {
+    expect run_command("fill --mix air --pressure 0 {target} --temperature 20 {banks}") == printed([
+      "1. Add o2=180,he=450,n2=370 up to 57.63 bar (+57.63)",
+      "2. Add o2=210,he=350,n2=440 up to 136.15 bar (+78.52)",
+      "3. Add air up to 180.00 bar (+43.85)",
+    ])
+  })
+}
+
 // Reads each line back as an operator would.
 fn expect_lines_give(output: Str, request: Fill, stops: [Bar; 3]) {
   lines = output.lines()

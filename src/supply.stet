@@ -5,7 +5,7 @@
 import ./mix { Mix }
 import ./model { Gases }
 
-part proofs/blocking, proofs/measure, proofs/supply
+part proofs/blends, proofs/blocking, proofs/measure, proofs/supply
 
 // There are always three corners. If fewer gases were listed, spare ones come first to make up the
 // number, and a fill mustn't use those.
@@ -33,8 +33,11 @@ fn area(a: Mix, b: Mix, c: Mix) -> Int {
 // Returns none unless there are one to three gases, and none can be made from the others.
 // Otherwise a fill would have many answers.
 pub fn Supply.of(gases: [Mix]) -> Supply? {
+  claim never panics
+  claim (result is not none) == are_allowed(gases)
   claim if result is some(listed) { listed.corners[listed.spares..] == gases }
 
+  proof if gases is [a, b, c] { blends_have_no_area(a, b, c) }
   pure_pairs = [(mix.helium, mix.oxygen), (mix.oxygen, mix.nitrogen), (mix.nitrogen, mix.helium)]
   for (first_spare, second_spare) in pure_pairs {
     corners = match gases {

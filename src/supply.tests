@@ -1,4 +1,5 @@
-import ./samples { AnyMix }
+import random
+import ./samples { AnyMix, blend, random_mixes_in_line }
 
 const nitrox_32 = Mix { helium: 0, oxygen: 320, nitrogen: 680 }
 const trimix = Mix { helium: 350, oxygen: 255, nitrogen: 395 }
@@ -28,6 +29,24 @@ test "any one gas or two different ones are a supply, in the order given" (
   if a != b {
     expect Supply.of([a, b]) is some(two) and two.corners[two.spares..] == [a, b]
   }
+}
+
+test "three gases that are only just out of line are allowed" {
+  (helium, oxygen) = (each(0, 350), each(0, 210))
+  var gases: List<Mix> = [
+    blend(helium, oxygen),
+    blend(helium + 1, oxygen + 1),
+    blend(helium + each(1, 200), oxygen + each(0, 199)),
+  ]
+  var rng = random.new(each(0..6))
+  rng.shuffle(edit gases)
+  expect Supply.of(gases) is some(listed) and listed.corners == gases
+}
+
+test "three gases in a line are rejected, in any order" (seed: Int) {
+  var rng = random.new(seed)
+  line = random_mixes_in_line(edit rng)
+  expect Supply.of(List.filled_by(3, _ => line[rng.below(line.size)])) is none
 }
 
 test "a mix can be made only from gases that surround it" {
