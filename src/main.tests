@@ -224,14 +224,19 @@ test "a rating is from 0 to 400 bar, like any other pressure" with scenarios {
   })
 }
 
-test "bench reports on the grid, and has a row for each solver" with scenarios {
+test "bench reports on the grid, and has a table for fill's code and one for the batch"
+    with scenarios {
   with_tool(() => {
     outcome = run_command("bench")
     expect outcome.exit_code == 0
     lines = outcome.stdout.lines()
     expect lines[0] == "Solved 906 fills, and left out 54 that are refused."
     expect lines[1] == "The solvers' stops differ by at most 0.01 bar."
-    expect lines[4].starts_with("newton ") and lines[5].starts_with("bisection ")
+    expect lines[3] == "Time for each fill, one at a time, by the code that the fill command runs:"
+    expect lines[5].starts_with("newton ") and lines[6].starts_with("bisection ")
+    expect lines[8] == "Time for each fill, in a batch of all 906:"
+    expect lines[10].starts_with("newton ") and lines[11].starts_with("bisection ")
+    expect lines.size == 12
   })
 }
 
