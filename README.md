@@ -31,7 +31,8 @@ To fill an empty cylinder with trimix 21/35:
 - It exits with 1 if the fill is refused, and with 2 for a wrong option.
 
 `out/topoff bench` times both solvers over about 900 typical fills, each from its request to its
-stops, in the quickest of the ways below.
+stops. Its first table times one fill at a time, by the code that `fill` runs, and its second times
+the batch. They're the first and the last of the ways below.
 
 ## Speed
 

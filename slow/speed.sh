@@ -1,8 +1,8 @@
 #!/bin/sh
-# Checks that Newton beats bisection. $PROGRAM has to be an optimized build, since a development
-# build neither inlines nor vectorizes.
+# Checks that Newton beats bisection in both of bench's tables. $PROGRAM has to be an optimized
+# build, since a development build neither inlines nor vectorizes.
 set -e
 
 report=$("$PROGRAM" bench)
 echo "$report"
-echo "$report" | grep -q '^newton .* faster$'
+test "$(echo "$report" | grep -c '^newton .* faster$')" = 2

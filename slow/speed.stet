@@ -1,5 +1,5 @@
 // Checks that Newton beats bisection in the code that the fill command runs, and in Fill.stops.
-// Build it with `stet build slow/speed.stet`, and run tmp/speed. speed.sh checks what bench runs.
+// Build it with `stet build slow/speed.stet`, and run tmp/speed. speed.sh checks the batch too.
 import extra/timing
 import /src/bench
 import /src/fill { Bar, Fill }

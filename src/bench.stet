@@ -57,8 +57,23 @@ pub fn is_accepted(request: Fill) -> Bool {
   true
 }
 
-// The sum depends on every stop, and takes less of the measured time than storing them would.
-fn sum_of_stops(fills: [Fill], solver: Solver) -> Bar {
+// A sum depends on every stop, and takes less of the measured time than storing them would.
+fn sum_one_at_a_time(fills: [Fill], solver: Solver) -> Bar {
+  // main.run_fill claims that its stops come from the same function.
+  claim Fill.plain_stops.calls.size == fills.size
+
+  var sum: Bar = 0
+  for at, request in fills {
+    invariant Fill.plain_stops.calls.size == at
+
+    stops = request.plain_stops(solver) catch _ { continue }
+    sum += stops[0] + stops[1] + stops[2]
+  }
+
+  sum
+}
+
+fn sum_in_a_batch(fills: [Fill], solver: Solver) -> Bar {
   var sum: Bar = 0
   batch.each_outcome(fills, solver, outcome => {
     if outcome is :stops(stops) { sum += stops[0] + stops[1] + stops[2] }
@@ -88,24 +103,30 @@ fn per_fill(case: timing.Case, count: Int) -> timing.Case {
   }
 }
 
-// The grid's fills are worked out together, each from its request to its stops.
+// Returns a table that compares the solvers' times for a fill, from its request to its stops.
+fn compare_solvers(fills: [Fill], work: fn([Fill], Solver) -> Bar) -> Text {
+  inputs = timing.inputs([fills])
+  whole = timing.run((edit bench) => {
+    for solver in Solver.all { bench.time(solver.name, inputs, all => work(all, solver)) }
+  })
+
+  report = timing.Report { cases: whole.cases.map(case => per_fill(case, fills.size)) }
+  report.comparison_text(Solver.bisection.name).trim_end()
+}
+
 pub fn run() -> Text {
   var fills = grid()
   grid_size = fills.size
   fills.retain(is_accepted)
-  inputs = timing.inputs([fills[..]])
-  whole = timing.run((edit bench) => {
-    for solver in Solver.all {
-      bench.time(solver.name, inputs, all => sum_of_stops(all, solver))
-    }
-  })
-
-  report = timing.Report { cases: whole.cases.map(case => per_fill(case, fills.size)) }
   """
     Solved {fills.size} fills, and left out {grid_size - fills.size} that are refused.
     The solvers' stops differ by at most {largest_difference(fills)} bar.
-    Time to solve one fill:
-    {report.comparison_text(Solver.bisection.name).trim_end()}
+
+    Time for each fill, one at a time, by the code that the fill command runs:
+    {compare_solvers(fills, sum_one_at_a_time)}
+
+    Time for each fill, in a batch of all {fills.size}:
+    {compare_solvers(fills, sum_in_a_batch)}
     """
 }
 
@@ -120,3 +141,8 @@ test "the only fills that the grid loses are those with too much air left" {
 }
 
 expect largest_difference(grid()) <= 0.01
+
+test "both tables time the same work" {
+  (fills, solver) = (grid(), each(Solver.all))
+  expect sum_one_at_a_time(fills, solver) == sum_in_a_batch(fills, solver)
+}

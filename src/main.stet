@@ -102,6 +102,9 @@ fn run_fill(options: FillOptions) -> u8 {
 
   claim before Console.print(_) { instructions returned _ }
 
+  // They come from the code that bench's first table times.
+  claim before instructions(_, _) { Fill.plain_stops returned _ }
+
   // The gases are rejected just when they aren't allowed.
   claim (cli.invalid called) == not (options.add.is_empty() or supply.are_allowed(options.add))
 

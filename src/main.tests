@@ -229,14 +229,15 @@ test "bench reports on the grid, and has a table for fill's code and one for the
   with_tool(() => {
     outcome = run_command("bench")
     expect outcome.exit_code == 0
-    lines = outcome.stdout.lines()
-    expect lines[0] == "Solved 906 fills, and left out 54 that are refused."
-    expect lines[1] == "The solvers' stops differ by at most 0.01 bar."
-    expect lines[3] == "Time for each fill, one at a time, by the code that the fill command runs:"
-    expect lines[5].starts_with("newton ") and lines[6].starts_with("bisection ")
-    expect lines[8] == "Time for each fill, in a batch of all 906:"
-    expect lines[10].starts_with("newton ") and lines[11].starts_with("bisection ")
-    expect lines.size == 12
+    [summary, single, together] = outcome.stdout.split_text("\n\n").map(part => part.lines())
+      else panic("there are three parts")
+    expect summary[0] == "Solved 906 fills, and left out 54 that are refused."
+    expect summary[1] == "The solvers' stops differ by at most 0.01 bar."
+    expect single[0] == "Time for each fill, one at a time, by the code that the fill command runs:"
+    expect together[0] == "Time for each fill, in a batch of all 906:"
+    for rows in [single, together] {
+      expect rows[2].starts_with("newton ") and rows[3].starts_with("bisection ")
+    }
   })
 }
 

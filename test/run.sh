@@ -47,5 +47,5 @@ expect_text out usage
 # This may be an unoptimized build, so slow/speed.sh is what compares the times.
 expect_exit 0 "$PROGRAM" bench
 for solver in newton bisection; do
-  grep -Eq "^$solver +[1-9][0-9.]* .{1,2}s " out || { cat out; exit 1; }
+  test "$(grep -Ec "^$solver +[1-9][0-9.]* .{1,2}s " out)" = 2 || { cat out; exit 1; }
 done
