@@ -3,11 +3,7 @@
 ## Open questions
 1. **Can someone check the model's data against a handbook?** SPEC.md names no model, and no
    reference was at hand, so the compressibility figures were written from memory of published
-   tables. Check them before a real fill relies on this tool.
-2. **Is "the gas being added" one gas or several?** SPEC.md also speaks of several stop pressures in
-   order, so the tool takes a list of up to three gases, and doesn't add any that isn't listed.
-   They have to give the target exactly, so topping air with oxygen alone to make nitrox is refused.
-   Should a mix that rounds to the target be accepted?
+   tables. The owner says that nobody can check them yet, so README.md keeps its warning.
 
 ## Rules that must always hold
 1. If I add each gas up to its stop pressure, I end with the mix and the pressure that I asked for.
@@ -27,8 +23,9 @@
 - A part that a mix leaves out is zero, and a part that's given twice is an error.
 - Pressures have at most two decimal places, and the temperature one. Stops are rounded to the
   nearest 0.01 bar, and a gas that wouldn't move the gauge is shown as "Add no helium".
-- The listed gases have to give the target exactly. So one gas alone will, in practice, only top off
-  a cylinder that already holds that mix.
+- No gas is added unless it's listed, and the listed gases have to give the target exactly. A mix
+  that only rounds to the target is refused. So one gas alone will, in practice, only top off a
+  cylinder that already holds that mix.
 - Gases are rejected if one is a blend of the others, such as oxygen, air and nitrox, since the fill
   would have many answers.
 - A fill is refused first for a target above the rating, next for passing the rating at 15 °C, and

@@ -46,8 +46,8 @@ for a typical fill, on one core of a machine with AVX-512.
 | `batch.each_outcome` | 14 ns | 20 ns | The same estimate, for 32 fills at a time |
 
 The estimate takes each solver's own steps. It leaves a fill to the plain code if any decision is
-within 1e-9 bar of going the other way, if Newton's method needs a third step, or if the gases
-aren't helium, oxygen and air, in that order.
+within 1e-9 bar of going the other way, if Newton's method needs a third step, if it takes a search
+to tell whether bleeding would help, or if the gases aren't helium, oxygen and air, in that order.
 
 The `fill` command uses the plain code, since a run takes about 0.2 ms, and nearly all of that goes
 on starting the process.
@@ -78,19 +78,25 @@ Proved of all three ways to work out a fill, for every mix, pressure and tempera
   off, brings each of helium, oxygen and nitrogen to within 0.000015 bar of its target amount. Each
   stop but the last is within 0.008 bar of the pressure once its gas is in, and the last is the
   target pressure. So a fill that needs bleeding is refused.
-- **A fill is accepted if the listed gases give the target exactly,** and it's within the rating.
-  Coming close isn't enough, so one gas can't be relied on to change a mix (see NOTES.md). The proof
-  covers the fills that need at least 0.001 bar of each listed gas, apart from a gas that's no part
-  of either mix. With one or two gases, it covers those where both mixes are blends of them.
+- **A fill is accepted if the listed gases give the target exactly,** and it passes the rating's
+  checks. Coming close isn't enough, so one gas can't be relied on to change a mix (see NOTES.md).
+  The proof covers the fills that need at least 0.001 bar of each listed gas, apart from a gas that's
+  no part of either mix. With one or two gases, it covers those where both mixes are blends of them.
 - **No stop is below the current pressure** or the stop before it.
-- **No stop is above the rating,** at the fill's temperature. A cylinder that warms up can pass it.
-- **A fill is refused for its rating** exactly when the target is above it. Otherwise, a target below
-  the current pressure is refused for bleeding. All three ways give the same reason for any refusal.
+- **No stop is above the rating,** at the fill's temperature.
+- **The target's gas fits within the rating at 15 °C,** to a millionth of a bar, whether the fill is
+  colder or warmer than that.
+- **A fill is refused for its rating** exactly when the target is above it, or else when it's below
+  15 °C and its gas wouldn't fit at 15 °C, to that same millionth. Otherwise, a target below the
+  current pressure is refused for bleeding. All three ways give the same reason for any refusal.
+- **The gases are never blamed if a lower starting pressure would be accepted.**
 
 Also proved:
 - `Fill.plain_stops` and `Fill.stops` always end, and never panic. Newton's method converges in at
   most six steps. This rests on bounds on the model's data, which the build checks at each of the 901
   temperatures, so new data that breaks them won't build.
+- `Fill.highest_target` passes the rating's checks, as does every lower target, and no higher one
+  does. It's none only if no target passes.
 - `batch.each_outcome` reports once on each fill, in order. That's proved for `bench`'s use of it,
   up to the one-line helper that calls the caller back.
 - `fill` prints only after it has worked out right stops for the fill that its options ask for, with
@@ -101,11 +107,13 @@ Also proved:
 Only tested:
 - Reading the command line, with its two readers compared on generated lines.
 - `fill` uses the solver that was chosen, and prints every accepted fill, with the right number
-  beside the right gas.
+  beside the right gas. For a refusal, it prints the right words, and that highest target.
 - An operator who stops at the rounded pressures ends within 0.015 bar of each gas's target amount.
   The proof is about each stop alone, and not about how their roundings add up.
-- A refusal blames bleeding or the gases as NOTES.md says, which is compared with a separate model
-  on random fills of one, two and three gases.
+- That operator's cylinder is within 0.01 bar of its rating at 15 °C, or lower, after every stop.
+  The proof is about the exact target.
+- Bleeding is blamed only where NOTES.md says, which is compared with a separate model on random
+  fills of one, two and three gases.
 - A cylinder that's already at its target is accepted.
 - The three ways give exactly the same stops. It's proved only that they're within 0.01 bar.
 - The model's accuracy.
