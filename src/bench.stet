@@ -63,9 +63,7 @@ fn sum_one_at_a_time(fills: [Fill], solver: Solver) -> Bar {
   claim Fill.plain_stops.calls.size == fills.size
 
   var sum: Bar = 0
-  for at, request in fills {
-    invariant Fill.plain_stops.calls.size == at
-
+  for request in fills {
     stops = request.plain_stops(solver) catch _ { continue }
     sum += stops[0] + stops[1] + stops[2]
   }

@@ -82,6 +82,7 @@ pub fn Fill.highest_target(self) -> Pressure? {
 
   allowed = (@rating.units + 1).partition_point(units => not @overfills_at(Bar.units(units)))
   prove every end: Pressure { @allows_target(end) == (end.units < allowed) } by {
+    // The search looked only at the targets on either side of the limit.
     if allowed > 0 { higher_target_overfills(self, end, Bar.units(allowed - 1)) }
     if allowed <= @rating.units { higher_target_overfills(self, Bar.units(allowed), end) }
   }

@@ -29,8 +29,7 @@ spec fn blends_to(gas: Mix, a: Mix, of_a: Int, b: Mix, of_b: Int) -> Bool {
 proof fn blends_have_no_area(a: Mix, b: Mix, c: Mix) {
   claim (area(a, b, c) == 0) == (is_blend(a, b, c) or is_blend(b, a, c) or is_blend(c, a, b))
 
-  prove area(b, a, c) == -area(a, b, c) and area(c, a, b) == area(a, b, c)
-
+  // Any of the three may be the one in the middle.
   blend_is_in_line(a, b, c)
   blend_is_in_line(b, a, c)
   blend_is_in_line(c, a, b)
@@ -43,13 +42,6 @@ proof fn blends_have_no_area(a: Mix, b: Mix, c: Mix) {
 
 proof fn blend_is_in_line(gas: Mix, a: Mix, b: Mix) {
   claim if is_blend(gas, a, b) { area(gas, a, b) == 0 }
-
-  prove every of_a: Int, of_b: Int {
-    if blends_to(gas, a, of_a, b, of_b) { area(gas, a, b) == 0 }
-  } by {
-    prove of_a * area(gas, a, b) == 0
-    prove of_b * area(gas, a, b) == 0
-  }
 }
 
 spec fn distance(a: Int, b: Int) -> Int { (a - b).abs() }

@@ -16,7 +16,7 @@ proof fn share_is_a_ratio(supply: Supply, gas: Mix, corner: Int) {
 proof fn quotient_is_a_ratio(weight: Int, whole: F64) {
   require weight.abs() <= 1_000_000, 1.0 <= whole.abs() <= 1e6
 
-  claim is_ratio(F64(weight) / whole) by { cases weight == 0, weight > 0, whole > 0.0 }
+  claim is_ratio(F64(weight) / whole)
 }
 
 // Whether a corner's quantity can go from `before` to `after` as the start grows.
@@ -35,6 +35,7 @@ proof fn quantity_moves(have: F64, less: F64, more: F64, want: F64, to_amount: F
 
   claim moves(have, want * to_amount - have * less, want * to_amount - have * more)
 
+  // Either way, the change is far more than rounding can hide.
   if have > 0.0 { prove have * more - have * less >= 1e-9 }
   if have < 0.0 { prove have * less - have * more >= 1e-9 }
 }

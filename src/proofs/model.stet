@@ -73,8 +73,6 @@ proof fn ratio_rises(low: F64, high: F64, z_low: F64, z_high: F64) {
   require z_high - z_low <= 0.00156 * (high - low) + 1e-10
 
   claim high / z_high >= low / z_low + 0.002
-
-  prove high - z_high * (low / z_low) >= 0.003
 }
 
 pub proof fn z_is_steady(curve: Curve, a: F64, b: F64) {

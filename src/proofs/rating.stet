@@ -126,7 +126,6 @@ proof fn warm_fill_is_less(gas: Mix, end: Pressure, rating: Pressure, temperatur
   claim amount_of(gas, end, temperature) / model.to_kelvin(temperature)
     <= amount_of(gas, rating, rated_temperature) / model.to_kelvin(rated_temperature) + 1e-12
 
-  model.kelvin_is_bounded(temperature)
   if end < rating { amount_rises(gas, end, rating, rated_temperature) }
   prove amount_of(gas, end, rated_temperature) <= amount_of(gas, rating, rated_temperature)
   warmer_is_less(gas, end, temperature)

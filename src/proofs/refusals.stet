@@ -44,8 +44,6 @@ proof fn added_from_is_the_difference(request: Fill, start: Pressure) {
       amount_of(to, request.target.pressure, request.temperature),
     ),
   )
-
-  added_is_the_difference(request.starting_at(start))
 }
 
 proof fn higher_start_blocks(request: Fill, low: Pressure, high: Pressure) {
@@ -60,8 +58,6 @@ proof fn higher_start_blocks(request: Fill, low: Pressure, high: Pressure) {
 
   if low < high {
     (from, to, temperature) = (request.current.mix, request.target.mix, request.temperature)
-    added_from_is_the_difference(request, low)
-    added_from_is_the_difference(request, high)
     amount_rises(from, low, high, temperature)
     supply.larger_start_blocks(
       request.supply,
@@ -89,7 +85,6 @@ proof fn search_finds_lower_start(request: Fill, clear: Int) {
         not request.supply.can_add(request.starting_at(lower).added())
       }
     } by {
-      added_from_is_the_difference(request, lower)
       if lower.units < clear {
         higher_start_blocks(request, lower, Bar.units(clear - 1))
       } else {
@@ -111,7 +106,6 @@ pub proof fn bleeding_leaves_surplus(request: Fill) {
       not request.supply.can_add(request.starting_at(lower).added())
     }
   } by {
-    added_from_is_the_difference(request, lower)
     higher_start_blocks(request, lower, request.current.pressure)
   }
 }
