@@ -41,9 +41,9 @@ for a typical fill, on one core of a machine with AVX-512.
 
 | Function | Newton | Bisection | How it works |
 |-|-|-|-|
-| `Fill.plain_stops` | 155 ns | 360 ns | The plain code |
-| `Fill.stops` | 79 ns | 150 ns | An estimate, with rearranged arithmetic (src/estimate.stet) |
-| `batch.each_outcome` | 14 ns | 20 ns | The same estimate, for 32 fills at a time |
+| `Fill.plain_stops` | 190 ns | 500 ns | The plain code |
+| `Fill.stops` | 86 ns | 170 ns | An estimate, with rearranged arithmetic (src/estimate.stet) |
+| `batch.each_outcome` | 17 ns | 24 ns | The same estimate, for 32 fills at a time |
 
 The estimate takes each solver's own steps. It leaves a fill to the plain code if any decision is
 within 1e-9 bar of going the other way, if Newton's method needs a third step, if it takes a search
@@ -54,7 +54,7 @@ on starting the process.
 
 - slow/load.stet times 20 million fills, and slow/runs.py times 2,000 runs of `fill`.
 - slow/speed.stet checks that Newton's method is the faster in the first two ways, and slow/speed.sh
-  in the third.
+  in both of `bench`'s tables.
 - slow/compare.stet compares the three ways on 200 million random fills.
 - src/main.counts is a profile that the build uses. After a large change, take it again with
   `stet build --profile -- sh -c 'slow/runs.py tmp/main; tmp/main bench'`.
@@ -84,10 +84,10 @@ Proved of all three ways to work out a fill, for every mix, pressure and tempera
   no part of either mix. With one or two gases, it covers those where both mixes are blends of them.
 - **No stop is below the current pressure** or the stop before it.
 - **No stop is above the rating,** at the fill's temperature.
-- **The target's gas fits within the rating at 15 °C,** to a millionth of a bar, whether the fill is
+- **The target's gas fits within the rating at 15 °C,** to within 0.00001 bar, whether the fill is
   colder or warmer than that.
 - **A fill is refused for its rating** exactly when the target is above it, or else when it's below
-  15 °C and its gas wouldn't fit at 15 °C, to that same millionth. Otherwise, a target below the
+  15 °C and its gas wouldn't fit at 15 °C, to the same tolerance. Otherwise, a target below the
   current pressure is refused for bleeding. All three ways give the same reason for any refusal.
 - **The gases are never blamed if a lower starting pressure would be accepted.**
 
@@ -110,8 +110,8 @@ Only tested:
   beside the right gas. For a refusal, it prints the right words, and that highest target.
 - An operator who stops at the rounded pressures ends within 0.015 bar of each gas's target amount.
   The proof is about each stop alone, and not about how their roundings add up.
-- That operator's cylinder is within 0.01 bar of its rating at 15 °C, or lower, after every stop.
-  The proof is about the exact target.
+- After each of those stops, the cylinder would be at most 0.01 bar above its rating at 15 °C. The
+  proof is about the exact target, and leaves out the stops' rounding.
 - Bleeding is blamed only where NOTES.md says, which is compared with a separate model on random
   fills of one, two and three gases.
 - A cylinder that's already at its target is accepted.

@@ -21,7 +21,7 @@ data FillOptions {
   pressure: Pressure,  // what its gauge reads now
   target_mix: Mix,  // the mix to end with
   target_pressure: Pressure,  // the gauge pressure to end with
-  rating: Pressure,  // the most that the cylinder may hold at 15 C
+  rating: Pressure,  // the most that the cylinder may hold
   temperature: Temperature,  // of the gas, whenever the gauge is read
   add: List<Mix>,  // up to three gases, in the order of adding (default: helium, oxygen, air)
   solver: Solver = :newton,
