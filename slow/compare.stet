@@ -26,6 +26,8 @@ fn random_mix(edit rng: random.Rng) -> Mix {
 }
 
 fn random_fill(edit rng: random.Rng) -> Fill {
+  claim result.supply.is_standard
+
   (wanted, end) = (random_mix(edit rng), rng.below(40_001))
   start = [0, rng.below(end / 4 + 1), rng.below(40_001), max(end - rng.below(3), 0)][rng.below(4)]
   left_over = if rng.below(3) == 0 { wanted } else { random_mix(edit rng) }
