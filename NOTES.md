@@ -6,15 +6,18 @@
    tables. The owner says that nobody can check them yet, so README.md keeps its warning.
 
 ## Rules that must always hold
-1. If I add each gas up to its stop pressure, I end with the mix and the pressure that I asked for.
-2. Both solvers give me the same stop pressures, to within 0.01 bar.
-3. No stop is below the pressure that's already in my cylinder.
+1. If I follow the steps of a fill or a refill, I end with the mix and the pressure that I asked for.
+2. Both solvers give me the same refusal, bleed and flush, and the same stops to within 0.01 bar.
+3. No stop is below the pressure that's in my cylinder when I begin to add its gas.
 4. I'm never given stops that leave a cylinder above its rating, either at the fill's temperature
    or at 15 °C.
-5. A fill that would need gas to be bled off is refused, and I'm given no stops for it.
+5. `fill` refuses whatever would need gas to be bled off, and gives me no stops for it.
 6. A mix is taken only if it's in whole parts per thousand that sum to exactly 1000.
 7. The highest target that I'm told of passes the rating's checks, and 0.01 bar more doesn't.
 8. I'm never told to choose other gases when starting from a lower pressure would do.
+9. A refill never has me add any gas but the last above my bank's pressure.
+10. I'm never told to bleed further than I must, nor to flush when bleeding would do.
+11. A refill is never refused if it works as it is, after bleeding or after a flush.
 
 ## Other rules
 - The atmosphere is 1.01325 bar. A cylinder at 0 bar still holds that much of its current mix, so
@@ -35,3 +38,15 @@
 - The highest target that a refusal gives goes by the rating alone. It may be below the current
   pressure, or be refused for another reason. If even 0 bar is too much, no target is given.
 - An option other than `--add` can't be given twice.
+- `fill`'s refusal for bleeding ends with "; refill gives the steps" just when `refill`, with the
+  same options, would give a plan.
+- A start *works* if `fill` would accept it, and no gas but the last is added above `--bank`. That
+  goes by the exact pressures, so a gas that's shown as "Add no helium" counts unless none at all is
+  needed. A gas may be added right up to the bank's pressure.
+- A refill is refused first for the rating, as a fill is, though a cylinder that's above its rating
+  now may be bled. One with no plan is refused for the bank if it would have a plan without `--bank`,
+  and otherwise in the words that `fill` would use from 0 bar.
+- After a flush, the cylinder is taken to hold only the flush gas, at 0 bar. Under 0.001 bar of the
+  old gas is really left.
+- The mix that skipping a flush would give has each part rounded down, and the missing thousandths
+  go one each to the largest remainders. Ties go to oxygen, then helium.
