@@ -1,5 +1,6 @@
 import random
 import ./mix { air }
+import ./operator { add_until, expected_reason, held, is_possible, is_too_much_gas, reading_at_15 }
 import ./samples { AnyContents, AnyMix, random_mix, random_mixes_in_line, random_standard_fill }
 
 const nitrox_32 = Mix { helium: 0, oxygen: 320, nitrogen: 680 }
@@ -69,121 +70,6 @@ test "one lower pressure that would do is enough to blame bleeding, if it can be
   // These work only up to 0.046 bar.
   between = lean.using([mix.helium, air, Mix { helium: 0, oxygen: 211, nitrogen: 789 }])
   expect between.plan() fails :wrong_gases
-}
-
-// The rest of this file plays the operator. It shares the model of Z with the code, and no more.
-fn held(contents: Contents, isotherm: Isotherm) -> Gases {
-  pressure = F64(contents.pressure) + 1.01325
-  fractions = Gases.of(contents.mix)
-  fractions * (pressure / isotherm.curve(fractions).z(pressure))
-}
-
-// Lets gas in, in ever smaller puffs, until the gauge reads `stop`.
-fn add_until(before: Gases, gas: Mix, stop: Bar, isotherm: Isotherm) -> Gases {
-  pressure = F64(stop) + 1.01325
-  var now = before, puff = 256.0
-  while puff > 1e-7 {
-    next = now + Gases.of(gas) * puff
-    if next.total() * isotherm.curve(next / next.total()).z(pressure) <= pressure { now = next }
-    puff /= 2.0
-  }
-
-  now
-}
-
-// What the gauge reads. The model ends at 400 bar, so this stops a little above that.
-fn reading(gases: Gases, isotherm: Isotherm) -> F64 {
-  curve = isotherm.curve(gases / gases.total())
-  var pressure = 0.0, step = 202.0
-  while step > 1e-9 {
-    if gases.total() * curve.z(pressure + step) >= pressure + step { pressure += step }
-    step /= 2.0
-  }
-
-  pressure - 1.01325
-}
-
-// What it would read at 15 C, for gases that were measured at another temperature.
-fn reading_at_15(gases: Gases, temperature: Temperature) -> F64 {
-  reading(gases * (288.15 / (F64(temperature) + 273.15)), Isotherm.at(15))
-}
-
-// A direction among the amounts of helium, oxygen and nitrogen. It's in whole numbers, so a mix
-// that has nothing along it has exactly nothing.
-type Direction = [Int; 3]
-
-fn direction(gas: Mix) -> Direction { [Int(gas.helium), Int(gas.oxygen), Int(gas.nitrogen)] }
-fn dot(a: Direction, b: Direction) -> Int { a[0] * b[0] + a[1] * b[1] + a[2] * b[2] }
-
-fn cross(a: Direction, b: Direction) -> Direction {
-  [a[1] * b[2] - a[2] * b[1], a[2] * b[0] - a[0] * b[2], a[0] * b[1] - a[1] * b[0]]
-}
-
-// Adding the listed gases can change the cylinder in just those ways that lose nothing along any of
-// these directions. The spares play no part.
-fn one_way_directions(listed: Supply) -> List<Direction> {
-  match listed.corners[listed.spares..].map(direction) {
-    [a] => {
-      axes: [Direction; 3] = [[1, 0, 0], [0, 1, 0], [0, 0, 1]]
-      axes.map(axis => cross(a, axis)) + axes.map(axis => cross(axis, a)) + [a]
-    }
-    [a, b] => [cross(a, b), cross(b, a), cross(b, cross(a, b)), cross(cross(a, b), a)]
-    [a, b, c] if dot(a, cross(b, c)) > 0 => [cross(b, c), cross(c, a), cross(a, b)]
-    [a, b, c] => [cross(c, b), cross(a, c), cross(b, a)]
-    else => panic("there are one to three gases")
-  }
-}
-
-// Whether the current gas and the listed ones can add up to the target. Returns none if it's too
-// close to call.
-fn is_possible(request: Fill) -> Bool? {
-  if request.current == request.target { return true }
-
-  isotherm = Isotherm.at(request.temperature)
-  var verdict: Bool? = true
-  for along in one_way_directions(request.supply) {
-    want = F64(dot(along, direction(request.target.mix))) * held(request.target, isotherm).total()
-    have = F64(dot(along, direction(request.current.mix))) * held(request.current, isotherm).total()
-    if (want - have).abs() < 1e-12 * want.abs() {
-      verdict = none
-    } else if want < have {
-      return false
-    }
-  }
-
-  verdict
-}
-
-fn is_too_much_gas(request: Fill) -> Bool {
-  gases = held(request.target, Isotherm.at(request.temperature))
-  request.temperature < 15 and reading_at_15(gases, request.temperature) > F64(request.rating)
-}
-
-// Each direction limits how much of the current gas may stay. So if any lower pressure would do,
-// then one that's just under a limit would, or else the next one down.
-fn is_possible_from_lower(request: Fill) -> Bool {
-  (isotherm, start) = (Isotherm.at(request.temperature), request.current.pressure.units)
-  limits = one_way_directions(request.supply).filter_map(along => {
-    want = F64(dot(along, direction(request.target.mix))) * held(request.target, isotherm).total()
-    have = F64(dot(along, direction(request.current.mix)))
-    if want <= 0.0 or have <= 0.0 { return none }
-    (reading(Gases.of(request.current.mix) * (want / have), isotherm) * 100.0).floor().to_int()
-  })
-
-  (limits + [start - 1]).any(lower => {
-    0 <= lower < start and is_possible(request.starting_at(Bar.units(lower))) == true
-  })
-}
-
-// The reason that NOTES.md gives for a fill that's refused.
-fn expected_reason(request: Fill) -> Refusal {
-  if request.target.pressure > request.rating { return :over_rating }
-  if is_too_much_gas(request) { return :over_rating_when_warm }
-  if request.target.pressure < request.current.pressure { return :needs_bleeding }
-
-  wanted = direction(request.target.mix)
-  in_a_vacuum = one_way_directions(request.supply).all(along => dot(along, wanted) >= 0)
-  if in_a_vacuum or is_possible_from_lower(request) { :needs_bleeding } else { :wrong_gases }
 }
 
 // Checks the rules on one fill, and returns whether it was accepted.
