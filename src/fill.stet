@@ -73,6 +73,11 @@ pub fn Fill.overfills_at(self, pressure: Pressure) -> Bool {
     and filled.amount_per_kelvin(@temperature) > rated.amount_per_kelvin(rated_temperature)
 }
 
+pub fn Fill.check_rating(self) {
+  if @target.pressure > @rating { fail Refusal.over_rating }
+  if @overfills_at(@target.pressure) { fail Refusal.over_rating_when_warm }
+}
+
 // Returns the highest target pressure that the rating allows, or none if even 0 bar is too much.
 pub fn Fill.highest_target(self) -> Pressure? {
   claim never panics
@@ -102,15 +107,15 @@ fn Fill.amounts_to_add(self, current_amount: F64, target_amount: F64) -> [F64; 3
   if @supply.can_add(amounts) { return amounts }
 
   // If these gases could fill an empty cylinder, then what's in this one is in the way.
-  is_in_the_way = @supply.can_add(@supply.shares(@target.mix)) or @works_from_lower()
+  is_in_the_way = @supply.can_add(@supply.shares(@target.mix)) or @highest_lower_start() is not none
   fail if is_in_the_way { Refusal.needs_bleeding } else { Refusal.wrong_gases }
 }
 
-// Whether the gases make the target from some lower pressure. It's enough to try the highest one
-// that leaves nothing in the way, since below that, what's lacking only grows.
-fn Fill.works_from_lower(self) -> Bool {
+// Returns the highest lower pressure from which the gases make the target. It's enough to try the
+// highest one that leaves nothing in the way, since below that, what's lacking only grows.
+pub fn Fill.highest_lower_start(self) -> Pressure? {
   claim never panics
-  claim result == @has_lower_start()
+  claim (result is not none) == @has_lower_start()
 
   isotherm = Isotherm.at(@temperature)
   clear = @current.pressure.units.partition_point(units => {
@@ -118,7 +123,13 @@ fn Fill.works_from_lower(self) -> Bool {
   })
 
   proof search_finds_lower_start(self, clear)
-  clear > 0 and @supply.can_add(@amounts_from(Bar.units(clear - 1), isotherm))
+  highest = try Pressure.of(Bar.units(clear - 1))
+  if @supply.can_add(@amounts_from(highest, isotherm)) { highest } else { none }
+}
+
+// Whether the gases make the target from what's in the cylinder.
+pub fn Fill.can_be_blended(self) -> Bool {
+  @supply.can_add(@amounts_from(@current.pressure, Isotherm.at(@temperature)))
 }
 
 fn Fill.amounts_from(self, start: Pressure, isotherm: Isotherm) -> [F64; 3] {
@@ -136,8 +147,7 @@ pub fn Fill.plan(self) -> Plan {
 
   proof unfold @refusal()
   (start, end) = (@current.pressure, @target.pressure)
-  if end > @rating { fail Refusal.over_rating }
-  if @overfills_at(end) { fail Refusal.over_rating_when_warm }
+  @check_rating()
   if end < start { fail Refusal.needs_bleeding }
 
   isotherm = Isotherm.at(@temperature)

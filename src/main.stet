@@ -6,13 +6,15 @@ import ./bench
 import ./fill { Bar, Contents, Fill, Pressure, Refusal }
 import ./mix { Mix }
 import ./model { Celsius, Temperature }
+import ./refill { Preparation }
 import ./solvers { Solver }
 import ./supply { Supply }
 
 // Works out the gauge pressures at which to stop when blending helium, oxygen and nitrogen.
 type Command =
-  | fill(FillOptions)  // print the stop pressures of one fill, in order
-  | bench              // time both solvers over a grid of typical fills
+  | fill(FillOptions)    // print the stop pressures of one fill, in order
+  | refill(FillOptions)  // print the whole job, with any bleeding that has to come first
+  | bench                // time both solvers over a grid of typical fills
 
 data FillOptions {
   // what's in the cylinder: air, helium, oxygen, nitrogen, or parts per thousand as in
@@ -57,13 +59,13 @@ fn explain(refusal: Refusal, request: Fill) -> LogLine {
 const usual_output_bytes = 128
 
 // Each size of allocation costs a run a page of memory, so this writes into just one Text.
-fn instructions(request: Fill, stops: [Bar; 3]) -> Text {
+fn instructions(request: Fill, stops: [Bar; 3], steps_before: Int = 0) -> Text {
   var lines = "", before: Bar = request.current.pressure
   lines.reserve(usual_output_bytes)
   for corner in request.supply.spares..3 {
     (gas, stop) = (request.supply.corners[corner], stops[corner])
     if not lines.is_empty() { lines.push('\n') }
-    lines.add("{corner - request.supply.spares + 1}. Add ")
+    lines.add("{steps_before + corner - request.supply.spares + 1}. Add ")
     if stop == before {
       lines.add("no {gas}")
     } else {
@@ -73,6 +75,21 @@ fn instructions(request: Fill, stops: [Bar; 3]) -> Text {
     before = stop
   }
 
+  lines
+}
+
+fn preparing_steps(gauge: Pressure, preparation: Preparation) -> List<Text> {
+  match preparation {
+    :as_is => []
+    :bleed(to) => ["Bleed down to {to} bar (-{gauge - to})"]
+  }
+}
+
+fn refill_instructions(request: Fill, preparation: Preparation, stops: [Bar; 3]) -> Text {
+  steps = preparing_steps(request.current.pressure, preparation)
+  var lines = ""
+  for at, step in steps { lines.add("{at + 1}. {step}\n") }
+  lines.add(instructions(preparation.leaves(request), stops, steps.size))
   lines
 }
 
@@ -91,9 +108,28 @@ spec fn FillOptions.ask_for(self, request: Fill) -> Bool {
     and if @add.is_empty() { listed == [mix.helium, mix.oxygen, mix.air] } else { listed == @add }
 }
 
+// Returns none if the listed gases aren't allowed.
+fn FillOptions.request(self) -> Fill? {
+  Fill {
+    current: Contents { mix: @mix, pressure: @pressure },
+    target: Contents { mix: @target_mix, pressure: @target_pressure },
+    rating: @rating,
+    temperature: @temperature,
+    supply: try chosen_supply(@add),
+  }
+}
+
+fn reject_gases() -> u8 {
+  cli.report(
+    cli.invalid("topoff", "--add takes up to three gases, none of them a blend of the others")
+  )
+}
+
+fn refuse(reason: LogLine) -> u8 { io.report(1, "topoff: refused: {reason}") }
+
 fn run_fill(options: FillOptions) -> u8 {
   // The only stops that are ever written out are right ones, for the fill that was asked for.
-  claim before instructions(asked, given) {
+  claim before instructions(asked, given, _) {
     options.ask_for(asked)
       and asked.is_answered_by(given)
       and asked.is_reached_by(given)
@@ -103,29 +139,30 @@ fn run_fill(options: FillOptions) -> u8 {
   claim before Console.print(_) { instructions returned _ }
 
   // They come from the code that bench's first table times.
-  claim before instructions(_, _) { Fill.plain_stops returned _ }
+  claim before instructions(_, _, _) { Fill.plain_stops returned _ }
 
   // The gases are rejected just when they aren't allowed.
   claim (cli.invalid called) == not (options.add.is_empty() or supply.are_allowed(options.add))
 
-  listed = chosen_supply(options.add) else return cli.report(
-    cli.invalid("topoff", "--add takes up to three gases, none of them a blend of the others")
-  )
-
-  request = Fill {
-    current: Contents { mix: options.mix, pressure: options.pressure },
-    target: Contents { mix: options.target_mix, pressure: options.target_pressure },
-    rating: options.rating,
-    temperature: options.temperature,
-    supply: listed,
-  }
+  request = options.request() else return reject_gases()
 
   // A run has only one fill, which takes a thousandth of its time, so it uses the plain code.
   stops = request.plain_stops(options.solver) catch refusal {
-    return io.report(1, "topoff: refused: {explain(refusal, request)}")
+    return refuse(explain(refusal, request))
   }
 
   Console.print(instructions(request, stops))
+  0
+}
+
+fn run_refill(options: FillOptions) -> u8 {
+  request = options.request() else return reject_gases()
+  preparation = refill.plan(request) catch refusal { return refuse(explain(refusal, request)) }
+  stops = preparation.leaves(request).plain_stops(options.solver) catch _ {
+    panic("a fill is accepted from a start that works")
+  }
+
+  Console.print(refill_instructions(request, preparation, stops))
   0
 }
 
@@ -172,6 +209,7 @@ fn main() -> u8 {
   command = read_any_command() catch e { return cli.report(e) }
   match command {
     :fill(options) => run_fill(options)
+    :refill(options) => run_refill(options)
     :bench => {
       Console.print(bench.run())
       0

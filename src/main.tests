@@ -190,6 +190,68 @@ test "bleeding is blamed if a lower pressure would do, and otherwise the gases" 
   })
 }
 
+const usual_cylinder = "--rating 232 --temperature 20"
+
+fn change(from: Str, start: Str, to: Str, end: Str, more: Str = usual_cylinder) -> Text {
+  "--mix {from} --pressure {start} --target-mix {to} --target-pressure {end} {more}"
+}
+
+fn run_refill_with(options: Str) -> CommandResult { run_command("refill {options}") }
+
+test "refill prints just what fill does if the cylinder works as it is" with scenarios {
+  options = change("air", each("0", "100.63"), trimix, "200") + each("", " --solver bisection")
+  with_tool(() => {
+    expect run_refill_with(options).exit_code == 0
+    expect run_refill_with(options) == run_command("fill {options}")
+  })
+}
+
+test "refill bleeds to the highest pressure that works" with scenarios {
+  with_tool(() => {
+    expect run_refill_with(change("air", "150", trimix, "200")) == printed([
+      "1. Bleed down to 100.63 bar (-49.37)",
+      "2. Add helium up to 181.08 bar (+80.45)",
+      "3. Add oxygen up to 199.99 bar (+18.91)",
+      "4. Add air up to 200.00 bar (+0.01)",
+    ])
+
+    expect run_refill_with(change("air", "100.64", trimix, "200")).stdout
+      .starts_with("1. Bleed down to 100.63 bar (-0.01)\n")
+
+    // This one doesn't work from 0 bar.
+    expect run_refill_with(change("nitrogen", "190", "o2=100,n2=900", "200")) == printed([
+      "1. Bleed down to 179.27 bar (-10.73)",
+      "2. Add no helium",
+      "3. Add oxygen up to 199.99 bar (+20.72)",
+      "4. Add air up to 200.00 bar (+0.01)",
+    ])
+  })
+}
+
+test "refill checks the target against the rating first, but may bleed from above it"
+    with scenarios {
+  with_tool(() => {
+    expect run_refill_with(change("air", "150", trimix, "232.01"))
+      == refused("the target pressure is above the cylinder's rating")
+    expect run_refill_with(change("air", "150", trimix, "222.21", "--rating 232 --temperature 5"))
+      == refused_above("222.20")
+    expect run_refill_with(change("air", "400", "air", "232") + " --add air")
+      == printed(["1. Bleed down to 232.00 bar (-168.00)", "2. Add no air"])
+  })
+}
+
+test "a refill with no plan is refused as a fill from 0 bar would be" with scenarios {
+  with_tool(() => {
+    // From 250 bar, fill itself blames bleeding.
+    expect run_refill_with(change("air", "250", trimix, "200") + " --add air")
+      == refused("the gases being added can't make the target mix; choose others with --add")
+    expect run_refill_with(change("air", "50", "oxygen", "19.99"))
+      == refused("gas would have to be bled off or flushed out first")
+    expect run_refill_with(change("air", "50", "air", "200") + " --add air --add air")
+      == rejected("--add takes up to three gases, none of them a blend of the others")
+  })
+}
+
 test "a wrong option is rejected" with scenarios {
   with_tool(() => {
     expect run_trimix("-1", "200") == rejected("--pressure: must be from 0 to 400")

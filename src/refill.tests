@@ -1,0 +1,113 @@
+import random
+import ./fill { Bar, Contents, Refusal }
+import ./model { Isotherm }
+import ./operator { add_until, expected_reason, held, is_possible, is_too_much_gas, reading_at_15 }
+import ./samples { AnyContents, AnyMix, random_mix, random_mixes_in_line, random_standard_fill }
+import ./solvers { Solver }
+import ./supply { Supply }
+import ./mix
+
+type Outcome = planned(Preparation) | refused(Refusal)
+
+fn outcome(request: Fill) -> Outcome {
+  :planned(plan(request) catch reason { return :refused(reason) })
+}
+
+fn operator_can_fill(start: Fill) -> Bool {
+  is_possible(start) else panic("a random fill isn't too close to call")
+}
+
+// The ticket's list, with every pressure tried in turn.
+fn expected_outcome(request: Fill) -> Outcome {
+  if request.target.pressure > request.rating { return :refused(:over_rating) }
+  if is_too_much_gas(request) { return :refused(:over_rating_when_warm) }
+  if operator_can_fill(request) { return :planned(:as_is) }
+  for units in reverse 0..request.current.pressure.units {
+    lower = Bar.units(units)
+    if operator_can_fill(request.starting_at(lower)) { return :planned(:bleed(lower)) }
+  }
+
+  :refused(expected_reason(request.starting_at(0)))
+}
+
+// Does each step to the gas that's really in the cylinder.
+fn follow(request: Fill, preparation: Preparation, solver: Solver) {
+  (isotherm, start) = (Isotherm.at(request.temperature), preparation.leaves(request))
+  var gases = match preparation {
+    :as_is => held(request.current, isotherm)
+    :bleed(to) => held(Contents { mix: request.current.mix, pressure: to }, isotherm)
+  }
+
+  stops = start.plain_stops(solver)
+  for corner in request.supply.spares..3 {
+    expect start.current.pressure <= stops[corner] <= request.rating
+    expect (stops[corner] - start.plain_stops(:newton)[corner]).abs() <= 0.01
+    gases = add_until(gases, request.supply.corners[corner], stops[corner], isotherm)
+    expect reading_at_15(gases, request.temperature) <= F64(request.rating) + 0.01
+  }
+
+  missing = held(request.target, isotherm) - gases
+  expect max(missing.helium.abs(), max(missing.oxygen.abs(), missing.nitrogen.abs())) <= 0.015
+}
+
+fn check_refill(request: Fill) -> Outcome {
+  found = outcome(request)
+  expect found == expected_outcome(request)
+  if found is :planned(preparation) {
+    for solver in Solver.all { follow(request, preparation, solver) }
+  }
+
+  found
+}
+
+// Most pressures are low, since the model tries every one below them.
+fn random_refill(edit rng: random.Rng) -> Fill {
+  drawn = random_standard_fill(edit rng)
+  line = random_mixes_in_line(edit rng)
+  [from, to, first, second] =
+    List.filled_by(4, _ => line[rng.below(line.size)]) else panic("there are four mixes")
+  (current, target, gases) = match rng.below(4) {
+    0 => (from, to, [first, second][..1 + rng.below(2)].map(gas => gas))
+    1 => (drawn.current.mix, drawn.target.mix, List.filled_by(3, _ => random_mix(edit rng)))
+    else => (drawn.current.mix, drawn.target.mix, List<mix.Mix>())
+  }
+
+  highest = if rng.below(20) == 0 { 40_000 } else { 4000 }
+  Fill {
+    ..drawn,
+    current: Contents { mix: current, pressure: Bar.units(rng.below(highest + 1)) },
+    target: Contents { mix: target, pressure: Bar.units(rng.below(highest + 1)) },
+    supply: Supply.of(gases) else supply.standard,
+  }
+}
+
+fn kind(found: Outcome) -> Text {
+  match found {
+    :planned(:as_is) => "as is"
+    :planned(:bleed(_)) => "bleed"
+    :refused(reason) => reason.name
+  }
+}
+
+test "a refill takes the first plan that works, and following it gives the target" {
+  set_time_limit(120s)
+  var rng = random.new(each(0..4)), seen = Map<Text, Int>()
+  for _ in 0..300 { seen.increment(kind(check_refill(random_refill(edit rng)))) }
+
+  for common in ["as is", "bleed", "needs_bleeding", "wrong_gases"] {
+    expect (seen.get(common) else 0) >= 5
+  }
+}
+
+test "the rules hold for generated refills" (
+  from: AnyContents,
+  to: AnyContents,
+  rating: Pressure,
+  temperature: model.Temperature,
+  added: List<AnyMix>,
+) {
+  set_time_limit(120s)
+  (current, target, gases) = (from.contents(), to.contents(), added.map(gas => gas.mix()))
+  listed = Supply.of(gases.first_items(3)) else supply.standard
+  _ = check_refill(Fill { current, target, rating, temperature, supply: listed })
+}
