@@ -13,7 +13,7 @@ import ./supply { Supply }
 // Works out the gauge pressures at which to stop when blending helium, oxygen and nitrogen.
 type Command =
   | fill(FillOptions)    // print the stop pressures of one fill, in order
-  | refill(FillOptions)  // print the whole job, with any bleeding that has to come first
+  | refill(FillOptions)  // print the whole job, with any bleeding or flushing first
   | bench                // time both solvers over a grid of typical fills
 
 data FillOptions {
@@ -78,10 +78,19 @@ fn instructions(request: Fill, stops: [Bar; 3], steps_before: Int = 0) -> Text {
   lines
 }
 
+fn bleeding_step(from: Pressure, to: Pressure) -> Text { "Bleed down to {to} bar (-{from - to})" }
+
+fn flushing_step(gas: Mix) -> Text {
+  "Flush with {gas} {refill.flush_rounds} times: "
+    + "add it up to {refill.flush_pressure} bar, then bleed down to 0.00 bar"
+}
+
 fn preparing_steps(gauge: Pressure, preparation: Preparation) -> List<Text> {
   match preparation {
     :as_is => []
-    :bleed(to) => ["Bleed down to {to} bar (-{gauge - to})"]
+    :bleed(to) => [bleeding_step(gauge, to)]
+    :flush(gas) if gauge == 0 => [flushing_step(gas)]
+    :flush(gas) => [bleeding_step(gauge, 0), flushing_step(gas)]
   }
 }
 

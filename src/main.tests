@@ -228,6 +228,37 @@ test "refill bleeds to the highest pressure that works" with scenarios {
   })
 }
 
+fn flush_with(gas: Str) -> Text {
+  "Flush with {gas} 3 times: add it up to 10.00 bar, then bleed down to 0.00 bar"
+}
+
+test "refill flushes with the last listed gas that works, if bleeding won't do" with scenarios {
+  with_tool(() => {
+    expect run_refill_with(change(trimix, "80", "o2=320,n2=680", "230")) == printed([
+      "1. Bleed down to 0.00 bar (-80.00)",
+      "2. {flush_with("air")}",
+      "3. Add no helium",
+      "4. Add oxygen up to 30.33 bar (+30.33)",
+      "5. Add air up to 230.00 bar (+199.67)",
+    ])
+
+    // The gauge already reads 0.
+    expect run_refill_with(change("air", "0", "o2=100,he=900", "190")) == printed([
+      "1. {flush_with("oxygen")}",
+      "2. Add helium up to 169.65 bar (+169.65)",
+      "3. Add oxygen up to 190.00 bar (+20.35)",
+      "4. Add no air",
+    ])
+
+    // This is the lowest target that's flushed for.
+    expect run_refill_with(change("air", "0.01", "helium", "20") + " --add helium") == printed([
+      "1. Bleed down to 0.00 bar (-0.01)",
+      "2. {flush_with("helium")}",
+      "3. Add helium up to 20.00 bar (+20.00)",
+    ])
+  })
+}
+
 test "refill checks the target against the rating first, but may bleed from above it"
     with scenarios {
   with_tool(() => {

@@ -1,11 +1,10 @@
 import random
-import ./fill { Bar, Contents, Refusal }
-import ./model { Isotherm }
+import ./fill { Bar, Refusal }
+import ./model { Gases, Isotherm }
 import ./operator { add_until, expected_reason, held, is_possible, is_too_much_gas, reading_at_15 }
 import ./samples { AnyContents, AnyMix, random_mix, random_mixes_in_line, random_standard_fill }
 import ./solvers { Solver }
 import ./supply { Supply }
-import ./mix
 
 type Outcome = planned(Preparation) | refused(Refusal)
 
@@ -27,15 +26,32 @@ fn expected_outcome(request: Fill) -> Outcome {
     if operator_can_fill(request.starting_at(lower)) { return :planned(:bleed(lower)) }
   }
 
+  for gas in request.supply.corners[request.supply.spares..].reversed() {
+    flushed = Fill { ..request, current: Contents { mix: gas, pressure: 0 } }
+    if request.target.pressure >= 20 and operator_can_fill(flushed) { return :planned(:flush(gas)) }
+  }
+
   :refused(expected_reason(request.starting_at(0)))
+}
+
+fn bled_to(gases: Gases, gauge: Pressure, isotherm: Isotherm) -> Gases {
+  (fractions, pressure) = (gases / gases.total(), F64(gauge) + 1.01325)
+  fractions * (pressure / isotherm.curve(fractions).z(pressure))
 }
 
 // Does each step to the gas that's really in the cylinder.
 fn follow(request: Fill, preparation: Preparation, solver: Solver) {
   (isotherm, start) = (Isotherm.at(request.temperature), preparation.leaves(request))
-  var gases = match preparation {
-    :as_is => held(request.current, isotherm)
-    :bleed(to) => held(Contents { mix: request.current.mix, pressure: to }, isotherm)
+  var gases = bled_to(held(request.current, isotherm), start.current.pressure, isotherm)
+  if preparation is :flush(gas) {
+    for _ in 0..flush_rounds {
+      gases = add_until(gases, gas, flush_pressure, isotherm)
+      expect reading_at_15(gases, request.temperature) <= F64(request.rating)
+      gases = bled_to(gases, 0, isotherm)
+    }
+
+    left = gases - held(start.current, isotherm)
+    expect max(left.helium.abs(), max(left.oxygen.abs(), left.nitrogen.abs())) < 0.001
   }
 
   stops = start.plain_stops(solver)
@@ -69,7 +85,7 @@ fn random_refill(edit rng: random.Rng) -> Fill {
   (current, target, gases) = match rng.below(4) {
     0 => (from, to, [first, second][..1 + rng.below(2)].map(gas => gas))
     1 => (drawn.current.mix, drawn.target.mix, List.filled_by(3, _ => random_mix(edit rng)))
-    else => (drawn.current.mix, drawn.target.mix, List<mix.Mix>())
+    else => (drawn.current.mix, drawn.target.mix, List<Mix>())
   }
 
   highest = if rng.below(20) == 0 { 40_000 } else { 4000 }
@@ -85,6 +101,7 @@ fn kind(found: Outcome) -> Text {
   match found {
     :planned(:as_is) => "as is"
     :planned(:bleed(_)) => "bleed"
+    :planned(:flush(_)) => "flush"
     :refused(reason) => reason.name
   }
 }
@@ -94,7 +111,7 @@ test "a refill takes the first plan that works, and following it gives the targe
   var rng = random.new(each(0..4)), seen = Map<Text, Int>()
   for _ in 0..300 { seen.increment(kind(check_refill(random_refill(edit rng)))) }
 
-  for common in ["as is", "bleed", "needs_bleeding", "wrong_gases"] {
+  for common in ["as is", "bleed", "flush", "needs_bleeding", "wrong_gases"] {
     expect (seen.get(common) else 0) >= 5
   }
 }
