@@ -57,7 +57,7 @@ fn gauge(pressure: F64) -> Bar {
   Bar.units(((pressure - atmosphere) * 100.0).round().to_int() else panic("a stop is finite"))
 }
 
-fn Contents.amount(self, isotherm: Isotherm) -> F64 {
+pub fn Contents.amount(self, isotherm: Isotherm) -> F64 {
   isotherm.curve(Gases.of(@mix)).amount_at(absolute(@pressure))
 }
 

@@ -99,6 +99,10 @@ fn refill_instructions(request: Fill, preparation: Preparation, stops: [Bar; 3])
   var lines = ""
   for at, step in steps { lines.add("{at + 1}. {step}\n") }
   lines.add(instructions(preparation.leaves(request), stops, steps.size))
+  if preparation is :flush(gas) {
+    lines.add("\nSkipping the flush would give {refill.mix_without_flush(request, gas)}")
+  }
+
   lines
 }
 

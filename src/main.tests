@@ -240,6 +240,7 @@ test "refill flushes with the last listed gas that works, if bleeding won't do" 
       "3. Add no helium",
       "4. Add oxygen up to 30.33 bar (+30.33)",
       "5. Add air up to 230.00 bar (+199.67)",
+      "Skipping the flush would give o2=320,he=2,n2=678",
     ])
 
     // The gauge already reads 0.
@@ -248,6 +249,7 @@ test "refill flushes with the last listed gas that works, if bleeding won't do" 
       "2. Add helium up to 169.65 bar (+169.65)",
       "3. Add oxygen up to 190.00 bar (+20.35)",
       "4. Add no air",
+      "Skipping the flush would give o2=95,he=900,n2=5",
     ])
 
     // This is the lowest target that's flushed for.
@@ -255,7 +257,11 @@ test "refill flushes with the last listed gas that works, if bleeding won't do" 
       "1. Bleed down to 0.00 bar (-0.01)",
       "2. {flush_with("helium")}",
       "3. Add helium up to 20.00 bar (+20.00)",
+      "Skipping the flush would give o2=10,he=951,n2=39",
     ])
+
+    expect run_refill_with(change("o2=210,he=1,n2=789", "50", "air", "200")).stdout
+      .ends_with("\nSkipping the flush would give air\n")
   })
 }
 

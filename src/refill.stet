@@ -3,6 +3,7 @@
 // No solver is used here, so both give the same refusal and the same preparation.
 import ./fill { Contents, Fill, Pressure }
 import ./mix { Mix }
+import ./model { Gases, Isotherm }
 
 pub type Preparation = as_is | bleed(to: Pressure) | flush(gas: Mix)
 
@@ -46,4 +47,37 @@ fn flush_gas(request: Fill) -> Mix? {
   }
 
   none
+}
+
+// Returns the mix that the amounts meant for a cylinder flushed with `gas` would give in one that
+// was only bled to 0 bar. That's the target, with the old mix in place of the flush gas.
+pub fn mix_without_flush(request: Fill, gas: Mix) -> Mix {
+  (isotherm, wanted) = (Isotherm.at(request.temperature), request.target.mix)
+  kept = request.starting_at(0).current.amount(isotherm)
+  replaced = Contents { mix: gas, pressure: 0 }.amount(isotherm)
+  total = request.target.amount(isotherm) - replaced + kept
+
+  // Parts that are equally far from the target get exactly the same shift, so a tie stays a tie.
+  surplus = parts_over(request.current.mix, wanted) * kept - parts_over(gas, wanted) * replaced
+  shifted(wanted, surplus / total)
+}
+
+fn parts_over(gas: Mix, other: Mix) -> Gases {
+  Gases {
+    helium: F64(Int(gas.helium) - other.helium),
+    oxygen: F64(Int(gas.oxygen) - other.oxygen),
+    nitrogen: F64(Int(gas.nitrogen) - other.nitrogen),
+  }
+}
+
+// Rounds each part down, and gives the missing thousandths to the largest remainders.
+fn shifted(gas: Mix, by_parts: Gases) -> Mix {
+  exact = [by_parts.oxygen, by_parts.helium, by_parts.nitrogen]  // Ties go in this order.
+  var whole = exact.map(parts => parts.floor().to_int() else panic("a shift is finite"))
+  largest_first = [0, 1, 2].sorted_by(at => exact[at].floor() - exact[at])
+  missing = -whole.sum()
+  for at in largest_first[..missing] { whole[at] += 1 }
+
+  mix.from_parts(gas.helium + whole[1], gas.oxygen + whole[0], gas.nitrogen + whole[2])
+    else panic("the parts make a whole")
 }

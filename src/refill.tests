@@ -1,8 +1,9 @@
 import random
 import ./fill { Bar, Refusal }
-import ./model { Gases, Isotherm }
 import ./operator { add_until, expected_reason, held, is_possible, is_too_much_gas, reading_at_15 }
-import ./samples { AnyContents, AnyMix, random_mix, random_mixes_in_line, random_standard_fill }
+import ./samples {
+  AnyContents, AnyMix, blend, random_mix, random_mixes_in_line, random_standard_fill,
+}
 import ./solvers { Solver }
 import ./supply { Supply }
 
@@ -73,6 +74,10 @@ fn check_refill(request: Fill) -> Outcome {
     for solver in Solver.all { follow(request, preparation, solver) }
   }
 
+  if found is :planned(:flush(gas)) {
+    expect mix_without_flush(request, gas) == expected_without_flush(request, gas)
+  }
+
   found
 }
 
@@ -127,4 +132,50 @@ test "the rules hold for generated refills" (
   (current, target, gases) = (from.contents(), to.contents(), added.map(gas => gas.mix()))
   listed = Supply.of(gases.first_items(3)) else supply.standard
   _ = check_refill(Fill { current, target, rating, temperature, supply: listed })
+}
+
+// Hands out a thousandth at a time, to the part that lacks the most.
+fn expected_without_flush(request: Fill, gas: Mix) -> Mix {
+  isotherm = Isotherm.at(request.temperature)
+  added = held(request.target, isotherm) - held(Contents { mix: gas, pressure: 0 }, isotherm)
+  gases = held(Contents { mix: request.current.mix, pressure: 0 }, isotherm) + added
+  exact = [gases.oxygen, gases.helium, gases.nitrogen].map(part => 1000.0 * part / gases.total())
+  var parts = [0; 3]
+  for _ in 0..1000 {
+    var next = 0
+    for at in 1..3 {
+      if exact[at] - F64(parts[at]) > exact[next] - F64(parts[next]) + 1e-10 { next = at }
+    }
+
+    parts[next] += 1
+  }
+
+  blend(parts[1], parts[0])
+}
+
+fn flushed_top_off(from: Mix, to: Mix, end: Pressure) -> Fill {
+  Fill {
+    current: Contents { mix: from, pressure: 50 },
+    target: Contents { mix: to, pressure: end },
+    rating: 400,
+    temperature: 20,
+    supply: Supply.of([to]) else panic("one gas is allowed"),
+  }
+}
+
+test "without the flush, a tied remainder goes to oxygen, then helium" {
+  wanted = blend(350, 210)
+
+  // Two parts are each 0.40 over the target, and the third is 0.80 under.
+  for (from, expected) in [
+    (blend(450, 310), blend(350, 211)),
+    (blend(150, 310), blend(349, 211)),
+    (blend(450, 10), blend(351, 209)),
+  ] {
+    expect mix_without_flush(flushed_top_off(from, wanted, 300), wanted) == expected
+    for end in 2000..=40_000 by 97 {
+      request = flushed_top_off(from, wanted, Bar.units(end))
+      expect mix_without_flush(request, wanted) == expected_without_flush(request, wanted)
+    }
+  }
 }
