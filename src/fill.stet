@@ -127,9 +127,24 @@ pub fn Fill.highest_lower_start(self) -> Pressure? {
   if @supply.can_add(@amounts_from(highest, isotherm)) { highest } else { none }
 }
 
-// Whether the gases make the target from what's in the cylinder.
-pub fn Fill.can_be_blended(self) -> Bool {
-  @supply.can_add(@amounts_from(@current.pressure, Isotherm.at(@temperature)))
+// Whether the gases make the target from what's in the cylinder, with none but the last added above
+// the bank's pressure. That takes no solver, so it doesn't depend on how a stop is rounded.
+pub fn Fill.can_be_blended(self, bank: Pressure, isotherm: Isotherm) -> Bool {
+  amounts = @amounts_from(@current.pressure, isotherm)
+  if not @supply.can_add(amounts) { return false }
+
+  // This also settles a stop that's exactly at both, which floats could put on either side.
+  if @target.pressure <= bank { return true }
+
+  stages = @supply.after_adding(Gases.of(@current.mix) * @current.amount(isotherm), amounts)
+  (amounts[0] == 0.0 or fits_at(stages[0], bank, isotherm))
+    and (amounts[1] == 0.0 or fits_at(stages[1], bank, isotherm))
+}
+
+// Whether the gauge reads at most `limit` with these gases in the cylinder.
+fn fits_at(gases: Gases, limit: Pressure, isotherm: Isotherm) -> Bool {
+  (amount, pressure) = (gases.total(), absolute(limit))
+  pressure - isotherm.curve(gases / amount).z(pressure) * amount >= 0.0
 }
 
 fn Fill.amounts_from(self, start: Pressure, isotherm: Isotherm) -> [F64; 3] {

@@ -6,15 +6,15 @@ import ./bench
 import ./fill { Bar, Contents, Fill, Pressure, Refusal }
 import ./mix { Mix }
 import ./model { Celsius, Temperature }
-import ./refill { Preparation }
+import ./refill { Bank, LowBank, Preparation }
 import ./solvers { Solver }
 import ./supply { Supply }
 
 // Works out the gauge pressures at which to stop when blending helium, oxygen and nitrogen.
 type Command =
-  | fill(FillOptions)    // print the stop pressures of one fill, in order
-  | refill(FillOptions)  // print the whole job, with any bleeding or flushing first
-  | bench                // time both solvers over a grid of typical fills
+  | fill(FillOptions)                // print the stop pressures of one fill, in order
+  | refill(FillOptions, BankOption)  // print the whole job, with any bleeding or flushing first
+  | bench                            // time both solvers over a grid of typical fills
 
 data FillOptions {
   // what's in the cylinder: air, helium, oxygen, nitrogen, or parts per thousand as in
@@ -29,7 +29,12 @@ data FillOptions {
   solver: Solver = :newton,
 }
 
+data BankOption {
+  bank: Bank = refill.unlimited,  // the highest pressure at which any gas but the last can be added
+}
+
 Command is cli.Cli
+BankOption is cli.Cli { bank as "--bank BAR" }
 
 FillOptions is cli.Cli {
   mix as "--mix MIX",
@@ -168,9 +173,15 @@ fn run_fill(options: FillOptions) -> u8 {
   0
 }
 
-fn run_refill(options: FillOptions) -> u8 {
+fn run_refill(options: FillOptions, bank: Bank) -> u8 {
   request = options.request() else return reject_gases()
-  preparation = refill.plan(request) catch refusal { return refuse(explain(refusal, request)) }
+  preparation = refill.plan(request, bank) catch e {
+    return refuse(match e {
+      Refusal(refusal) => explain(refusal, request)
+      LowBank(_) => "the bank's pressure is too low for this fill"
+    })
+  }
+
   stops = preparation.leaves(request).plain_stops(options.solver) catch _ {
     panic("a fill is accepted from a start that works")
   }
@@ -222,7 +233,7 @@ fn main() -> u8 {
   command = read_any_command() catch e { return cli.report(e) }
   match command {
     :fill(options) => run_fill(options)
-    :refill(options) => run_refill(options)
+    :refill(options, limit) => run_refill(options, limit.bank)
     :bench => {
       Console.print(bench.run())
       0

@@ -289,6 +289,76 @@ test "a refill with no plan is refused as a fill from 0 bar would be" with scena
   })
 }
 
+const low_bank = "the bank's pressure is too low for this fill"
+
+test "refill adds no gas but the last above the bank's pressure" with scenarios {
+  with_tool(() => {
+    expect run_refill_with(change("air", "80", trimix, "200") + " --bank 140") == printed([
+      "1. Bleed down to 48.76 bar (-31.24)",
+      "2. Add helium up to 121.61 bar (+72.85)",
+      "3. Add oxygen up to 140.00 bar (+18.39)",
+      "4. Add air up to 200.00 bar (+60.00)",
+    ])
+
+    // From here the oxygen's stop rounds to the bank's pressure, but is really above it.
+    expect run_trimix("51.40", "200").stdout.contains("Add oxygen up to 143.00 bar")
+    expect run_refill_with(change("air", "51.40", trimix, "200") + " --bank 143").stdout
+      .starts_with("1. Bleed down to 51.39 bar (-0.01)\n")
+
+    expect run_refill_with(change("air", "30", "oxygen", "200") + " --bank 150")
+      == refused(low_bank)
+    expect run_refill_with(change("air", "30", "oxygen", "200") + " --bank 150 --add air")
+      == refused("the gases being added can't make the target mix; choose others with --add")
+  })
+}
+
+test "a gas that isn't needed at all doesn't count against the bank" with scenarios {
+  with_tool(() => {
+    expect run_refill_with(change(trimix, "250", trimix, "200") + " --bank 150") == printed([
+      "1. Bleed down to 200.00 bar (-50.00)",
+      "2. Add no helium",
+      "3. Add no oxygen",
+      "4. Add no air",
+    ])
+
+    expect run_refill_with(change("air", "150", "air", "200") + " --bank 20")
+      == printed(["1. Add no helium", "2. Add no oxygen", "3. Add air up to 200.00 bar (+50.00)"])
+
+    // This needs too little oxygen to move the gauge, but it needs some.
+    expect run_refill_with(
+      change("o2=211,n2=789", "199", "o2=211,n2=789", "200") + " --bank 150"
+    ).stdout.starts_with("1. Bleed down to 149.")
+  })
+}
+
+test "a gas may be added right up to the bank's pressure" with scenarios {
+  heliox = "o2=100,he=900"
+  with_tool(() => {
+    for units in 2001..=23_200 by 997 {
+      end = Bar.units(units)
+      options = change(heliox, "10", heliox, "{end}")
+      expect run_refill_with("{options} --bank {end}") == run_command("fill {options}")
+      expect run_refill_with("{options} --bank {end - 0.01}") == refused(low_bank)
+    }
+  })
+}
+
+test "only refill takes a bank, from 20 to 400 bar" with scenarios {
+  options = change("air", "50", "air", "200")
+  with_tool(() => {
+    for wrong in ["19.99", "400.01", "-20"] {
+      expect run_refill_with("{options} --bank {wrong}")
+        == rejected("--bank: must be from 20 to 400")
+    }
+
+    expect run_refill_with("{options} --bank 100.001")
+      == rejected("--bank has to be a number with at most 2 decimal places")
+    expect run_refill_with("{options} --bank 100 --bank 200") == rejected("--bank was given twice")
+    expect run_refill_with("--bank 400 {options}") == run_command("fill {options}")
+    expect run_command("fill {options} --bank 200") == rejected("unknown option --bank")
+  })
+}
+
 test "a wrong option is rejected" with scenarios {
   with_tool(() => {
     expect run_trimix("-1", "200") == rejected("--pressure: must be from 0 to 400")

@@ -66,6 +66,19 @@ fn one_way_directions(listed: Supply) -> List<Direction> {
   }
 }
 
+// How much of each listed gas a possible fill takes, by Cramer's rule. A spare's amount is zero.
+pub fn amounts_needed(request: Fill) -> List<F64> {
+  isotherm = Isotherm.at(request.temperature)
+  (have, want) = (held(request.current, isotherm).total(), held(request.target, isotherm).total())
+  corners = request.supply.corners.map(direction)
+  [0, 1, 2].map(at => {
+    normal = cross(corners[(at + 1) % 3], corners[(at + 2) % 3])
+    wanted = F64(dot(normal, direction(request.target.mix))) * want
+    (wanted - F64(dot(normal, direction(request.current.mix))) * have)
+      / F64(dot(normal, corners[at]))
+  })
+}
+
 // Whether the current gas and the listed ones can add up to the target. Returns none if it's too
 // close to call.
 pub fn is_possible(request: Fill) -> Bool? {

@@ -1,9 +1,18 @@
 // Decides what has to be done to a cylinder before it can be filled.
 //
 // No solver is used here, so both give the same refusal and the same preparation.
-import ./fill { Contents, Fill, Pressure }
+import ./fill { Bar, Contents, Fill, Pressure }
 import ./mix { Mix }
 import ./model { Gases, Isotherm }
+
+// The highest pressure at which any gas but the last can be added.
+pub type Bank = Bar where 20 <= it <= 400, "must be from 20 to 400"
+
+// No target is above this, so it's the same as having no limit.
+pub const unlimited: Bank = 400
+
+// There would be a plan if the bank had no limit.
+pub data LowBank {}
 
 pub type Preparation = as_is | bleed(to: Pressure) | flush(gas: Mix)
 
@@ -22,28 +31,42 @@ pub fn Preparation.leaves(self, request: Fill) -> Fill {
   }
 }
 
-// Returns the preparation that wastes the least gas, or fails with a Refusal.
-pub fn plan(request: Fill) -> Preparation {
+// Returns the preparation that wastes the least gas, or fails with a Refusal or a LowBank.
+pub fn plan(request: Fill, bank: Bank) -> Preparation {
   request.check_rating()
-  if least_preparation(request) is some(found) { return found }
+  if least_preparation(request, bank) is some(found) { return found }
+  if least_preparation(request, unlimited) is not none { fail LowBank {} }
 
   _ = request.starting_at(0).plan()
   panic("a fill from 0 bar is refused if no start works")
 }
 
 // This leaves the rating to the caller, since it's the same for every start.
-fn least_preparation(request: Fill) -> Preparation? {
-  if request.can_be_blended() { return :as_is }
-  if request.highest_lower_start() is some(lower) { return :bleed(lower) }
-  :flush(try flush_gas(request))
+fn least_preparation(request: Fill, bank: Bank) -> Preparation? {
+  isotherm = Isotherm.at(request.temperature)
+  if request.can_be_blended(bank, isotherm) { return :as_is }
+  if bleeding_stop(request, bank, isotherm) is some(lower) { return :bleed(lower) }
+  :flush(try flush_gas(request, bank, isotherm))
 }
 
-fn flush_gas(request: Fill) -> Mix? {
+// Bleeding lowers the stops of some fills and raises those of others, so this tries each pressure.
+// Unless the bank is in the way, the first one works.
+fn bleeding_stop(request: Fill, bank: Bank, isotherm: Isotherm) -> Pressure? {
+  highest = try request.highest_lower_start()
+  for units in reverse 0..highest.units + 1 {
+    lower: Pressure = Bar.units(units)
+    if request.starting_at(lower).can_be_blended(bank, isotherm) { return lower }
+  }
+
+  none
+}
+
+fn flush_gas(request: Fill, bank: Bank, isotherm: Isotherm) -> Mix? {
   if request.target.pressure < lowest_target_to_flush_for { return none }
 
   for corner in reverse request.supply.spares..3 {
     gas = request.supply.corners[corner]
-    if Preparation.flush(gas).leaves(request).can_be_blended() { return gas }
+    if Preparation.flush(gas).leaves(request).can_be_blended(bank, isotherm) { return gas }
   }
 
   none

@@ -1,37 +1,59 @@
 import random
-import ./fill { Bar, Refusal }
-import ./operator { add_until, expected_reason, held, is_possible, is_too_much_gas, reading_at_15 }
+import ./fill { Refusal }
+import ./operator {
+  add_until, amounts_needed, expected_reason, held, is_possible, is_too_much_gas, reading,
+  reading_at_15,
+}
 import ./samples {
   AnyContents, AnyMix, blend, random_mix, random_mixes_in_line, random_standard_fill,
 }
 import ./solvers { Solver }
 import ./supply { Supply }
 
-type Outcome = planned(Preparation) | refused(Refusal)
+type Outcome = planned(Preparation) | refused(Refusal) | low_bank
 
-fn outcome(request: Fill) -> Outcome {
-  :planned(plan(request) catch reason { return :refused(reason) })
+fn outcome(request: Fill, bank: Bank) -> Outcome {
+  :planned(plan(request, bank) catch e {
+    return match e {
+      Refusal(reason) => :refused(reason)
+      LowBank(_) => :low_bank
+    }
+  })
 }
 
-fn operator_can_fill(start: Fill) -> Bool {
-  is_possible(start) else panic("a random fill isn't too close to call")
+// Adds each gas in turn, and looks at the gauge.
+fn operator_can_fill(start: Fill, bank: Bank?) -> Bool {
+  if not (is_possible(start) else panic("a random fill isn't too close to call")) { return false }
+
+  limit = bank else return true
+  (isotherm, amounts) = (Isotherm.at(start.temperature), amounts_needed(start))
+  var gases = held(start.current, isotherm)
+  for corner in start.supply.spares..2 {
+    gases = gases + Gases.of(start.supply.corners[corner]) * amounts[corner]
+    if amounts[corner] != 0.0 and reading(gases, isotherm) > F64(limit) + 1e-9 { return false }
+  }
+
+  true
 }
 
 // The ticket's list, with every pressure tried in turn.
-fn expected_outcome(request: Fill) -> Outcome {
+fn expected_outcome(request: Fill, bank: Bank?) -> Outcome {
   if request.target.pressure > request.rating { return :refused(:over_rating) }
   if is_too_much_gas(request) { return :refused(:over_rating_when_warm) }
-  if operator_can_fill(request) { return :planned(:as_is) }
+  if operator_can_fill(request, bank) { return :planned(:as_is) }
   for units in reverse 0..request.current.pressure.units {
     lower = Bar.units(units)
-    if operator_can_fill(request.starting_at(lower)) { return :planned(:bleed(lower)) }
+    if operator_can_fill(request.starting_at(lower), bank) { return :planned(:bleed(lower)) }
   }
 
   for gas in request.supply.corners[request.supply.spares..].reversed() {
     flushed = Fill { ..request, current: Contents { mix: gas, pressure: 0 } }
-    if request.target.pressure >= 20 and operator_can_fill(flushed) { return :planned(:flush(gas)) }
+    if request.target.pressure >= 20 and operator_can_fill(flushed, bank) {
+      return :planned(:flush(gas))
+    }
   }
 
+  if bank is not none and expected_outcome(request, none) is :planned(_) { return :low_bank }
   :refused(expected_reason(request.starting_at(0)))
 }
 
@@ -41,7 +63,7 @@ fn bled_to(gases: Gases, gauge: Pressure, isotherm: Isotherm) -> Gases {
 }
 
 // Does each step to the gas that's really in the cylinder.
-fn follow(request: Fill, preparation: Preparation, solver: Solver) {
+fn follow(request: Fill, bank: Bank, preparation: Preparation, solver: Solver) {
   (isotherm, start) = (Isotherm.at(request.temperature), preparation.leaves(request))
   var gases = bled_to(held(request.current, isotherm), start.current.pressure, isotherm)
   if preparation is :flush(gas) {
@@ -56,8 +78,11 @@ fn follow(request: Fill, preparation: Preparation, solver: Solver) {
   }
 
   stops = start.plain_stops(solver)
+  var gauge: Bar = start.current.pressure
   for corner in request.supply.spares..3 {
-    expect start.current.pressure <= stops[corner] <= request.rating
+    expect gauge <= stops[corner] <= request.rating
+    expect corner == 2 or stops[corner] == gauge or stops[corner] <= bank
+    gauge = stops[corner]
     expect (stops[corner] - start.plain_stops(:newton)[corner]).abs() <= 0.01
     gases = add_until(gases, request.supply.corners[corner], stops[corner], isotherm)
     expect reading_at_15(gases, request.temperature) <= F64(request.rating) + 0.01
@@ -67,11 +92,11 @@ fn follow(request: Fill, preparation: Preparation, solver: Solver) {
   expect max(missing.helium.abs(), max(missing.oxygen.abs(), missing.nitrogen.abs())) <= 0.015
 }
 
-fn check_refill(request: Fill) -> Outcome {
-  found = outcome(request)
-  expect found == expected_outcome(request)
+fn check_refill(request: Fill, bank: Bank?) -> Outcome {
+  found = outcome(request, bank else unlimited)
+  expect found == expected_outcome(request, bank)
   if found is :planned(preparation) {
-    for solver in Solver.all { follow(request, preparation, solver) }
+    for solver in Solver.all { follow(request, bank else unlimited, preparation, solver) }
   }
 
   if found is :planned(:flush(gas)) {
@@ -108,30 +133,65 @@ fn kind(found: Outcome) -> Text {
     :planned(:bleed(_)) => "bleed"
     :planned(:flush(_)) => "flush"
     :refused(reason) => reason.name
+    :low_bank => "low bank"
   }
 }
 
 test "a refill takes the first plan that works, and following it gives the target" {
   set_time_limit(120s)
   var rng = random.new(each(0..4)), seen = Map<Text, Int>()
-  for _ in 0..300 { seen.increment(kind(check_refill(random_refill(edit rng)))) }
+  for _ in 0..300 {
+    seen.increment(kind(check_refill(random_refill(edit rng), none)))
+  }
 
   for common in ["as is", "bleed", "flush", "needs_bleeding", "wrong_gases"] {
     expect (seen.get(common) else 0) >= 5
   }
 }
 
+test "a bank's limit can call for more bleeding, a flush or a refusal" {
+  set_time_limit(120s)
+  var rng = random.new(each(4..8)), changed_to = Map<Text, Int>()
+  for _ in 0..400 {
+    drawn = random_refill(edit rng)
+    end: Pressure = min(drawn.target.pressure + 40, 400)
+
+    // A flush gains the most when there's little left to bleed.
+    start = if rng.below(2) == 0 { drawn.current.pressure } else { Bar.units(rng.below(50)) }
+    request = Fill {
+      ..drawn.starting_at(start),
+      target: Contents { ..drawn.target, pressure: end },
+    }
+
+    without_bank = outcome(request, unlimited)
+
+    // The bank matters most near the last stop that it has to reach.
+    near: Bar = if without_bank is :planned(preparation) {
+      preparation.leaves(request).plain_stops(:newton)[1]
+    } else {
+      request.target.pressure
+    }
+
+    bank = Bank.of(near - Bar.units(rng.below([2, 100, 1000][rng.below(3)]))) else continue
+    found = check_refill(request, bank)
+    if found != without_bank { changed_to.increment(kind(found)) }
+  }
+
+  for common in ["bleed", "flush", "low bank"] { expect (changed_to.get(common) else 0) >= 3 }
+}
+
 test "the rules hold for generated refills" (
   from: AnyContents,
   to: AnyContents,
   rating: Pressure,
+  bank: Bank?,
   temperature: model.Temperature,
   added: List<AnyMix>,
 ) {
   set_time_limit(120s)
   (current, target, gases) = (from.contents(), to.contents(), added.map(gas => gas.mix()))
   listed = Supply.of(gases.first_items(3)) else supply.standard
-  _ = check_refill(Fill { current, target, rating, temperature, supply: listed })
+  _ = check_refill(Fill { current, target, rating, temperature, supply: listed }, bank)
 }
 
 // Hands out a thousandth at a time, to the part that lacks the most.
