@@ -166,7 +166,9 @@ fn run_fill(options: FillOptions) -> u8 {
 
   // A run has only one fill, which takes a thousandth of its time, so it uses the plain code.
   stops = request.plain_stops(options.solver) catch refusal {
-    return refuse(explain(refusal, request))
+    reason = explain(refusal, request)
+    can_refill = refusal == :needs_bleeding and refill.has_plan(request)
+    return refuse(if can_refill { "{reason}; refill gives the steps" } else { reason })
   }
 
   Console.print(instructions(request, stops))

@@ -115,11 +115,13 @@ test "the lines that fill prints give its stops, each with its own gas" {
   expect checked.all(count => count > 50)
 }
 
+const must_bleed = "gas would have to be bled off or flushed out first"
+
 test "a refused fill prints a reason and no stops" with scenarios {
   with_tool(() => {
     expect run_trimix("0", "232.01")
       == refused("the target pressure is above the cylinder's rating")
-    expect run_trimix("150", "200") == refused("gas would have to be bled off or flushed out first")
+    expect run_trimix("150", "200") == refused("{must_bleed}; refill gives the steps")
     expect run_trimix("0", "200", "--temperature 20 --add air")
       == refused("the gases being added can't make the target mix; choose others with --add")
   })
@@ -175,7 +177,7 @@ fn run_lean(start: Str, more: Str = "") -> CommandResult {
 }
 
 test "bleeding is blamed if a lower pressure would do, and otherwise the gases" with scenarios {
-  bleed = refused("gas would have to be bled off or flushed out first")
+  bleed = refused("{must_bleed}; refill gives the steps")
   choose = refused("the gases being added can't make the target mix; choose others with --add")
   with_tool(() => {
     expect run_lean("150").exit_code == 0
@@ -282,10 +284,25 @@ test "a refill with no plan is refused as a fill from 0 bar would be" with scena
     // From 250 bar, fill itself blames bleeding.
     expect run_refill_with(change("air", "250", trimix, "200") + " --add air")
       == refused("the gases being added can't make the target mix; choose others with --add")
-    expect run_refill_with(change("air", "50", "oxygen", "19.99"))
-      == refused("gas would have to be bled off or flushed out first")
+    expect run_refill_with(change("air", "50", "oxygen", "19.99")) == refused(must_bleed)
     expect run_refill_with(change("air", "50", "air", "200") + " --add air --add air")
       == rejected("--add takes up to three gases, none of them a blend of the others")
+  })
+}
+
+test "fill points to refill just when that has a plan" with scenarios {
+  with_tool(() => {
+    for (options, has_plan) in [
+      (change("air", "150", trimix, "200"), true),
+      (change("air", "250", "air", "200"), true),
+      (change("air", "50", "oxygen", "20"), true),
+      (change("air", "50", "oxygen", "19.99"), false),
+      (change("air", "250", trimix, "200") + " --add air", false),
+    ] {
+      expect (run_refill_with(options).exit_code == 0) == has_plan
+      expect run_command("fill {options}")
+        == refused(if has_plan { "{must_bleed}; refill gives the steps" } else { must_bleed })
+    }
   })
 }
 

@@ -35,10 +35,16 @@ pub fn Preparation.leaves(self, request: Fill) -> Fill {
 pub fn plan(request: Fill, bank: Bank) -> Preparation {
   request.check_rating()
   if least_preparation(request, bank) is some(found) { return found }
-  if least_preparation(request, unlimited) is not none { fail LowBank {} }
+  if has_plan(request) { fail LowBank {} }
 
   _ = request.starting_at(0).plan()
   panic("a fill from 0 bar is refused if no start works")
+}
+
+// Whether there's a plan if the bank has no limit.
+pub fn has_plan(request: Fill) -> Bool {
+  request.check_rating() catch _ { return false }
+  least_preparation(request, unlimited) is not none
 }
 
 // This leaves the rating to the caller, since it's the same for every start.

@@ -95,6 +95,7 @@ fn follow(request: Fill, bank: Bank, preparation: Preparation, solver: Solver) {
 fn check_refill(request: Fill, bank: Bank?) -> Outcome {
   found = outcome(request, bank else unlimited)
   expect found == expected_outcome(request, bank)
+  expect has_plan(request) == (found is :planned(_) | :low_bank)
   if found is :planned(preparation) {
     for solver in Solver.all { follow(request, bank else unlimited, preparation, solver) }
   }

@@ -40,6 +40,19 @@ expect_exit 1 fill_trimix --pressure 300 --target-pressure 337.89 --temperature 
 expect_text err 'bled off'
 test ! -s out
 
+# This is refill's longest search. Every pressure is tried, and the bank is too low for them all.
+refill_nitrox() {
+  "$PROGRAM" refill --mix o2=320,n2=680 --pressure 399.99 --target-mix o2=320,n2=680 \
+    --target-pressure 400 --rating 400 --temperature 70 "$@"
+}
+
+expect_exit 1 refill_nitrox --bank 20
+expect_text err "the bank's pressure is too low"
+test ! -s out
+expect_exit 0 refill_nitrox --bank 100
+expect_text out '1. Bleed down to'
+expect_text out '4. Add air up to 400.00 bar'
+
 expect_exit 2 fill_trimix --pressure 0 --target-pressure 401 --temperature -20
 expect_exit 0 "$PROGRAM" --help
 expect_text out usage
