@@ -8,7 +8,7 @@ import ./model { Gases, Isotherm, Portion, Temperature, is_covered, rated_temper
 import ./solvers { Equation, Solver }
 import ./supply { Supply }
 
-part rules, proofs/fill, proofs/plan, proofs/rating, proofs/refusals, proofs/stops
+part rules, proofs/bank, proofs/fill, proofs/plan, proofs/rating, proofs/refusals, proofs/stops
 
 pub type Bar = Decimal(2)
 
@@ -130,6 +130,11 @@ pub fn Fill.highest_lower_start(self) -> Pressure? {
 // Whether the gases make the target from what's in the cylinder, with none but the last added above
 // the bank's pressure. That takes no solver, so it doesn't depend on how a stop is rounded.
 pub fn Fill.can_be_blended(self, bank: Pressure, isotherm: Isotherm) -> Bool {
+  proved require identical(isotherm, Isotherm.at(@temperature)), @allows_target(@target.pressure)
+  claim never panics
+  claim result == @works(bank)
+
+  proof blending_works(self, bank)
   amounts = @amounts_from(@current.pressure, isotherm)
   if not @supply.can_add(amounts) { return false }
 

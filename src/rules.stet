@@ -105,3 +105,23 @@ pub spec fn Fill.refusal(self) -> Refusal? {
   if @supply.can_add(@supply.shares(@target.mix)) { return :needs_bleeding }
   if @has_lower_start() { :needs_bleeding } else { :wrong_gases }
 }
+
+// Whether no gas but the last is added above the bank's pressure, by the exact pressures.
+pub spec fn Fill.keeps_to_bank(self, bank: Pressure) -> Bool {
+  opaque
+  @target.pressure <= bank or every corner in 0..2 {
+    @added()[corner] == 0.0 or @miss(corner, at_gauge(bank)) >= 0.0
+  }
+}
+
+// Whether what's in the cylinder works as a refill's start.
+pub spec fn Fill.works(self, bank: Pressure) -> Bool {
+  opaque
+  @refusal() is none and @keeps_to_bank(bank)
+}
+
+// Whether the operator is never told to raise the gauge past the bank's pressure, but by the last
+// gas.
+pub spec fn Fill.is_within_reach(self, stops: [Bar; 3], bank: Pressure) -> Bool {
+  (stops[0] == @current.pressure or stops[0] <= bank) and (stops[1] == stops[0] or stops[1] <= bank)
+}
