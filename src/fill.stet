@@ -116,6 +116,12 @@ fn Fill.amounts_to_add(self, current_amount: F64, target_amount: F64) -> [F64; 3
 pub fn Fill.highest_lower_start(self) -> Pressure? {
   claim never panics
   claim (result is not none) == @has_lower_start()
+  claim if result is some(highest) { highest < @current.pressure }
+  claim every lower: Pressure {
+    if lower < @current.pressure and @supply.can_add(@starting_at(lower).added()) {
+      result is some(highest) and lower <= highest
+    }
+  }
 
   isotherm = Isotherm.at(@temperature)
   clear = @current.pressure.units.partition_point(units => {

@@ -1,9 +1,11 @@
 // Decides what has to be done to a cylinder before it can be filled.
 //
 // No solver is used here, so both give the same refusal and the same preparation.
-import ./fill { Bar, Contents, Fill, Pressure }
+import ./fill { Bar, Contents, Fill, Pressure, Refusal }
 import ./mix { Mix }
 import ./model { Gases, Isotherm }
+
+part refill_rules
 
 // The highest pressure at which any gas but the last can be added.
 pub type Bank = Bar where 20 <= it <= 400, "must be from 20 to 400"
@@ -24,6 +26,8 @@ const lowest_target_to_flush_for: Pressure = 20
 
 // Returns the fill that's left to do afterward.
 pub fn Preparation.leaves(self, request: Fill) -> Fill {
+  claim result == @start(request)
+
   match self {
     :as_is => request
     :bleed(to) => request.starting_at(to)
@@ -33,9 +37,28 @@ pub fn Preparation.leaves(self, request: Fill) -> Fill {
 
 // Returns the preparation that wastes the least gas, or fails with a Refusal or a LowBank.
 pub fn plan(request: Fill, bank: Bank) -> Preparation {
+  claim never panics
+  claim terminates
+  claim succeeds == can_be_refilled(request, bank)
+  claim if succeeds { result.is_least_for(request, bank) }
+  claim (fails LowBank)
+    == (not can_be_refilled(request, bank) and can_be_refilled(request, unlimited))
+  claim if request.refusal() is some(reason) and reason is :over_rating | :over_rating_when_warm {
+    fails Refusal(given) and given == reason
+  }
+
+  claim if not can_be_refilled(request, unlimited) {
+    request.starting_at(0).refusal() is some(reason) and fails Refusal(given) and given == reason
+  }
+
   request.check_rating()
   if least_preparation(request, bank) is some(found) { return found }
   if has_plan(request) { fail LowBank {} }
+
+  prove request.starting_at(0).refusal() is not none by {
+    prove not with_start(request, request.current.mix, 0).works(unlimited)
+    fill.highest_bank_is_no_limit(with_start(request, request.current.mix, 0))
+  }
 
   _ = request.starting_at(0).plan()
   panic("a fill from 0 bar is refused if no start works")
@@ -43,12 +66,20 @@ pub fn plan(request: Fill, bank: Bank) -> Preparation {
 
 // Whether there's a plan if the bank has no limit.
 pub fn has_plan(request: Fill) -> Bool {
+  claim never panics
+  claim result == can_be_refilled(request, unlimited)
+
   request.check_rating() catch _ { return false }
   least_preparation(request, unlimited) is not none
 }
 
 // This leaves the rating to the caller, since it's the same for every start.
 fn least_preparation(request: Fill, bank: Bank) -> Preparation? {
+  proved require request.allows_target(request.target.pressure)
+  claim never panics
+  claim (result is not none) == can_be_refilled(request, bank)
+  claim if result is some(found) { found.is_least_for(request, bank) }
+
   isotherm = Isotherm.at(request.temperature)
   if request.can_be_blended(bank, isotherm) { return :as_is }
   if bleeding_stop(request, bank, isotherm) is some(lower) { return :bleed(lower) }
@@ -58,8 +89,19 @@ fn least_preparation(request: Fill, bank: Bank) -> Preparation? {
 // Bleeding lowers the stops of some fills and raises those of others, so this tries each pressure.
 // Unless the bank is in the way, the first one works.
 fn bleeding_stop(request: Fill, bank: Bank, isotherm: Isotherm) -> Pressure? {
+  proved require request.allows_target(request.target.pressure), not request.works(bank)
+  proved require identical(isotherm, Isotherm.at(request.temperature))
+  claim never panics
+  claim if result is some(to) {
+    Preparation.bleed(to).is_least_for(request, bank)
+  } else {
+    not works_from_at_least(request, bank, 0)
+  }
+
   highest = try request.highest_lower_start()
   for units in reverse 0..highest.units + 1 {
+    invariant not works_from_at_least(request, bank, units)
+
     lower: Pressure = Bar.units(units)
     if request.starting_at(lower).can_be_blended(bank, isotherm) { return lower }
   }
@@ -68,9 +110,20 @@ fn bleeding_stop(request: Fill, bank: Bank, isotherm: Isotherm) -> Pressure? {
 }
 
 fn flush_gas(request: Fill, bank: Bank, isotherm: Isotherm) -> Mix? {
+  proved require request.allows_target(request.target.pressure)
+  proved require identical(isotherm, Isotherm.at(request.temperature))
+  claim never panics
+  claim if result is some(gas) {
+    is_last_flush_gas(request, bank, gas)
+  } else {
+    every corner in 0..3 { not may_flush_with(request, bank, corner) }
+  }
+
   if request.target.pressure < lowest_target_to_flush_for { return none }
 
   for corner in reverse request.supply.spares..3 {
+    invariant every later in corner..3 { not may_flush_with(request, bank, later) }
+
     gas = request.supply.corners[corner]
     if Preparation.flush(gas).leaves(request).can_be_blended(bank, isotherm) { return gas }
   }

@@ -39,6 +39,10 @@ proof fn fitting_is_missing(request: Fill, corner: Int, bank: Pressure) {
     == (request.miss(corner, at_gauge(bank)) >= 0.0)
 }
 
+pub proof fn highest_bank_is_no_limit(request: Fill) {
+  claim request.works(400) == (request.refusal() is none)
+}
+
 // A start is turned down for the bank only if some gas that's needed does end above it.
 pub proof fn bank_check_finds_the_excess(request: Fill, bank: Pressure) {
   require request.has_plan(), not request.keeps_to_bank(bank)

@@ -76,6 +76,14 @@ proof fn search_finds_lower_start(request: Fill, clear: Int) {
   require clear == request.current.pressure.units or request.is_blocked_at(Bar.units(clear))
 
   claim request.has_lower_start() == (clear > 0 and request.works_from(Bar.units(clear - 1)))
+  claim every lower: Pressure {
+    if clear <= lower.units < request.current.pressure.units {
+      not request.supply.can_add(request.starting_at(lower).added())
+    }
+  } by {
+    added_from_is_the_difference(request, lower)
+    higher_start_blocks(request, Bar.units(clear), lower)
+  }
 
   if clear > 0 and request.works_from(Bar.units(clear - 1)) {
     added_from_is_the_difference(request, Bar.units(clear - 1))
