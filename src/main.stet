@@ -176,6 +176,18 @@ fn run_fill(options: FillOptions) -> u8 {
 }
 
 fn run_refill(options: FillOptions, bank: Bank) -> u8 {
+  // The only steps that are ever written out are right ones, for the refill that was asked for.
+  claim before refill_instructions(asked, preparation, given) {
+    options.ask_for(asked)
+      and preparation.is_least_for(asked, bank)
+      and preparation.start(asked).is_answered_by(given)
+      and preparation.start(asked).is_reached_by(given)
+      and preparation.start(asked).keeps_to_rating()
+      and preparation.start(asked).is_within_reach(given, bank)
+  }
+
+  claim before Console.print(_) { refill_instructions returned _ }
+
   request = options.request() else return reject_gases()
   preparation = refill.plan(request, bank) catch e {
     return refuse(match e {
@@ -184,10 +196,12 @@ fn run_refill(options: FillOptions, bank: Bank) -> u8 {
     })
   }
 
-  stops = preparation.leaves(request).plain_stops(options.solver) catch _ {
-    panic("a fill is accepted from a start that works")
-  }
+  start = preparation.leaves(request)
 
+  // This shows that the panic below is never reached.
+  prove start.refusal() is none
+  stops = start.plain_stops(options.solver) catch _ { panic("a start that works is accepted") }
+  proof fill.stops_are_within_reach(start, stops, bank)
   Console.print(refill_instructions(request, preparation, stops))
   0
 }
