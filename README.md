@@ -30,6 +30,32 @@ To fill an empty cylinder with trimix 21/35:
 - `--solver bisection` uses bisection in place of Newton's method.
 - It exits with 1 if the fill is refused, and with 2 for a wrong option.
 
+`fill` refuses a cylinder that has to be bled or flushed. `refill` takes the same options, and gives
+the whole job:
+
+    $ out/topoff refill --mix air --pressure 80 --rating 232 --temperature 20 --bank 140 \
+        --target-mix o2=210,he=350,n2=440 --target-pressure 200
+    1. Bleed down to 48.76 bar (-31.24)
+    2. Add helium up to 121.61 bar (+72.85)
+    3. Add oxygen up to 140.00 bar (+18.39)
+    4. Add air up to 200.00 bar (+60.00)
+
+    $ out/topoff refill --mix o2=210,he=350,n2=440 --pressure 80 --rating 232 --temperature 20 \
+        --target-mix o2=320,n2=680 --target-pressure 230
+    1. Bleed down to 0.00 bar (-80.00)
+    2. Flush with air 3 times: add it up to 10.00 bar, then bleed down to 0.00 bar
+    3. Add no helium
+    4. Add oxygen up to 30.33 bar (+30.33)
+    5. Add air up to 230.00 bar (+199.67)
+    Skipping the flush would give o2=320,he=2,n2=678
+
+- `--bank BAR`, from 20 to 400, is the highest pressure that your banks can reach. It limits every
+  gas but the last listed one, which is taken to come from the compressor.
+- It bleeds only if it must, and then to the highest pressure that works. Bleeding chills the gas,
+  so let it come back to the fill's temperature before you read the gauge.
+- It flushes only if no bleeding would do and the target is at least 20 bar, with the last listed
+  gas that works. The last line is the mix that the same amounts of gas would give with no flush.
+
 `out/topoff bench` times both solvers over about 900 typical fills, each from its request to its
 stops. Its first table times one fill at a time, by the code that `fill` runs, and its second times
 the batch. They're the first and the last of the ways below.
@@ -50,7 +76,8 @@ within 1e-9 bar of going the other way, if Newton's method needs a third step, i
 to tell whether bleeding would help, or if the gases aren't helium, oxygen and air, in that order.
 
 The `fill` command uses the plain code, since a run takes about 0.2 ms, and nearly all of that goes
-on starting the process.
+on starting the process. So does `refill`. If the bank is in the way, it tries each lower pressure in
+turn, which adds about a millisecond at most.
 
 - slow/load.stet times 20 million fills, and slow/runs.py times 2,000 runs of `fill`.
 - slow/speed.stet checks that Newton's method is the faster in the first two ways, and slow/speed.sh
@@ -70,7 +97,8 @@ means exact under this model, whose own error is much larger than the solvers'.
 
 The proofs take floating-point rounding into account. They're about the model above, and say nothing
 of how near it is to real gases. They begin once the command line has been read, and end before
-the answer is printed. src/rules.stet says what a fill has to do, and the lemmas are in src/proofs/.
+the answer is printed. src/rules.stet says what a fill has to do, src/refill_rules.stet what a refill
+has to choose, and the lemmas are in src/proofs/.
 
 Proved of all three ways to work out a fill, for every mix, pressure and temperature:
 - **The solvers agree.** They accept the same fills, and their stops are within 0.01 bar.
@@ -91,6 +119,17 @@ Proved of all three ways to work out a fill, for every mix, pressure and tempera
   current pressure is refused for bleeding. All three ways give the same reason for any refusal.
 - **The gases are never blamed if a lower starting pressure would be accepted.**
 
+Proved of a refill, where a start *works* if `fill` accepts it and the bank can reach its stops:
+- **It takes the first plan that works.** It bleeds only if no higher pressure works, flushes only
+  if no pressure does, and uses the last listed gas that works. The solver plays no part in that.
+- **It's refused only if no such plan works:** first for the rating, for the bank just when there
+  would be a plan without it, and otherwise for the reason that `fill` gives from 0 bar.
+- **Its stops are right ones for the start that it chose,** so they lead to the target, keep to the
+  rating and agree between the solvers, as above. After a flush, that start is the flush gas alone.
+- **No printed stop raises the gauge past the bank's pressure,** apart from the last gas's. The bank
+  rules out a start only if a gas that's needed would end above it, to within 0.0005 bar.
+- Choosing the plan always ends, and never panics.
+
 Also proved:
 - `Fill.plain_stops` and `Fill.stops` always end, and never panic. Newton's method converges in at
   most six steps. This rests on bounds on the model's data, which the build checks at each of the 901
@@ -99,8 +138,8 @@ Also proved:
   does. It's none only if no target passes.
 - `batch.each_outcome` reports once on each fill, in order. That's proved for `bench`'s use of it,
   up to the one-line helper that calls the caller back.
-- `fill` prints only after it has worked out right stops for the fill that its options ask for, with
-  the gases in the order given.
+- `fill` and `refill` print only after they have worked out right steps for the fill that their
+  options ask for, with the gases in the order given.
 - `--add` allows any one to three gases unless one is a blend of the others, and allows no other list.
 - A mix is made from three whole parts exactly when none is negative and they sum to 1000.
 
@@ -108,8 +147,11 @@ Only tested:
 - Reading the command line, with its two readers compared on generated lines.
 - `fill` uses the solver that was chosen, and prints every accepted fill, with the right number
   beside the right gas. For a refusal, it prints the right words, and that highest target.
-- An operator who stops at the rounded pressures ends within 0.015 bar of each gas's target amount.
-  The proof is about each stop alone, and not about how their roundings add up.
+- The same goes for `refill`'s lines, and `fill` points to `refill` just when that has a plan.
+- A flush leaves under 0.001 bar of the old gas, and keeps to the rating.
+- The mix that skipping the flush would give, which is compared with a separate model.
+- An operator who stops at the rounded pressures ends within 0.015 bar of each gas's target amount,
+  in a refill too. The proof is about each stop alone, and not about how their roundings add up.
 - After each of those stops, the cylinder would be at most 0.01 bar above its rating at 15 °C. The
   proof is about the exact target, and leaves out the stops' rounding.
 - Bleeding is blamed only where NOTES.md says, which is compared with a separate model on random
