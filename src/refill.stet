@@ -56,7 +56,6 @@ pub fn plan(request: Fill, bank: Bank) -> Preparation {
   if has_plan(request) { fail LowBank {} }
 
   prove request.starting_at(0).refusal() is not none by {
-    prove not with_start(request, request.current.mix, 0).works(unlimited)
     fill.highest_bank_is_no_limit(with_start(request, request.current.mix, 0))
   }
 

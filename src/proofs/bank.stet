@@ -19,12 +19,11 @@ proof fn blending_works(request: Fill, bank: Pressure) {
 
   added_is_the_difference(request)
   prove identical(amounts, request.added())
-  unfold request.works(bank)
-  unfold request.refusal()
   if request.supply.can_add(amounts) {
     adding_raises_pressure(request)
     stages_are_solvable(request)
-    unfold request.keeps_to_bank(bank)
+
+    // The code's two stages are the rule's.
     unfold request.stage(0)
     unfold request.stage(1)
     fitting_is_missing(request, 0, bank)
@@ -61,8 +60,6 @@ pub proof fn stops_are_within_reach(request: Fill, stops: [Bar; 3], bank: Pressu
 
   claim request.is_within_reach(stops, bank)
 
-  unfold request.works(bank)
-  unfold request.is_answered_by(stops)
   unfold request.keeps_to_bank(bank)
   (start, added) = (request.current.pressure, request.added())
   if added[0] == 0.0 { no_first_gas(request) }
@@ -112,12 +109,8 @@ proof fn no_first_gas(request: Fill) {
 
   (before, first) = (request.before(), request.stage(0))
   stages_rise(request)
-  stages_fit(request)
-  portion_adds_up(before)
-  unfold request.stage(0)
   adding_none(before.gases(), request.supply.corners[0], request.added()[0])
   no_more_gas_fits(request.isotherm(), before, first, at_gauge(request.current.pressure))
-  unfold request.miss(0, at_gauge(request.current.pressure))
 }
 
 proof fn no_more_gas_fits(isotherm: Isotherm, full: Portion, gases: Gases, pressure: F64) {

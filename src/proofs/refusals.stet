@@ -81,7 +81,6 @@ proof fn search_finds_lower_start(request: Fill, clear: Int) {
       not request.supply.can_add(request.starting_at(lower).added())
     }
   } by {
-    added_from_is_the_difference(request, lower)
     higher_start_blocks(request, Bar.units(clear), lower)
   }
 
