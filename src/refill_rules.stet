@@ -14,7 +14,7 @@ pub spec fn Preparation.start(self, request: Fill) -> Fill {
   }
 }
 
-// Whether the current mix works from this many hundredths of a bar, or more, with no gas added.
+// Whether the current mix works from some pressure between this many hundredths and its own.
 spec fn works_from_at_least(request: Fill, bank: Bank, units: Int) -> Bool {
   any pressure: Pressure {
     units <= pressure.units
