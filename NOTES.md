@@ -4,6 +4,11 @@
 1. **Can someone check the model's data against a handbook?** SPEC.md names no model, and no
    reference was at hand, so the compressibility figures were written from memory of published
    tables. The owner says that nobody can check them yet, so README.md keeps its warning.
+2. **May a hot cylinder be above its rating?** `--hot` is the fill's temperature when the last gas is
+   in, so rule 4 and SPEC.md both forbid a hot stop above the rating, and such a fill is refused. That
+   rules out filling a 232 bar cylinder to 232 bar in one go: 21/35 that warms from 20 °C to 45 °C
+   can have a target of about 210 bar. To allow more, the owner has to give a limit for a hot
+   cylinder, and the model's data ends at 400 bar.
 
 ## Rules that must always hold
 1. If I follow the steps of a fill or a refill, I end with the mix and the pressure that I asked for.
@@ -18,6 +23,9 @@
 9. A refill never has me add any gas but the last above my bank's pressure.
 10. I'm never told to bleed further than I must, nor to flush when bleeding would do.
 11. A refill is never refused if it works as it is, after bleeding or after a flush.
+12. If I stop at the hot pressure, with the gas at the hot temperature, the cylinder cools to the mix
+    and pressure that I asked for.
+13. Both solvers' hot pressures are within 0.01 bar.
 
 ## Other rules
 - The atmosphere is 1.01325 bar. A cylinder at 0 bar still holds that much of its current mix, so
@@ -35,17 +43,25 @@
   then for a target below the current pressure. Any other is refused for bleeding if its gases could
   make the target in a vacuum, or if it would be accepted from a lower pressure in whole hundredths
   of a bar. The rest are refused for their gases.
+- With `--hot`, a fill that would otherwise be accepted is refused if its hot pressure, as it would be
+  printed, is above the rating. That doesn't apply if its last line is "Add no air" or the like with
+  both solvers. They can round the stop before it differently, so one may add 0.01 bar of the last
+  gas, with a hot pressure, where the other adds none.
 - The highest target that a refusal gives goes by the rating alone. It may be below the current
-  pressure, or be refused for another reason. If even 0 bar is too much, no target is given.
+  pressure, or be refused for another reason. If even 0 bar is too much, no target is given. With
+  `--hot`, it's below the target that was asked for, and its hot pressure is within the rating too,
+  unless the same command would accept it with none of the last gas. Such targets can be scattered,
+  so another one higher up may be accepted as well.
 - An option other than `--add` can't be given twice.
 - `fill`'s refusal for bleeding ends with "; refill gives the steps" just when `refill`, with the
   same options, would give a plan.
-- A start *works* if `fill` would accept it, and no gas but the last is added above `--bank`. That
-  goes by the exact pressures, so a gas that's shown as "Add no helium" counts unless none at all is
-  needed. A gas may be added right up to the bank's pressure.
+- A start *works* if `fill` would accept it, with the same `--hot`, and no gas but the last is added
+  above `--bank`. That goes by the exact pressures, so a gas that's shown as "Add no helium" counts
+  unless none at all is needed. A gas may be added right up to the bank's pressure.
 - A refill is refused first for the rating, as a fill is, though a cylinder that's above its rating
-  now may be bled. One with no plan is refused for the bank if it would have a plan without `--bank`,
-  and otherwise in the words that `fill` would use from 0 bar.
+  now may be bled. One with no plan is refused for its hot pressure if it would have a plan without
+  `--hot`, for the bank if it would have one without `--bank` as well, and otherwise in the words that
+  `fill` would use from 0 bar.
 - After a flush, the cylinder is taken to hold only the flush gas, at 0 bar. Under 0.001 bar of the
   old gas is really left.
 - The mix that skipping a flush would give has each part rounded down, and the missing thousandths
