@@ -4,11 +4,12 @@
 // fills. A solver is needed only for the pressures of the mixes along the way.
 import ./estimate { Estimate }
 import ./mix { Mix }
-import ./model { Gases, Isotherm, Portion, Temperature, is_covered, rated_temperature }
+import ./model { Curve, Gases, Isotherm, Portion, Temperature, is_covered, rated_temperature }
 import ./solvers { Equation, Solver }
 import ./supply { Supply }
 
-part rules, proofs/bank, proofs/fill, proofs/plan, proofs/rating, proofs/refusals, proofs/stops
+part hot, rules
+part proofs/bank, proofs/fill, proofs/plan, proofs/rating, proofs/refusals, proofs/stops
 
 pub type Bar = Decimal(2)
 

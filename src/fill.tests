@@ -1,7 +1,12 @@
 import random
 import ./mix { air }
-import ./operator { add_until, expected_reason, held, is_possible, is_too_much_gas, reading_at_15 }
-import ./samples { AnyContents, AnyMix, random_mix, random_mixes_in_line, random_standard_fill }
+import ./operator {
+  add_until, brought, expected_reason, held, hot_reading, is_possible, is_too_much_gas, reading,
+  reading_at_15,
+}
+import ./samples {
+  AnyContents, AnyMix, random_hot, random_mix, random_mixes_in_line, random_standard_fill,
+}
 
 const nitrox_32 = Mix { helium: 0, oxygen: 320, nitrogen: 680 }
 const trimix_21_35 = Mix { helium: 350, oxygen: 210, nitrogen: 440 }
@@ -223,6 +228,93 @@ test "the rules hold for generated fills" (
   (current, target, gases) = (from.contents(), to.contents(), added.map(gas => gas.mix()))
   listed = Supply.of(gases.first_items(3)) else supply.standard
   _ = check_fill(Fill { current, target, rating, temperature, supply: listed })
+}
+
+test "a hot stop may reach the rating, but not pass it" {
+  (request, solver) = (fill(air, 10, trimix_21_35, 200), each(Solver.all))
+  expect request.hot_stop(45, solver) == 220.21
+  expect Fill { ..request, rating: 220.21 }.hot_stop(45, solver) == 220.21
+  expect Fill { ..request, rating: 220.20 }.hot_stop(45, solver) is none
+}
+
+test "a cylinder that hasn't warmed stops at its target, even at the rating" {
+  var rng = random.new(1)
+  for _ in 0..3000 {
+    drawn = random_standard_fill(edit rng)
+    request = Fill { ..drawn, rating: drawn.target.pressure }
+    for solver in Solver.all {
+      expect request.hot_stop(request.temperature, solver) == request.target.pressure
+    }
+  }
+}
+
+// Follows the stops with the last gas hot, and lets the cylinder cool. Returns whether there were
+// any to follow.
+fn check_hot_fill(request: Fill, hot: Temperature, solver: Solver) -> Bool {
+  stops = request.plain_stops(solver) catch _ { return false }
+  exact = hot_reading(request, hot)
+  stop = request.hot_stop(hot, solver) else {
+    expect exact > F64(request.rating) + 0.0048
+    return false
+  }
+
+  // Half a hundredth is for rounding, and the rest is the solver's error.
+  expect F64(stop).is_near(exact, 0.0055) and stops[2] <= stop <= request.rating
+  expect request.hot_stop(hot, :newton) is some(other) and (stop - other).abs() <= 0.01
+
+  (cool, corners) = (request.temperature, request.supply.corners)
+  isotherm = Isotherm.at(cool)
+  var gases = held(request.current, isotherm)
+  for corner in request.supply.spares..2 {
+    gases = add_until(gases, corners[corner], stops[corner], isotherm)
+  }
+
+  filled = add_until(brought(gases, cool, hot), corners[2], stop, Isotherm.at(hot))
+  cooled = brought(filled, hot, cool)
+  missing = held(request.target, isotherm) - cooled
+  expect max(missing.helium.abs(), max(missing.oxygen.abs(), missing.nitrogen.abs())) <= 0.015
+  expect reading(cooled, isotherm).is_near(F64(request.target.pressure), 0.01)
+  expect reading_at_15(cooled, cool) <= F64(request.rating) + 0.01
+  true
+}
+
+test "a cylinder that's stopped at the hot pressure cools to the target" {
+  var rng = random.new(each(0..4)), followed = 0
+  for _ in 0..3000 {
+    drawn = random_standard_fill(edit rng)
+    gases = List.filled_by(3, _ => random_mix(edit rng))
+    request = if rng.below(2) == 0 {
+      drawn
+    } else {
+      Fill { ..drawn, supply: Supply.of(gases) else continue }
+    }
+
+    hot = random_hot(edit rng, request.temperature)
+    for solver in Solver.all {
+      if check_hot_fill(request, hot, solver) { followed += 1 }
+    }
+  }
+
+  expect followed > 500
+}
+
+test "a hot fill may go to the limits of the model, and is turned down past them" {
+  (gas, solver) = (each(mix.oxygen, mix.nitrogen, mix.helium, trimix_10_50), each(Solver.all))
+  full = Fill {
+    ..fill(gas, 0, gas, 400).using([gas]),
+    rating: 400,
+    temperature: each(-20, 15, 69.9),
+  }
+
+  expect full.hot_stop(70, solver) is none
+
+  fitting =
+    40_001.partition_point(units => not full.ending_at(Bar.units(units)).overfills_when_hot(70))
+  for end in [0, 1, fitting - 1] {
+    expect check_hot_fill(full.ending_at(Bar.units(end)), 70, solver)
+  }
+
+  expect not check_hot_fill(full.ending_at(Bar.units(fitting)), 70, solver)
 }
 
 // The rest of this file compares the quick answers with the plain ones.

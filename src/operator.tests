@@ -35,9 +35,20 @@ pub fn reading(gases: Gases, isotherm: Isotherm) -> F64 {
   pressure - 1.01325
 }
 
-// What it would read at 15 C, for gases that were measured at another temperature.
+// The amounts of the same gases, as they'd be measured at another temperature.
+pub fn brought(gases: Gases, from: Temperature, to: Temperature) -> Gases {
+  gases * ((F64(to) + 273.15) / (F64(from) + 273.15))
+}
+
+// What the gauge would read at 15 C, for gases that were measured at another temperature.
 pub fn reading_at_15(gases: Gases, temperature: Temperature) -> F64 {
-  reading(gases * (288.15 / (F64(temperature) + 273.15)), Isotherm.at(15))
+  reading(brought(gases, temperature, 15), Isotherm.at(15))
+}
+
+// What it would read with the finished fill's gas at the hot temperature.
+pub fn hot_reading(request: Fill, hot: Temperature) -> F64 {
+  gases = held(request.target, Isotherm.at(request.temperature))
+  reading(brought(gases, request.temperature, hot), Isotherm.at(hot))
 }
 
 // A direction among the amounts of helium, oxygen and nitrogen. It's in whole numbers, so a mix

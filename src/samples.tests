@@ -2,7 +2,7 @@
 import random
 import ./fill { Bar, Contents, Fill, Pressure }
 import ./mix { Mix, Parts }
-import ./model { Celsius }
+import ./model { Celsius, Temperature }
 import ./supply
 
 // The rest is nitrogen.
@@ -48,4 +48,10 @@ pub fn random_standard_fill(edit rng: random.Rng) -> Fill {
     temperature: Celsius.units(rng.below(901) - 200),
     supply: supply.standard,
   }
+}
+
+// Returns this temperature or a higher one, which is often barely higher.
+pub fn random_hot(edit rng: random.Rng, cool: Temperature) -> Temperature {
+  most = [min(2, 700 - cool.units), 700 - cool.units, 700 - cool.units][rng.below(3)]
+  Celsius.units(cool.units + rng.below(most + 1))
 }

@@ -1,0 +1,39 @@
+// Where to stop adding the last gas, if the compressor has heated the cylinder by then.
+part of fill
+
+// A pressure that's this far above a hundredth of a bar is still sure to be rounded down to it.
+const rounded_away = 0.0049
+
+// The highest pressure that would be printed as a stop within the rating.
+fn Fill.hot_limit(self) -> F64 { absolute(@rating) + rounded_away }
+
+fn Fill.hot_amount(self, hot: Temperature) -> F64 {
+  @target.amount_per_kelvin(@temperature) * model.to_kelvin(hot)
+}
+
+fn Fill.hot_curve(self, hot: Temperature) -> Curve { Isotherm.at(hot).curve(Gases.of(@target.mix)) }
+
+// Whether the gauge would read more than the rating, with the target's gas at this temperature.
+// That takes no solver, so both give the same refusal.
+pub fn Fill.overfills_when_hot(self, hot: Temperature) -> Bool {
+  @hot_amount(hot) > @hot_curve(hot).amount_at(@hot_limit())
+}
+
+// Returns what the gauge reads with the target's gas at the hot temperature, or none if that's
+// above the rating.
+pub fn Fill.hot_stop(self, hot: Temperature, solver: Solver) -> Bar? {
+  require @temperature <= hot, @target.pressure <= @rating
+
+  if @overfills_when_hot(hot) { return none }
+  gauge(@hot_equation(hot).solve(solver))
+}
+
+// Warming a cylinder never lowers its pressure.
+fn Fill.hot_equation(self, hot: Temperature) -> Equation {
+  Equation {
+    curve: @hot_curve(hot),
+    amount: @hot_amount(hot),
+    low: absolute(@target.pressure),
+    high: @hot_limit(),
+  }
+}
