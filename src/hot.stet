@@ -37,3 +37,17 @@ fn Fill.hot_equation(self, hot: Temperature) -> Equation {
     high: @hot_limit(),
   }
 }
+
+// Whether the fill is accepted, and its last gas doesn't move the gauge. The solvers can round the
+// stop before it differently, so this asks both.
+pub fn Fill.skips_compressor(self) -> Bool {
+  Solver.all.all(solver => {
+    stops = @plain_stops(solver) catch _ { return false }
+    stops[1] == stops[2]
+  })
+}
+
+// Whether the last gas would have to be added to above the rating.
+pub fn Fill.is_too_hot(self, hot: Temperature?) -> Bool {
+  hot is some(temperature) and @overfills_when_hot(temperature) and not @skips_compressor()
+}

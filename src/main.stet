@@ -6,7 +6,7 @@ import ./bench
 import ./fill { Bar, Contents, Fill, Pressure, Refusal }
 import ./mix { Mix }
 import ./model { Celsius, Temperature }
-import ./refill { Bank, LowBank, Preparation }
+import ./refill { Bank, LowBank, Preparation, TooHot }
 import ./solvers { Solver }
 import ./supply { Supply }
 
@@ -167,7 +167,7 @@ fn run_fill(options: FillOptions) -> u8 {
   // A run has only one fill, which takes a thousandth of its time, so it uses the plain code.
   stops = request.plain_stops(options.solver) catch refusal {
     reason = explain(refusal, request)
-    can_refill = refusal == :needs_bleeding and refill.has_plan(request)
+    can_refill = refusal == :needs_bleeding and refill.has_plan(request, refill.unlimited, none)
     return refuse(if can_refill { "{reason}; refill gives the steps" } else { reason })
   }
 
@@ -179,7 +179,7 @@ fn run_refill(options: FillOptions, bank: Bank) -> u8 {
   // The only steps that are ever written out are right ones, for the refill that was asked for.
   claim before refill_instructions(asked, preparation, given) {
     options.ask_for(asked)
-      and preparation.is_least_for(asked, bank)
+      and preparation.is_least_for(asked, bank, none)
       and preparation.start(asked).is_answered_by(given)
       and preparation.start(asked).is_reached_by(given)
       and preparation.start(asked).keeps_to_rating()
@@ -189,9 +189,10 @@ fn run_refill(options: FillOptions, bank: Bank) -> u8 {
   claim before Console.print(_) { refill_instructions returned _ }
 
   request = options.request() else return reject_gases()
-  preparation = refill.plan(request, bank) catch e {
+  preparation = refill.plan(request, bank, none) catch e {
     return refuse(match e {
       Refusal(refusal) => explain(refusal, request)
+      TooHot(_) => "the cylinder would be above its rating while it's hot"
       LowBank(_) => "the bank's pressure is too low for this fill"
     })
   }

@@ -1,9 +1,9 @@
 // Decides what has to be done to a cylinder before it can be filled.
 //
-// No solver is used here, so both give the same refusal and the same preparation.
+// The choice of solver plays no part here, so both give the same refusal and the same preparation.
 import ./fill { Bar, Contents, Fill, Pressure, Refusal }
 import ./mix { Mix }
-import ./model { Gases, Isotherm }
+import ./model { Gases, Isotherm, Temperature }
 
 part refill_rules
 
@@ -15,6 +15,9 @@ pub const unlimited: Bank = 400
 
 // There would be a plan if the bank had no limit.
 pub data LowBank {}
+
+// There would be a plan if the compressor didn't heat the cylinder.
+pub data TooHot {}
 
 pub type Preparation = as_is | bleed(to: Pressure) | flush(gas: Mix)
 
@@ -35,25 +38,29 @@ pub fn Preparation.leaves(self, request: Fill) -> Fill {
   }
 }
 
-// Returns the preparation that wastes the least gas, or fails with a Refusal or a LowBank.
-pub fn plan(request: Fill, bank: Bank) -> Preparation {
+// Returns the preparation that wastes the least gas, or fails with a Refusal, a TooHot or a
+// LowBank.
+pub fn plan(request: Fill, bank: Bank, hot: Temperature?) -> Preparation {
   claim never panics
   claim terminates
-  claim succeeds == can_be_refilled(request, bank)
-  claim if succeeds { result.is_least_for(request, bank) }
+  claim succeeds == can_be_refilled(request, bank, hot)
+  claim if succeeds { result.is_least_for(request, bank, hot) }
+  claim (fails TooHot)
+    == (not can_be_refilled(request, bank, hot) and can_be_refilled(request, bank, none))
   claim (fails LowBank)
-    == (not can_be_refilled(request, bank) and can_be_refilled(request, unlimited))
+    == (not can_be_refilled(request, bank, none) and can_be_refilled(request, unlimited, none))
   claim if request.refusal() is some(reason) and reason is :over_rating | :over_rating_when_warm {
     fails Refusal(given) and given == reason
   }
 
-  claim if not can_be_refilled(request, unlimited) {
+  claim if not can_be_refilled(request, unlimited, none) {
     request.starting_at(0).refusal() is some(reason) and fails Refusal(given) and given == reason
   }
 
   request.check_rating()
-  if least_preparation(request, bank) is some(found) { return found }
-  if has_plan(request) { fail LowBank {} }
+  if least_preparation(request, bank, hot) is some(found) { return found }
+  if hot is not none and has_plan(request, bank, none) { fail TooHot {} }
+  if has_plan(request, unlimited, none) { fail LowBank {} }
 
   prove request.starting_at(0).refusal() is not none by {
     fill.highest_bank_is_no_limit(with_start(request, request.current.mix, 0))
@@ -63,68 +70,76 @@ pub fn plan(request: Fill, bank: Bank) -> Preparation {
   panic("a fill from 0 bar is refused if no start works")
 }
 
-// Whether there's a plan if the bank has no limit.
-pub fn has_plan(request: Fill) -> Bool {
+pub fn has_plan(request: Fill, bank: Bank, hot: Temperature?) -> Bool {
   claim never panics
-  claim result == can_be_refilled(request, unlimited)
+  claim result == can_be_refilled(request, bank, hot)
 
   request.check_rating() catch _ { return false }
-  least_preparation(request, unlimited) is not none
+  least_preparation(request, bank, hot) is not none
 }
 
-// This leaves the rating to the caller, since it's the same for every start.
-fn least_preparation(request: Fill, bank: Bank) -> Preparation? {
+fn can_start(start: Fill, bank: Bank, hot: Temperature?, isotherm: Isotherm) -> Bool {
+  proved require identical(isotherm, Isotherm.at(start.temperature))
+  proved require start.allows_target(start.target.pressure)
+  claim never panics
+  claim result == works(start, bank, hot)
+
+  start.can_be_blended(bank, isotherm) and not start.is_too_hot(hot)
+}
+
+// This leaves check_rating to the caller, since it's the same for every start.
+fn least_preparation(request: Fill, bank: Bank, hot: Temperature?) -> Preparation? {
   proved require request.allows_target(request.target.pressure)
   claim never panics
-  claim (result is not none) == can_be_refilled(request, bank)
-  claim if result is some(found) { found.is_least_for(request, bank) }
+  claim (result is not none) == can_be_refilled(request, bank, hot)
+  claim if result is some(found) { found.is_least_for(request, bank, hot) }
 
   isotherm = Isotherm.at(request.temperature)
-  if request.can_be_blended(bank, isotherm) { return :as_is }
-  if bleeding_stop(request, bank, isotherm) is some(lower) { return :bleed(lower) }
-  :flush(try flush_gas(request, bank, isotherm))
+  if can_start(request, bank, hot, isotherm) { return :as_is }
+  if bleeding_stop(request, bank, hot, isotherm) is some(lower) { return :bleed(lower) }
+  :flush(try flush_gas(request, bank, hot, isotherm))
 }
 
 // Bleeding lowers the stops of some fills and raises those of others, so this tries each pressure.
-// Unless the bank is in the way, the first one works.
-fn bleeding_stop(request: Fill, bank: Bank, isotherm: Isotherm) -> Pressure? {
-  proved require request.allows_target(request.target.pressure), not request.works(bank)
+// Unless the bank or the heat is in the way, the first one works.
+fn bleeding_stop(request: Fill, bank: Bank, hot: Temperature?, isotherm: Isotherm) -> Pressure? {
+  proved require request.allows_target(request.target.pressure), not works(request, bank, hot)
   proved require identical(isotherm, Isotherm.at(request.temperature))
   claim never panics
   claim if result is some(to) {
-    Preparation.bleed(to).is_least_for(request, bank)
+    Preparation.bleed(to).is_least_for(request, bank, hot)
   } else {
-    not works_from_at_least(request, bank, 0)
+    not works_from_at_least(request, bank, hot, 0)
   }
 
   highest = try request.highest_lower_start()
   for units in reverse 0..highest.units + 1 {
-    invariant not works_from_at_least(request, bank, units)
+    invariant not works_from_at_least(request, bank, hot, units)
 
     lower: Pressure = Bar.units(units)
-    if request.starting_at(lower).can_be_blended(bank, isotherm) { return lower }
+    if can_start(request.starting_at(lower), bank, hot, isotherm) { return lower }
   }
 
   none
 }
 
-fn flush_gas(request: Fill, bank: Bank, isotherm: Isotherm) -> Mix? {
+fn flush_gas(request: Fill, bank: Bank, hot: Temperature?, isotherm: Isotherm) -> Mix? {
   proved require request.allows_target(request.target.pressure)
   proved require identical(isotherm, Isotherm.at(request.temperature))
   claim never panics
   claim if result is some(gas) {
-    is_last_flush_gas(request, bank, gas)
+    is_last_flush_gas(request, bank, hot, gas)
   } else {
-    every corner in 0..3 { not may_flush_with(request, bank, corner) }
+    every corner in 0..3 { not may_flush_with(request, bank, hot, corner) }
   }
 
   if request.target.pressure < lowest_target_to_flush_for { return none }
 
   for corner in reverse request.supply.spares..3 {
-    invariant every later in corner..3 { not may_flush_with(request, bank, later) }
+    invariant every later in corner..3 { not may_flush_with(request, bank, hot, later) }
 
     gas = request.supply.corners[corner]
-    if Preparation.flush(gas).leaves(request).can_be_blended(bank, isotherm) { return gas }
+    if can_start(Preparation.flush(gas).leaves(request), bank, hot, isotherm) { return gas }
   }
 
   none

@@ -1,29 +1,35 @@
 import random
 import ./fill { Refusal }
 import ./operator {
-  add_until, amounts_needed, expected_reason, held, is_possible, is_too_much_gas, reading,
-  reading_at_15,
+  add_until, amounts_needed, expected_reason, held, hot_reading, is_possible, is_too_much_gas,
+  reading, reading_at_15,
 }
 import ./samples {
-  AnyContents, AnyMix, blend, random_mix, random_mixes_in_line, random_standard_fill,
+  AnyContents, AnyMix, blend, random_hot, random_mix, random_mixes_in_line, random_standard_fill,
 }
 import ./solvers { Solver }
 import ./supply { Supply }
 
-type Outcome = planned(Preparation) | refused(Refusal) | low_bank
+type Outcome = planned(Preparation) | refused(Refusal) | too_hot | low_bank
 
-fn outcome(request: Fill, bank: Bank) -> Outcome {
-  :planned(plan(request, bank) catch e {
+fn outcome(request: Fill, bank: Bank, hot: Temperature? = none) -> Outcome {
+  :planned(plan(request, bank, hot) catch e {
     return match e {
       Refusal(reason) => :refused(reason)
+      TooHot(_) => :too_hot
       LowBank(_) => :low_bank
     }
   })
 }
 
+fn adds_last_gas(start: Fill, solver: Solver) -> Bool {
+  start.plain_stops(solver)[1] < start.target.pressure
+}
+
 // Adds each gas in turn, and looks at the gauge.
-fn operator_can_fill(start: Fill, bank: Bank?) -> Bool {
+fn operator_can_fill(start: Fill, bank: Bank?, must_stay_cool: Bool) -> Bool {
   if not (is_possible(start) else panic("a random fill isn't too close to call")) { return false }
+  if must_stay_cool and Solver.all.any(solver => adds_last_gas(start, solver)) { return false }
 
   limit = bank else return true
   (isotherm, amounts) = (Isotherm.at(start.temperature), amounts_needed(start))
@@ -37,22 +43,28 @@ fn operator_can_fill(start: Fill, bank: Bank?) -> Bool {
 }
 
 // The ticket's list, with every pressure tried in turn.
-fn expected_outcome(request: Fill, bank: Bank?) -> Outcome {
+fn expected_outcome(request: Fill, bank: Bank?, hot: Temperature? = none) -> Outcome {
   if request.target.pressure > request.rating { return :refused(:over_rating) }
   if is_too_much_gas(request) { return :refused(:over_rating_when_warm) }
-  if operator_can_fill(request, bank) { return :planned(:as_is) }
+
+  must_stay_cool =
+    hot is some(warmed) and hot_reading(request, warmed) > F64(request.rating) + 0.005
+  if operator_can_fill(request, bank, must_stay_cool) { return :planned(:as_is) }
   for units in reverse 0..request.current.pressure.units {
     lower = Bar.units(units)
-    if operator_can_fill(request.starting_at(lower), bank) { return :planned(:bleed(lower)) }
+    if operator_can_fill(request.starting_at(lower), bank, must_stay_cool) {
+      return :planned(:bleed(lower))
+    }
   }
 
   for gas in request.supply.corners[request.supply.spares..].reversed() {
     flushed = Fill { ..request, current: Contents { mix: gas, pressure: 0 } }
-    if request.target.pressure >= 20 and operator_can_fill(flushed, bank) {
+    if request.target.pressure >= 20 and operator_can_fill(flushed, bank, must_stay_cool) {
       return :planned(:flush(gas))
     }
   }
 
+  if must_stay_cool and expected_outcome(request, bank) is :planned(_) { return :too_hot }
   if bank is not none and expected_outcome(request, none) is :planned(_) { return :low_bank }
   :refused(expected_reason(request.starting_at(0)))
 }
@@ -92,12 +104,17 @@ fn follow(request: Fill, bank: Bank, preparation: Preparation, solver: Solver) {
   expect max(missing.helium.abs(), max(missing.oxygen.abs(), missing.nitrogen.abs())) <= 0.015
 }
 
-fn check_refill(request: Fill, bank: Bank?) -> Outcome {
-  found = outcome(request, bank else unlimited)
-  expect found == expected_outcome(request, bank)
-  expect has_plan(request) == (found is :planned(_) | :low_bank)
+fn check_refill(request: Fill, bank: Bank?, hot: Temperature? = none) -> Outcome {
+  found = outcome(request, bank else unlimited, hot)
+  expect found == expected_outcome(request, bank, hot)
+  expect has_plan(request, unlimited, none) == (found is :planned(_) | :too_hot | :low_bank)
   if found is :planned(preparation) {
-    for solver in Solver.all { follow(request, bank else unlimited, preparation, solver) }
+    for solver in Solver.all {
+      follow(request, bank else unlimited, preparation, solver)
+      if hot is some(warmed) and adds_last_gas(preparation.leaves(request), solver) {
+        expect request.hot_stop(warmed, solver) is some(stop) and stop <= request.rating
+      }
+    }
   }
 
   if found is :planned(:flush(gas)) {
@@ -134,6 +151,7 @@ fn kind(found: Outcome) -> Text {
     :planned(:bleed(_)) => "bleed"
     :planned(:flush(_)) => "flush"
     :refused(reason) => reason.name
+    :too_hot => "too hot"
     :low_bank => "low bank"
   }
 }
@@ -181,12 +199,42 @@ test "a bank's limit can call for more bleeding, a flush or a refusal" {
   for common in ["bleed", "flush", "low bank"] { expect (changed_to.get(common) else 0) >= 3 }
 }
 
+test "a refill that would pass the rating when it's hot has to do without the last gas" {
+  set_time_limit(120s)
+  var rng = random.new(each(8..12)), over_rating = Map<Text, Int>()
+  for _ in 0..250 {
+    drawn = random_refill(edit rng)
+    request = Fill { ..drawn, rating: min(drawn.target.pressure + Bar.units(rng.below(500)), 400) }
+    hot = random_hot(edit rng, request.temperature)
+    bank = Bank.of(request.target.pressure - Bar.units(rng.below(1000)))
+    found = check_refill(request, bank, hot)
+    if request.overfills_when_hot(hot) { over_rating.increment(kind(found)) }
+  }
+
+  for common in ["bleed", "too hot"] { expect (over_rating.get(common) else 0) >= 3 }
+}
+
+test "a refill wastes more gas than a cool one would, if that's the only way to keep to the rating" {
+  oxygen_last = Supply.of([mix.helium, mix.air, mix.oxygen]) else panic("the gases are independent")
+  to_air = Fill { ..flushed_top_off(mix.nitrogen, mix.air, 200), rating: 200, supply: oxygen_last }
+  expect check_refill(to_air, none) == :planned(:as_is)
+  expect check_refill(to_air, none, 45) == :planned(:flush(mix.air))
+
+  to_lean = Fill {
+    ..to_air.starting_at(150),
+    target: Contents { mix: blend(0, 100), pressure: 200 },
+  }
+
+  expect check_refill(to_lean, none) == :planned(:as_is)
+  expect check_refill(to_lean, none, 45) is :planned(:bleed(_))
+}
+
 test "the rules hold for generated refills" (
   from: AnyContents,
   to: AnyContents,
   rating: Pressure,
   bank: Bank?,
-  temperature: model.Temperature,
+  temperature: Temperature,
   added: List<AnyMix>,
 ) {
   set_time_limit(120s)
