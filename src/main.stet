@@ -25,8 +25,13 @@ data FillOptions {
   target_pressure: Pressure,  // the gauge pressure to end with
   rating: Pressure,  // the most that the cylinder may hold
   temperature: Temperature,  // of the gas, whenever the gauge is read
+  hot: Temperature?,  // of the gas by the time that the last one is in, if the compressor heats it
   add: List<Mix>,  // up to three gases, in the order of adding (default: helium, oxygen, air)
   solver: Solver = :newton,
+} where is_no_cooler(hot, temperature), "--hot can't be below --temperature"
+
+fn is_no_cooler(hot: Temperature?, temperature: Temperature) -> Bool {
+  (hot else temperature) >= temperature
 }
 
 data BankOption {
@@ -43,6 +48,7 @@ FillOptions is cli.Cli {
   target_pressure as "--target-pressure BAR",
   rating as "--rating BAR",
   temperature as "--temperature CELSIUS",
+  hot as "--hot CELSIUS",
   add as "--add MIX",
   solver as "--solver"
 }
@@ -61,10 +67,15 @@ fn explain(refusal: Refusal, request: Fill) -> LogLine {
   }
 }
 
+const too_hot: LogLine = "the cylinder would be above its rating at the --hot temperature"
+
+// The last gas's stop, for a cylinder that's hot from the compressor.
+data HotStop { pressure: Bar, temperature: Temperature }
+
 const usual_output_bytes = 128
 
 // Each size of allocation costs a run a page of memory, so this writes into just one Text.
-fn instructions(request: Fill, stops: [Bar; 3], steps_before: Int = 0) -> Text {
+fn instructions(request: Fill, stops: [Bar; 3], hot: HotStop?, steps_before: Int = 0) -> Text {
   var lines = "", before: Bar = request.current.pressure
   lines.reserve(usual_output_bytes)
   for corner in request.supply.spares..3 {
@@ -73,6 +84,10 @@ fn instructions(request: Fill, stops: [Bar; 3], steps_before: Int = 0) -> Text {
     lines.add("{steps_before + corner - request.supply.spares + 1}. Add ")
     if stop == before {
       lines.add("no {gas}")
+    } else if corner == 2 and hot is some(last) {
+      lines.add(
+        "{gas} up to {last.pressure} bar at {last.temperature} C ({stop} bar once it cools)"
+      )
     } else {
       lines.add("{gas} up to {stop} bar (+{stop - before})")
     }
@@ -99,11 +114,16 @@ fn preparing_steps(gauge: Pressure, preparation: Preparation) -> List<Text> {
   }
 }
 
-fn refill_instructions(request: Fill, preparation: Preparation, stops: [Bar; 3]) -> Text {
+fn refill_instructions(
+  request: Fill,
+  preparation: Preparation,
+  stops: [Bar; 3],
+  hot: HotStop?,
+) -> Text {
   steps = preparing_steps(request.current.pressure, preparation)
   var lines = ""
   for at, step in steps { lines.add("{at + 1}. {step}\n") }
-  lines.add(instructions(preparation.leaves(request), stops, steps.size))
+  lines.add(instructions(preparation.leaves(request), stops, hot, steps.size))
   if preparation is :flush(gas) {
     lines.add("\nSkipping the flush would give {refill.mix_without_flush(request, gas)}")
   }
@@ -137,6 +157,12 @@ fn FillOptions.request(self) -> Fill? {
   }
 }
 
+// Returns none without --hot, or if the stop would be above the rating.
+fn FillOptions.hot_stop(self, request: Fill) -> HotStop? {
+  temperature = try @hot
+  HotStop { pressure: try request.hot_stop(temperature, @solver), temperature }
+}
+
 fn reject_gases() -> u8 {
   cli.report(
     cli.invalid("topoff", "--add takes up to three gases, none of them a blend of the others")
@@ -147,7 +173,7 @@ fn refuse(reason: LogLine) -> u8 { io.report(1, "topoff: refused: {reason}") }
 
 fn run_fill(options: FillOptions) -> u8 {
   // The only stops that are ever written out are right ones, for the fill that was asked for.
-  claim before instructions(asked, given, _) {
+  claim before instructions(asked, given, _, _) {
     options.ask_for(asked)
       and asked.is_answered_by(given)
       and asked.is_reached_by(given)
@@ -157,7 +183,7 @@ fn run_fill(options: FillOptions) -> u8 {
   claim before Console.print(_) { instructions returned _ }
 
   // They come from the code that bench's first table times.
-  claim before instructions(_, _, _) { Fill.plain_stops returned _ }
+  claim before instructions(_, _, _, _) { Fill.plain_stops returned _ }
 
   // The gases are rejected just when they aren't allowed.
   claim (cli.invalid called) == not (options.add.is_empty() or supply.are_allowed(options.add))
@@ -167,19 +193,21 @@ fn run_fill(options: FillOptions) -> u8 {
   // A run has only one fill, which takes a thousandth of its time, so it uses the plain code.
   stops = request.plain_stops(options.solver) catch refusal {
     reason = explain(refusal, request)
-    can_refill = refusal == :needs_bleeding and refill.has_plan(request, refill.unlimited, none)
+    can_refill =
+      refusal == :needs_bleeding and refill.has_plan(request, refill.unlimited, options.hot)
     return refuse(if can_refill { "{reason}; refill gives the steps" } else { reason })
   }
 
-  Console.print(instructions(request, stops))
+  if request.is_too_hot(options.hot) { return refuse(too_hot) }
+  Console.print(instructions(request, stops, options.hot_stop(request)))
   0
 }
 
 fn run_refill(options: FillOptions, bank: Bank) -> u8 {
   // The only steps that are ever written out are right ones, for the refill that was asked for.
-  claim before refill_instructions(asked, preparation, given) {
+  claim before refill_instructions(asked, preparation, given, _) {
     options.ask_for(asked)
-      and preparation.is_least_for(asked, bank, none)
+      and preparation.is_least_for(asked, bank, options.hot)
       and preparation.start(asked).is_answered_by(given)
       and preparation.start(asked).is_reached_by(given)
       and preparation.start(asked).keeps_to_rating()
@@ -189,10 +217,10 @@ fn run_refill(options: FillOptions, bank: Bank) -> u8 {
   claim before Console.print(_) { refill_instructions returned _ }
 
   request = options.request() else return reject_gases()
-  preparation = refill.plan(request, bank, none) catch e {
+  preparation = refill.plan(request, bank, options.hot) catch e {
     return refuse(match e {
       Refusal(refusal) => explain(refusal, request)
-      TooHot(_) => "the cylinder would be above its rating while it's hot"
+      TooHot(_) => too_hot
       LowBank(_) => "the bank's pressure is too low for this fill"
     })
   }
@@ -203,7 +231,7 @@ fn run_refill(options: FillOptions, bank: Bank) -> u8 {
   prove start.refusal() is none
   stops = start.plain_stops(options.solver) catch _ { panic("a start that works is accepted") }
   proof fill.stops_are_within_reach(start, stops, bank)
-  Console.print(refill_instructions(request, preparation, stops))
+  Console.print(refill_instructions(request, preparation, stops, options.hot_stop(start)))
   0
 }
 
@@ -215,6 +243,7 @@ fn read_usual_fill(words: [Setting]) -> FillOptions? {
 
   var current: Mix? = none, target: Mix? = none, add = List<Mix>(), solver: Solver? = none
   var start: Bar? = none, end: Bar? = none, rating: Bar? = none, temperature: Celsius? = none
+  var hot: Temperature? = none
   for at in 1..words.size by 2 {
     value: Str = words[at + 1]
     match words[at][..] {
@@ -224,11 +253,15 @@ fn read_usual_fill(words: [Setting]) -> FillOptions? {
       "--target-pressure" if end is none => end = try Bar.read(value)
       "--rating" if rating is none => rating = try Bar.read(value)
       "--temperature" if temperature is none => temperature = try Celsius.read(value)
+      "--hot" if hot is none => hot = try Temperature.of(try Celsius.read(value))
       "--add" => add.push(try mix.parse(value))
       "--solver" if solver is none => solver = try Solver.from_name(value)
       else => return none
     }
   }
+
+  cool = try Temperature.of(try temperature)
+  if not is_no_cooler(hot, cool) { return none }
 
   FillOptions {
     mix: try current,
@@ -236,7 +269,8 @@ fn read_usual_fill(words: [Setting]) -> FillOptions? {
     target_mix: try target,
     target_pressure: try Pressure.of(try end),
     rating: try Pressure.of(try rating),
-    temperature: try Temperature.of(try temperature),
+    temperature: cool,
+    hot,
     add,
     solver: solver else :newton,
   }

@@ -108,7 +108,7 @@ test "the lines that fill prints give its stops, each with its own gas" {
     }
 
     stops = request.plain_stops(Solver.all[rng.below(2)]) catch _ { continue }
-    expect_lines_give(instructions(request, stops), request, stops)
+    expect_lines_give(instructions(request, stops, none), request, stops)
     checked[request.supply.spares] += 1
   }
 
@@ -376,6 +376,136 @@ test "only refill takes a bank, from 20 to 400 bar" with scenarios {
   })
 }
 
+const nitrox_32 = "o2=320,n2=680"
+
+test "with --hot, fill gives the last stop for the hot cylinder" with scenarios {
+  with_tool(() => {
+    expect run_trimix("10", "200", "--temperature 20 --hot 45") == printed([
+      "1. Add helium up to 77.90 bar (+67.90)",
+      "2. Add oxygen up to 96.44 bar (+18.54)",
+      "3. Add air up to 220.21 bar at 45.0 C (200.00 bar once it cools)",
+    ])
+
+    expect run_trimix("10", "200", "--temperature 20 --hot 20") == printed([
+      "1. Add helium up to 77.90 bar (+67.90)",
+      "2. Add oxygen up to 96.44 bar (+18.54)",
+      "3. Add air up to 200.00 bar at 20.0 C (200.00 bar once it cools)",
+    ])
+
+    top_off = change(nitrox_32, "50", nitrox_32, "223", "--rating 300 --temperature 18.5")
+    expect run_command("fill {top_off} --add oxygen --add air --solver bisection --hot 52.5")
+      == printed([
+        "1. Add oxygen up to 71.90 bar (+21.90)",
+        "2. Add air up to 261.79 bar at 52.5 C (223.00 bar once it cools)",
+      ])
+
+    cold = change("air", "30", "air", "180", "--rating 232 --temperature -10")
+    expect run_command("fill {cold} --add air --hot -2")
+      == printed(["1. Add air up to 188.49 bar at -2.0 C (180.00 bar once it cools)"])
+    expect run_command("fill {cold} --add air --hot -0.5").stdout.contains(" bar at -0.5 C (")
+  })
+}
+
+test "so does refill" with scenarios {
+  with_tool(() => {
+    expect run_refill_with(change("air", "80", trimix, "185") + " --bank 140 --hot 35") == printed([
+      "1. Bleed down to 54.41 bar (-25.59)",
+      "2. Add helium up to 122.96 bar (+68.55)",
+      "3. Add oxygen up to 139.99 bar (+17.03)",
+      "4. Add air up to 196.14 bar at 35.0 C (185.00 bar once it cools)",
+    ])
+
+    expect run_refill_with(
+      change(trimix, "80", nitrox_32, "215", "--rating 300 --temperature 20 --hot 45")
+    )
+      == printed([
+        "1. Bleed down to 0.00 bar (-80.00)",
+        "2. {flush_with("air")}",
+        "3. Add no helium",
+        "4. Add oxygen up to 28.66 bar (+28.66)",
+        "5. Add air up to 242.04 bar at 45.0 C (215.00 bar once it cools)",
+        "Skipping the flush would give o2=320,he=2,n2=678",
+      ])
+  })
+}
+
+test "--hot changes nothing if the last gas isn't added, even at the rating" with scenarios {
+  heliox = "o2=100,he=900"
+  cylinder = "--rating {each(300, 200)} --temperature 20 --hot 40"
+  with_tool(() => {
+    expect run_command("fill {change(heliox, "40", heliox, "200", cylinder)}") == printed([
+      "1. Add helium up to 182.18 bar (+142.18)",
+      "2. Add oxygen up to 200.00 bar (+17.82)",
+      "3. Add no air",
+    ])
+
+    expect run_refill_with(change("air", "250", "air", "200", cylinder) + " --add air")
+      == printed(["1. Bleed down to 200.00 bar (-50.00)", "2. Add no air"])
+  })
+}
+
+test "a hot stop may reach the rating, but a fill whose stop would pass it is refused"
+    with scenarios {
+  options = change("air", "10", trimix, "200", "--temperature 20 --hot 45")
+  command = "{each("fill", "refill")} {options} --solver {each(Solver.all).name}"
+  with_tool(() => {
+    expect run_command("{command} --rating 220.21").stdout.contains("Add air up to 220.21 bar at")
+    expect run_command("{command} --rating 220.20") == refused("{too_hot}")
+  })
+}
+
+test "both solvers refuse it, even if only one would add any of the last gas" with scenarios {
+  with_tool(() => {
+    var split = 0
+    for units in 22_000..22_060 {
+      options = change("air", "150", trimix, "{Bar.units(units)}")
+      [newton, bisection] = Solver.all.map(solver => "{options} --solver {solver.name}")
+        else panic("there are two solvers")
+      skips = [newton, bisection].count(line => run_refill_with(line).stdout.contains("Add no air"))
+      if skips == 1 { split += 1 }
+      for line in [newton, bisection] {
+        outcome = run_refill_with("{line} --hot 45")
+        expect if skips == 2 {
+          outcome == run_refill_with(line)
+        } else {
+          outcome == refused("{too_hot}")
+        }
+      }
+    }
+
+    expect split > 0
+  })
+}
+
+test "--hot leaves the other refusals alone, but fill points only to a refill that isn't too hot"
+    with scenarios {
+  with_tool(() => {
+    expect run_trimix("0", "232.01", "--temperature 20 --hot 45")
+      == refused("the target pressure is above the cylinder's rating")
+    expect run_trimix("0", "232", "--temperature 20 --hot 45 --add air")
+      == refused("the gases being added can't make the target mix; choose others with --add")
+    expect run_refill_with(change("air", "30", "oxygen", "232") + " --bank 150 --hot 45")
+      == refused(low_bank)
+
+    flushed = change(trimix, "80", nitrox_32, "230")
+    expect run_command("fill {flushed} --hot 21") == refused("{must_bleed}; refill gives the steps")
+    expect run_refill_with("{flushed} --hot 21").exit_code == 0
+    expect run_command("fill {flushed} --hot 45") == refused(must_bleed)
+    expect run_refill_with("{flushed} --hot 45") == refused("{too_hot}")
+  })
+}
+
+test "--hot is a temperature, and no lower than --temperature" with scenarios {
+  command = "{each("fill", "refill")} {change("air", "10", trimix, "200")}"
+  with_tool(() => {
+    expect run_command("{command} --hot 19.9") == rejected("--hot can't be below --temperature")
+    expect run_command("{command} --hot 70.1") == rejected("--hot: must be from -20 to 70")
+    expect run_command("{command} --hot 45.05")
+      == rejected("--hot has to be a number with at most 1 decimal places")
+    expect run_command("{command} --hot 45 --hot 45") == rejected("--hot was given twice")
+  })
+}
+
 test "a wrong option is rejected" with scenarios {
   with_tool(() => {
     expect run_trimix("-1", "200") == rejected("--pressure: must be from 0 to 400")
@@ -431,7 +561,7 @@ test "the usual form of a fill is read without std/cli" {
   words: [Setting] = [
     "fill", "--mix", "air", "--pressure", "10.5", "--target-mix", "o2=320,n2=680",
     "--target-pressure", "200", "--rating", "232", "--temperature", "-5",
-    "--add", "oxygen", "--add", "air", "--solver", "bisection",
+    "--add", "oxygen", "--add", "air", "--solver", "bisection", "--hot", "30",
   ]
   expect read_usual_fill(words)
     == cli.parse<FillOptions>("topoff", words[1..].map(word => word[..]))
@@ -477,13 +607,20 @@ test "both readers treat any value alike, and a missing or repeated option" with
   })
 }
 
+test "both readers treat any value of --hot alike" with scenarios {
+  others = change("air", "10", trimix, "200", "--rating 232 --temperature {each("-5", "20")}")
+  with_tool(() => {
+    for value in odd_values { expect_read_alike("--hot {value} {others}") }
+  })
+}
+
 fn pick(edit rng: random.Rng, choices: [Str]) -> Text { choices[rng.below(choices.size)] }
 
 fn random_value(edit rng: random.Rng, option: Str) -> Text {
   match option {
     "--mix" | "--target-mix" | "--add" => "{random_mix(edit rng)}"
     "--solver" => pick(edit rng, ["newton", "bisection"])
-    "--temperature" => "{Celsius.units(rng.below(921) - 210)}"
+    "--temperature" | "--hot" => "{Celsius.units(rng.below(921) - 210)}"
     else => "{Bar.units(rng.below(40_601) - 300)}"
   }
 }
@@ -499,6 +636,7 @@ fn mistyped(edit rng: random.Rng, word: Str) -> Text {
 // have a slip in one word.
 fn random_fill_line(edit rng: random.Rng) -> List<Text> {
   var options = usual_options.map(option => option.0)
+  if rng.below(2) == 0 { options.push("--hot") }
   if rng.below(4) == 0 { options.remove(rng.below(options.size)) }
   if rng.below(8) == 0 { options.push(options[rng.below(options.size)]) }
   options.grow_by(rng.below(6), "--add")
