@@ -27,10 +27,6 @@ fn Fill.using(self, gases: [Mix]) -> Fill {
   Fill { ..self, supply: Supply.of(gases) else panic("the gases are independent") }
 }
 
-fn Fill.ending_at(self, pressure: Pressure) -> Fill {
-  Fill { ..self, target: Contents { ..@target, pressure } }
-}
-
 test "a gas that isn't needed leaves the pressure where it was" {
   solver = each(Solver.all)
   expect fill(air, 50, air, 200).stops(solver) == [50, 50, 200]

@@ -377,6 +377,11 @@ test "only refill takes a bank, from 20 to 400 bar" with scenarios {
 }
 
 const nitrox_32 = "o2=320,n2=680"
+const too_hot = "the cylinder would be above its rating at the --hot temperature"
+
+fn too_hot_above(highest: Str) -> CommandResult {
+  refused("{too_hot}; choose a target of {highest} bar at most")
+}
 
 test "with --hot, fill gives the last stop for the hot cylinder" with scenarios {
   with_tool(() => {
@@ -450,25 +455,76 @@ test "a hot stop may reach the rating, but a fill whose stop would pass it is re
   command = "{each("fill", "refill")} {options} --solver {each(Solver.all).name}"
   with_tool(() => {
     expect run_command("{command} --rating 220.21").stdout.contains("Add air up to 220.21 bar at")
-    expect run_command("{command} --rating 220.20") == refused("{too_hot}")
+    expect run_command("{command} --rating 220.20") == too_hot_above("199.99")
+  })
+}
+
+fn suggested_target(outcome: CommandResult) -> Bar {
+  [.., number, "bar", "at", "most"] = outcome.stderr.words().list() else panic("there's a target")
+  Bar.read(number) else panic("a target is a number")
+}
+
+test "the target that's suggested with --hot is accepted, and 0.01 bar more isn't" with scenarios {
+  heliox = "o2=100,he=900"
+  (command, from, start, to) = each(
+    ("fill", "air", "10", trimix),
+    ("fill", heliox, "180", heliox),
+    ("refill", "air", "10", trimix),
+    ("refill", "air", "150", trimix),
+    ("refill", "air", "10", heliox),
+    ("refill --bank 150", "air", "150", trimix),
+    ("refill", trimix, "80", nitrox_32),
+  )
+  with_tool(() => {
+    for (cool, hot) in [(-20, -20), (-20, 10), (-20, 70), (5, 15), (5, 16), (14, 45)] {
+      cylinder = "--rating 232 --temperature {cool} --hot {hot}"
+      highest =
+        suggested_target(run_command("{command} {change(from, start, to, "232", cylinder)}"))
+      at_limit = run_command("{command} {change(from, start, to, "{highest}", cylinder)}")
+      above = run_command("{command} {change(from, start, to, "{highest + 0.01}", cylinder)}")
+      expect at_limit.exit_code == 0
+      expect above.stderr.contains("above its rating") and suggested_target(above) <= highest
+    }
+  })
+}
+
+test "a cold fill's highest target is lowered only if it would be too hot" with scenarios {
+  heliox = "o2=100,he=900"
+  no_air = "fill {change(heliox, "40", heliox, "232", "--rating 232 --temperature -20")}"
+  with_tool(() => {
+    expect run_air("232", "--rating 232 --temperature -20 --hot 10") == refused_above("189.17")
+    expect run_air("232", "--rating 232 --temperature -20 --hot 40") == refused_above("168.85")
+    expect run_command("{no_air} --hot 40") == run_command(no_air)
+  })
+}
+
+test "no target is suggested if even 0 bar would be too hot, unless it needs no gas"
+    with scenarios {
+  cylinder = "--rating 0.17 --temperature 15 --hot 70"
+  with_tool(() => {
+    expect run_command("fill {change("air", "0", nitrox_32, "0.17", cylinder)}") == refused(too_hot)
+    expect run_command("fill {change("air", "0", "air", "0.17", cylinder)}")
+      == too_hot_above("0.00")
   })
 }
 
 test "both solvers refuse it, even if only one would add any of the last gas" with scenarios {
+  set_time_limit(120s)
   with_tool(() => {
     var split = 0
-    for units in 22_000..22_060 {
-      options = change("air", "150", trimix, "{Bar.units(units)}")
+    for units in 3000..3100 {
+      options = change("air", "20", trimix, "{Bar.units(units)}", "--rating 31 --temperature 20")
       [newton, bisection] = Solver.all.map(solver => "{options} --solver {solver.name}")
         else panic("there are two solvers")
       skips = [newton, bisection].count(line => run_refill_with(line).stdout.contains("Add no air"))
       if skips == 1 { split += 1 }
       for line in [newton, bisection] {
         outcome = run_refill_with("{line} --hot 45")
-        expect if skips == 2 {
-          outcome == run_refill_with(line)
+        if skips == 2 {
+          expect outcome == run_refill_with(line)
         } else {
-          outcome == refused("{too_hot}")
+          expect outcome
+            == too_hot_above("{suggested_target(run_refill_with("{newton} --hot 45"))}")
         }
       }
     }
@@ -491,7 +547,7 @@ test "--hot leaves the other refusals alone, but fill points only to a refill th
     expect run_command("fill {flushed} --hot 21") == refused("{must_bleed}; refill gives the steps")
     expect run_refill_with("{flushed} --hot 21").exit_code == 0
     expect run_command("fill {flushed} --hot 45") == refused(must_bleed)
-    expect run_refill_with("{flushed} --hot 45") == refused("{too_hot}")
+    expect run_refill_with("{flushed} --hot 45") == too_hot_above("206.29")
   })
 }
 
