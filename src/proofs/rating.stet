@@ -128,7 +128,7 @@ proof fn warm_fill_is_less(gas: Mix, end: Pressure, rating: Pressure, temperatur
 
   if end < rating { amount_rises(gas, end, rating, rated_temperature) }
   prove amount_of(gas, end, rated_temperature) <= amount_of(gas, rating, rated_temperature)
-  warmer_is_less(gas, end, temperature)
+  warmer_is_less(gas, end, rated_temperature, temperature)
   less_carries_over(
     amount_of(gas, end, temperature) / model.to_kelvin(temperature),
     amount_of(gas, end, rated_temperature),
@@ -144,30 +144,32 @@ proof fn less_carries_over(filled: F64, between: F64, rated: F64) {
   claim filled <= rated / kelvin + 1e-12
 }
 
-proof fn warmer_is_less(gas: Mix, end: Pressure, temperature: Temperature) {
-  require temperature >= rated_temperature
+proof fn warmer_is_less(gas: Mix, end: Pressure, cool: Temperature, warm: Temperature) {
+  require cool <= warm
 
-  claim amount_of(gas, end, temperature) / model.to_kelvin(temperature)
-    <= amount_of(gas, end, rated_temperature) / model.to_kelvin(rated_temperature) + 1e-13
+  claim amount_of(gas, end, warm) / model.to_kelvin(warm)
+    <= amount_of(gas, end, cool) / model.to_kelvin(cool) + 1e-13
 
-  model.kelvin_is_bounded(temperature)
-  if temperature > rated_temperature {
-    amount_is_a_ratio(gas, end, temperature)
-    amount_is_a_ratio(gas, end, rated_temperature)
+  model.kelvin_is_bounded(warm)
+  model.kelvin_is_bounded(cool)
+  if cool < warm {
+    amount_is_a_ratio(gas, end, warm)
+    amount_is_a_ratio(gas, end, cool)
     model.mix_is_whole(gas)
-    model.warm_gas_takes_more_room(temperature, Gases.of(gas), absolute(end))
+    model.warm_gas_takes_more_room(cool, warm, Gases.of(gas), absolute(end))
     roomier_is_less(
       absolute(end),
-      z_of(gas, end, temperature),
-      model.to_kelvin(temperature),
-      z_of(gas, end, rated_temperature),
+      z_of(gas, end, warm),
+      model.to_kelvin(warm),
+      z_of(gas, end, cool),
+      model.to_kelvin(cool),
     )
   }
 }
 
-proof fn roomier_is_less(pressure: F64, z: F64, kelvin: F64, rated_z: F64) {
-  require 1.01 <= pressure <= 401.1, 253.0 <= kelvin <= 344.0
-  require 0.76 <= z <= 1.34, 0.76 <= rated_z <= 1.34, z * (kelvin / 288.15) >= rated_z
+proof fn roomier_is_less(pressure: F64, warm_z: F64, warm: F64, cool_z: F64, cool: F64) {
+  require 1.01 <= pressure <= 401.1, 253.0 <= warm <= 344.0, 253.0 <= cool <= 344.0
+  require 0.76 <= warm_z <= 1.34, 0.76 <= cool_z <= 1.34, warm_z * warm >= cool_z * cool
 
-  claim pressure / z / kelvin <= pressure / rated_z / model.to_kelvin(rated_temperature) + 1e-13
+  claim pressure / warm_z / warm <= pressure / cool_z / cool + 1e-13
 }

@@ -97,7 +97,7 @@ spec fn has_passed(tenths: Int) -> Bool {
   isotherm = Isotherm.at(Celsius.units(tenths))
   isotherm.is_smooth()
     and Expansion.at(F64(tenths)).matches(isotherm)
-    and swells_if_warm(Celsius.units(tenths))
+    and swells_up_to(Celsius.units(tenths))
 }
 
 fn survey_one(tenths: Int) {
@@ -106,7 +106,7 @@ fn survey_one(tenths: Int) {
   claim has_passed(tenths)
 
   (isotherm, model) = (Isotherm.at(Celsius.units(tenths)), Expansion.at(F64(tenths)))
-  if not (isotherm.passes_survey() and swells_if_warm(Celsius.units(tenths))) {
+  if not (isotherm.passes_survey() and check_swelling(Celsius.units(tenths))) {
     panic("the model's data is outside the bounds that the proofs need")
   }
 
@@ -129,7 +129,7 @@ const survey = Survey.take_all()
 pub proof fn isotherm_is_smooth(temperature: Temperature) {
   claim Isotherm.at(temperature).is_smooth()
   claim Expansion.at(F64(temperature.units)).matches(Isotherm.at(temperature))
-  claim swells_if_warm(temperature)
+  claim swells_up_to(temperature)
 
   prove survey.from <= temperature.units < survey.to
   prove has_passed(temperature.units)
