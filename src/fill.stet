@@ -9,7 +9,7 @@ import ./solvers { Equation, Solver }
 import ./supply { Supply }
 
 part hot, rules
-part proofs/bank, proofs/fill, proofs/plan, proofs/rating, proofs/refusals, proofs/stops
+part proofs/bank, proofs/fill, proofs/hot, proofs/plan, proofs/rating, proofs/refusals, proofs/stops
 
 pub type Bar = Decimal(2)
 

@@ -22,14 +22,33 @@ pub fn Fill.overfills_when_hot(self, hot: Temperature) -> Bool {
 // Returns what the gauge reads with the target's gas at the hot temperature, or none if that's
 // above the rating.
 pub fn Fill.hot_stop(self, hot: Temperature, solver: Solver) -> Bar? {
-  require @temperature <= hot, @target.pressure <= @rating
+  proved require @temperature <= hot, @target.pressure <= @rating
+  claim never panics
+  claim terminates
+  claim (result is none) == @overfills_when_hot(hot)
+  claim if result is some(stop) {
+    @has_hot_stop(hot, stop) and is_near(stop, @hot_root(hot), 0.007)
+  }
 
+  // There's no stop only if the gas does pass the rating.
+  claim if result is none { @hot_miss(hot, at_gauge(@rating) + 0.0049) <= 1e-6 }
+
+  proof hot_check_finds_the_excess(self, hot)
   if @overfills_when_hot(hot) { return none }
-  gauge(@hot_equation(hot).solve(solver))
+
+  proof hot_equation_is_solvable(self, hot)
+  pressure = @hot_equation(hot).solve(solver)
+  proof hot_answer_is_in_range(pressure, @target.pressure, @rating)
+  stop = gauge(pressure)
+  proof hot_answer_rounds_to_stop(self, hot, pressure, stop)
+  stop
 }
 
 // Warming a cylinder never lowers its pressure.
 fn Fill.hot_equation(self, hot: Temperature) -> Equation {
+  proved require 0.0 <= @hot_amount(hot) <= 400.0, @target.pressure <= @rating
+  claim never panics
+
   Equation {
     curve: @hot_curve(hot),
     amount: @hot_amount(hot),

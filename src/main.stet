@@ -163,6 +163,8 @@ fn FillOptions.request(self) -> Fill? {
 
 // Returns none without --hot, or if the stop would be above the rating.
 fn FillOptions.hot_stop(self, request: Fill) -> HotStop? {
+  proved require request.temperature == @temperature, request.target.pressure <= request.rating
+
   temperature = try @hot
   HotStop { pressure: try request.hot_stop(temperature, @solver), temperature }
 }

@@ -46,6 +46,25 @@ pub spec fn Fill.keeps_to_rating(self) -> Bool {
   @target.pressure <= @rating and @excess_at_15() <= 1e-6
 }
 
+// With the target's gas at the hot temperature, this is negative below the cylinder's pressure, and
+// positive above it.
+pub spec fn Fill.hot_miss(self, hot: Temperature, pressure: F64) -> F64 {
+  opaque
+  (fractions, end) = (Gases.of(@target.mix), at_gauge(@target.pressure))
+  filled = end / Isotherm.at(@temperature).curve(fractions).z(end)
+  amount = filled / (F64(@temperature) + 273.15) * (F64(hot) + 273.15)
+  pressure - Isotherm.at(hot).room(Portion { fractions, amount }, pressure)
+}
+
+// Whether the target's gas has this pressure when it's hot, to within 0.008 bar, and the stop is
+// neither below the target nor above the rating.
+pub spec fn Fill.has_hot_stop(self, hot: Temperature, stop: Bar) -> Bool {
+  opaque
+  @target.pressure <= stop <= @rating
+    and @hot_miss(hot, at_gauge(stop) - 0.008) < 0.0
+    and @hot_miss(hot, at_gauge(stop) + 0.008) > 0.0
+}
+
 // Whether a target pressure passes both of the rating's checks.
 pub spec fn Fill.allows_target(self, pressure: Pressure) -> Bool {
   pressure <= @rating and not @overfills_at(pressure)
