@@ -60,6 +60,9 @@ fn Fill.hot_equation(self, hot: Temperature) -> Equation {
 // Whether the fill is accepted, and its last gas doesn't move the gauge. The solvers can round the
 // stop before it differently, so this asks both.
 pub fn Fill.skips_compressor(self) -> Bool {
+  claim result
+    == every solver: Solver { @plain_stops(solver) returns stops and stops[1] == stops[2] }
+
   Solver.all.all(solver => {
     stops = @plain_stops(solver) catch _ { return false }
     stops[1] == stops[2]
@@ -78,6 +81,14 @@ pub fn Fill.ending_at(self, pressure: Pressure) -> Fill {
 // Returns a target to suggest for a fill that's refused for its rating. It passes the rating's
 // checks and isn't too hot, which isn't so of 0.01 bar more.
 pub fn Fill.target_to_suggest(self, is_too_hot: fn(Fill) -> Bool) -> Pressure? {
+  claim never panics
+  claim if result is some(end) { @allows_target(end) and not is_too_hot(@ending_at(end)) }
+  claim if not @allows_target(@target.pressure) or is_too_hot(self) {
+    next = if result is some(end) { end.units + 1 } else { 0 }
+    next <= @target.pressure.units
+      and (not @allows_target(Bar.units(next)) or is_too_hot(@ending_at(Bar.units(next))))
+  }
+
   highest: Pressure = min(try @highest_target(), @target.pressure)
   if not is_too_hot(@ending_at(highest)) { return highest }
 

@@ -150,6 +150,15 @@ spec fn FillOptions.ask_for(self, request: Fill) -> Bool {
     and if @add.is_empty() { listed == [mix.helium, mix.oxygen, mix.air] } else { listed == @add }
 }
 
+// With --hot, the last gas has a right hot stop, unless it isn't added. Without it, there's none.
+spec fn FillOptions.ask_for_hot(self, request: Fill, stops: [Bar; 3], last: HotStop?) -> Bool {
+  if last is some(stop) {
+    @hot == stop.temperature and request.has_hot_stop(stop.temperature, stop.pressure)
+  } else {
+    @hot is none or stops[1] == stops[2]
+  }
+}
+
 // Returns none if the listed gases aren't allowed.
 fn FillOptions.request(self) -> Fill? {
   Fill {
@@ -179,11 +188,12 @@ fn refuse(reason: LogLine) -> u8 { io.report(1, "topoff: refused: {reason}") }
 
 fn run_fill(options: FillOptions) -> u8 {
   // The only stops that are ever written out are right ones, for the fill that was asked for.
-  claim before instructions(asked, given, _, _) {
+  claim before instructions(asked, given, last, _) {
     options.ask_for(asked)
       and asked.is_answered_by(given)
       and asked.is_reached_by(given)
       and asked.keeps_to_rating()
+      and options.ask_for_hot(asked, given, last)
   }
 
   claim before Console.print(_) { instructions returned _ }
@@ -214,13 +224,14 @@ fn run_fill(options: FillOptions) -> u8 {
 
 fn run_refill(options: FillOptions, bank: Bank) -> u8 {
   // The only steps that are ever written out are right ones, for the refill that was asked for.
-  claim before refill_instructions(asked, preparation, given, _) {
+  claim before refill_instructions(asked, preparation, given, last) {
     options.ask_for(asked)
       and preparation.is_least_for(asked, bank, options.hot)
       and preparation.start(asked).is_answered_by(given)
       and preparation.start(asked).is_reached_by(given)
       and preparation.start(asked).keeps_to_rating()
       and preparation.start(asked).is_within_reach(given, bank)
+      and options.ask_for_hot(preparation.start(asked), given, last)
   }
 
   claim before Console.print(_) { refill_instructions returned _ }
