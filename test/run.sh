@@ -53,6 +53,22 @@ expect_exit 0 refill_nitrox --bank 100
 expect_text out '1. Bleed down to'
 expect_text out '4. Add air up to 400.00 bar'
 
+# This is the most that a fill can warm. It would end far above the 400 bar that the model covers.
+for solver in newton bisection; do
+  expect_exit 1 fill_trimix --pressure 0 --target-pressure 337.89 --temperature -20 --hot 70 \
+    --solver "$solver"
+  expect_text err 'choose a target of 273.72 bar at most'
+  test ! -s out
+  expect_exit 0 fill_trimix --pressure 0 --target-pressure 273.72 --temperature -20 --hot 70 \
+    --solver "$solver"
+  expect_text out '3. Add air up to 399.99 bar at 70.0 C (273.72 bar once it cools)'
+done
+
+# To suggest a target, this tries every lower start for each of several targets.
+expect_exit 1 "$PROGRAM" refill --mix o2=320,n2=680 --pressure 290 --target-mix o2=320,n2=680 \
+  --target-pressure 400 --rating 400 --temperature 15 --hot 70
+expect_text err 'choose a target of 306.37 bar at most'
+
 expect_exit 2 fill_trimix --pressure 0 --target-pressure 401 --temperature -20
 expect_exit 0 "$PROGRAM" --help
 expect_text out usage
