@@ -25,7 +25,7 @@ To fill an empty cylinder with trimix 21/35:
   15 °C, and the refusal gives the highest target that wouldn't. **A cylinder can still pass its
   rating above 15 °C:** air that's filled to 232 bar at 15 °C reads about 256 bar at 35 °C.
 - The temperature is from -20 to 70 °C, and is the gas's own whenever the gauge is read, so let the
-  cylinder cool before each stop.
+  cylinder cool before each stop, or give `--hot` for the last one.
 - `--add MIX`, up to three times, gives the gases and their order. The default is helium, oxygen, air.
 - `--solver bisection` uses bisection in place of Newton's method.
 - It exits with 1 if the fill is refused, and with 2 for a wrong option.
@@ -56,6 +56,23 @@ the whole job:
 - It flushes only if no bleeding would do and the target is at least 20 bar, with the last listed
   gas that works. The last line is the mix that the same amounts of gas would give with no flush.
 
+The compressor heats the cylinder as the last gas goes in. Give either command `--hot CELSIUS`, and
+you needn't wait for it to cool and top it up again:
+
+    $ out/topoff fill --mix air --pressure 10 --rating 232 --temperature 20 --hot 45 \
+        --target-mix o2=210,he=350,n2=440 --target-pressure 200
+    1. Add helium up to 77.90 bar (+67.90)
+    2. Add oxygen up to 96.44 bar (+18.54)
+    3. Add air up to 220.21 bar at 45.0 C (200.00 bar once it cools)
+
+- `--hot` is the gas's temperature by the time that the last listed gas is in, from `--temperature`
+  to 70 °C. Every other pressure is still read at `--temperature`.
+- **Stop at the hot pressure only if the gas really is that hot.** A little air won't warm it much,
+  and after a refill has bled the cylinder, the last gas may be only 0.01 bar.
+- **A fill whose hot pressure would be above the rating is refused,** and the refusal suggests a
+  lower target. The one above can go to 210.61 bar. Without `--hot`, it can still go to 232 bar.
+- A line such as "Add no air" stays as it is, and isn't refused, since the compressor isn't used.
+
 `out/topoff bench` times both solvers over about 900 typical fills, each from its request to its
 stops. Its first table times one fill at a time, by the code that `fill` runs, and its second times
 the batch. They're the first and the last of the ways below.
@@ -77,7 +94,8 @@ to tell whether bleeding would help, or if the gases aren't helium, oxygen and a
 
 The `fill` command uses the plain code, since a run takes about 0.2 ms, and nearly all of that goes
 on starting the process. So does `refill`. If the bank is in the way, it tries each lower pressure in
-turn, which adds about a millisecond at most.
+turn, which adds about a millisecond at most. It does the same if the hot pressure is above the
+rating, and then again for the targets that it might suggest, which can take 0.2 s.
 
 - slow/load.stet times 20 million fills, and slow/runs.py times 2,000 runs of `fill`.
 - slow/speed.stet checks that Newton's method is the faster in the first two ways, and slow/speed.sh
@@ -100,7 +118,8 @@ of how near it is to real gases. They begin once the command line has been read,
 the answer is printed. src/rules.stet says what a fill has to do, src/refill_rules.stet what a refill
 has to choose, and the lemmas are in src/proofs/.
 
-Proved of all three ways to work out a fill, for every mix, pressure and temperature:
+Proved of all three ways to work out a fill, for every mix, pressure and temperature, before `--hot`
+is looked at:
 - **The solvers agree.** They accept the same fills, and their stops are within 0.01 bar.
 - **The stops lead to the target.** Adding the right amounts of the listed gases, with nothing bled
   off, brings each of helium, oxygen and nitrogen to within 0.000015 bar of its target amount. Each
@@ -119,11 +138,23 @@ Proved of all three ways to work out a fill, for every mix, pressure and tempera
   current pressure is refused for bleeding. All three ways give the same reason for any refusal.
 - **The gases are never blamed if a lower starting pressure would be accepted.**
 
-Proved of a refill, where a start *works* if `fill` accepts it and the bank can reach its stops:
+Proved of `--hot`:
+- **The hot pressure is right.** It's within 0.008 bar of the pressure that the target's gas has at
+  the hot temperature. What an operator who stops there has once it cools is only tested.
+- **It's never below the target, or above the rating.** `fill` and `refill` go on to print only with
+  such a pressure, or if the last gas's stop is the same as the one before it.
+- **The solvers agree.** Their hot pressures are within 0.01 bar, and if one has none within the
+  rating, then neither does the other. There's none only if the gas would pass the rating.
+- The search for a target to suggest gives one that passes the rating's checks and isn't too hot,
+  which isn't so of 0.01 bar more. That each command tells it rightly what's too hot is only tested.
+
+Proved of a refill, where a start *works* if `fill` accepts it, with the same `--hot`, and the bank
+can reach its stops:
 - **It takes the first plan that works.** It bleeds only if no higher pressure works, flushes only
-  if no pressure does, and uses the last listed gas that works. The solver plays no part in that.
-- **It's refused only if no such plan works:** first for the rating, for the bank just when there
-  would be a plan without it, and otherwise for the reason that `fill` gives from 0 bar.
+  if no pressure does, and uses the last listed gas that works. The choice of solver plays no part.
+- **It's refused only if no such plan works:** first for the rating, for its hot pressure just when
+  there would be a plan without `--hot`, or else for the bank just when there would be one without
+  that as well, and otherwise for the reason that `fill` gives from 0 bar.
 - **Its stops are right ones for the start that it chose,** so they lead to the target, keep to the
   rating and agree between the solvers, as above. After a flush, that start is the flush gas alone.
 - **No printed stop raises the gauge past the bank's pressure,** apart from the last gas's. The bank
@@ -148,6 +179,9 @@ Only tested:
 - `fill` uses the solver that was chosen, and prints every accepted fill, with the right number
   beside the right gas. For a refusal, it prints the right words, and that highest target.
 - The same goes for `refill`'s lines, and `fill` points to `refill` just when that has a plan.
+- An operator who stops at the hot pressure, with the gas that hot, has a cylinder that cools to
+  within 0.01 bar of the target, with each gas within 0.015 bar of its amount.
+- With `--hot`, `fill` refuses nothing more than NOTES.md says, and both solvers refuse alike.
 - A flush leaves under 0.001 bar of the old gas, and keeps to the rating.
 - The mix that skipping the flush would give, which is compared with a separate model.
 - An operator who stops at the rounded pressures ends within 0.015 bar of each gas's target amount,
