@@ -88,7 +88,6 @@ proof fn heat_raises_pressure(request: Fill, hot: Temperature) {
   (curve, low) = (request.hot_curve(hot), absolute(end))
   hot_values_are_known(request, hot)
   hot_miss_is_the_residual(request, hot, low)
-  absolute_rises(end, end)
   model.smooth_at(curve, low)
   model.amount_is_bounded(curve, low)
   model.kelvin_is_bounded(cool)
@@ -100,7 +99,6 @@ proof fn heat_raises_pressure(request: Fill, hot: Temperature) {
     amount_of(gas, end, hot),
     model.to_kelvin(hot),
   )
-  prove identical(amount_of(gas, end, hot), curve.amount_at(low))
   residual_has_sign(low, curve.z(low), amount_of(gas, end, hot), request.hot_amount(hot))
 }
 
@@ -126,7 +124,6 @@ proof fn hot_equation_is_solvable(request: Fill, hot: Temperature) {
   hot_values_are_known(request, hot)
   hot_check_finds_the_excess(request, hot)
   heat_raises_pressure(request, hot)
-  absolute_rises(request.target.pressure, request.rating)
   hot_miss_is_the_equations(request, hot, absolute(request.target.pressure))
   hot_miss_is_the_equations(request, hot, request.hot_limit())
 }
@@ -135,8 +132,6 @@ proof fn hot_miss_is_the_equations(request: Fill, hot: Temperature, pressure: F6
   require 0.0 <= request.hot_amount(hot) <= 400.0, request.target.pressure <= request.rating
 
   claim identical(request.hot_equation(hot).miss(pressure), request.hot_miss(hot, pressure))
-
-  hot_miss_is_the_residual(request, hot, pressure)
 }
 
 spec fn is_hot_answer(pressure: F64, end: Pressure, rating: Pressure) -> Bool {
@@ -161,12 +156,12 @@ proof fn hot_answer_rounds_to_stop(request: Fill, hot: Temperature, pressure: F6
 
   equation = request.hot_equation(hot)
   (below, above) = (at_gauge(stop) - 0.008, at_gauge(stop) + 0.008)
-  unfold request.hot_root(hot)
   rounds_near(stop, pressure, equation.root())
   surrounds_root(stop, equation.root())
   solvers.residual_locates(equation, below)
   solvers.residual_locates(equation, above)
   hot_miss_is_the_equations(request, hot, below)
+
+  // The other side goes the same way.
   hot_miss_is_the_equations(request, hot, above)
-  unfold request.has_hot_stop(hot, stop)
 }
