@@ -32,3 +32,51 @@ These do as NOTES.md says, and SPEC.md doesn't settle them, so they're unchanged
 3. **A refusal can give the wrong advice** (question 4). From nitrogen at 190 bar to `o2=100,n2=900`
    at 200 bar, it says to choose other gases. None would help, and the usual ones do it from 150 bar.
    The alternative is to blame bleeding whenever some lower starting pressure would do.
+
+## 2027-01-07: second independent review, after `refill` and `--hot`
+
+### What I tried
+- About 48,000 fills and refills through the built program, with both solvers, against a separate
+  calculation that tries every start. They had one to three gases, with and without `--bank` and
+  `--hot`, and favored the limits. Each plan was the one that NOTES.md asks for, as was each refusal
+  for the rating, the heat or the bank. An operator who followed the printed lines ended at most
+  0.011 bar from a gas's target amount, and hot pressures were within 0.006 bar.
+- Each suggested target in those, and 0.01 bar more, and whether `fill` points to `refill` rightly.
+- 20,000 more flushes, most with a gas missing from the target or with few gases. None panicked.
+- Odd and repeated values of `--hot` and `--bank`, a full output, and `bench`. The slowest fill or
+  refill took 0.3 s on a busy machine.
+
+The model's data is still unchecked (NOTES.md, question 1). I found no wrong stop.
+
+### One bug: a hot refill's "at most" isn't a limit
+    refill --mix air --pressure 150 --target-mix o2=210,he=350,n2=440 --rating 232 \
+        --temperature 20 --hot 45 --target-pressure 230
+
+- **What it did.** It refuses, and says "choose a target of 229.83 bar at most". Choose 229, and it
+  refuses for the same reason, with "210.73 bar at most". Choose 225, and it's "210.86 bar at most".
+  Of the 1,921 targets from 210.62 to 229.82 bar, 1,123 are refused for the heat. Yet 232 is accepted.
+- A cold refill does it too. With `--temperature 5 --hot 35 --target-pressure 232`, it says "fill to
+  222.20 bar at most", and then refuses 222 with "205.64 bar at most".
+- **The right answer** is a limit that can be followed, so that no target under it is refused for
+  the rating. In the first case that's 210.61 bar, which README.md gives for the same mix, rating and
+  temperatures. "At most" tells the operator that a round number just below will do. NOTES.md allows
+  that a higher target may be accepted, but not that a lower one is refused for the same reason.
+  No unsafe stop is printed.
+
+### For the owner to decide
+These do as NOTES.md or README.md says. The first three are for the refill above, with other targets.
+1. **A hot stop is given for 0.01 bar of air, which heats nothing.** For 200 bar, oxygen goes to
+   199.99 bar, and the next line is "Add air up to 220.21 bar at 45.0 C". If the gas reaches only
+   25 °C, an operator who stops there has 216 bar with 32.7% helium, in place of 200 bar with 35%.
+   README.md warns of it, but the output doesn't, and the hot line doesn't show how much is added.
+   It's the usual case: over half of the targets that I tried from 180 to 210 bar end so. The
+   alternative is to give no hot stop, or a warning, when very little of the last gas is needed.
+2. **The same 0.01 bar decides whether a refill is refused.** 230 bar is refused for the compressor's
+   heat, while 231 and 232 bar are accepted with "Add no air". The same alternative would settle it.
+3. **The solvers' last lines can be 21 bar apart.** For 207 bar, Newton's method ends with oxygen at
+   207.00 bar and "Add no air". Bisection has 206.99 bar, and then "Add air up to 227.99 bar at
+   45.0 C". The alternative is to have both decide alike whether the last gas is added.
+4. **`--hot` can cost a flush, and the plan doesn't say why.** From nitrogen at 0 bar to air at its
+   rating of 232 bar and 20 °C, with `--add helium --add air --add oxygen --hot 45`, it flushes only
+   to avoid the little oxygen that would come last. Then it adds 232 bar of air with no hot stop,
+   since air isn't listed last. The alternative is to refuse for the heat.
