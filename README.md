@@ -141,32 +141,38 @@ is looked at:
 Proved of `--hot`:
 - **The hot pressure is right.** It's within 0.008 bar of the pressure that the target's gas has at
   the hot temperature. What an operator who stops there has once it cools is only tested.
-- **It's never below the target, or above the rating.** `fill` and `refill` go on to print only with
-  such a pressure, or if the last gas's stop is the same as the one before it.
-- **The solvers agree.** Their hot pressures are within 0.01 bar, and if one has none within the
-  rating, then neither does the other. There's none only if the gas would pass the rating.
-- The search for a target to suggest gives one that passes the rating's checks and isn't too hot,
-  which isn't so of 0.01 bar more. That each command tells it rightly what's too hot is only tested.
+- **It's never below the target, or above the rating.** Every accepted fill or refill has such a
+  pressure, unless its last gas doesn't move the gauge.
+- **The solvers' hot pressures are within 0.01 bar,** and both are within the rating or neither is.
+  But if about 0.01 bar of the last gas is needed, one solver may say "Add no air" where the other
+  gives a hot stop.
+- **A suggested target passes the rating's checks and isn't too hot,** while 0.01 bar more fails one
+  of those. That doesn't make it a limit: a refill may refuse a lower target as too hot, or accept a
+  higher one (see REVIEWS.md).
+
+Deciding which fills and refills to refuse as too hot is only tested. The proofs about a suggested
+target, and those below about a refill's choices, take that decision as right.
 
 Proved of a refill, where a start *works* if `fill` accepts it, with the same `--hot`, and the bank
 can reach its stops:
-- **It takes the first plan that works.** It bleeds only if no higher pressure works, flushes only
-  if no pressure does, and uses the last listed gas that works. The choice of solver plays no part.
-- **It's refused only if no such plan works:** first for the rating, for its hot pressure just when
-  there would be a plan without `--hot`, or else for the bank just when there would be one without
-  that as well, and otherwise for the reason that `fill` gives from 0 bar.
+- **It takes the first plan that works.** It bleeds only if no higher pressure works. It flushes
+  only if no pressure does and the target is at least 20 bar, with the last listed gas that works.
+  The choice of solver plays no part.
+- **It's refused only if no such plan works.** The reason is the first of these that applies: the
+  target fails the rating's checks; there would be a plan without `--hot`; there would be one without
+  `--hot` and `--bank`; or whatever `fill` says from 0 bar.
 - **Its stops are right ones for the start that it chose,** so they lead to the target, keep to the
   rating and agree between the solvers, as above. After a flush, that start is the flush gas alone.
-- **No printed stop raises the gauge past the bank's pressure,** apart from the last gas's. The bank
-  rules out a start only if a gas that's needed would end above it, to within 0.0005 bar.
+- **No stop raises the gauge past the bank's pressure,** apart from the last gas's. The bank rules
+  out a start only if a gas that's needed would end above it, to within 0.0005 bar.
 - Choosing the plan always ends, and never panics.
 
 Also proved:
 - `Fill.plain_stops` and `Fill.stops` always end, and never panic. Newton's method converges in at
   most six steps. This rests on bounds on the model's data, which the build checks at each of the 901
   temperatures, so new data that breaks them won't build.
-- `Fill.highest_target` passes the rating's checks, as does every lower target, and no higher one
-  does. It's none only if no target passes.
+- Without `--hot`, the highest target for a cold fill passes the rating's checks, as does every
+  lower target, and no higher one does. There's none only if no target passes.
 - `batch.each_outcome` reports once on each fill, in order. That's proved for `bench`'s use of it,
   up to the one-line helper that calls the caller back.
 - `fill` and `refill` print only after they have worked out right steps for the fill that their
@@ -177,11 +183,11 @@ Also proved:
 Only tested:
 - Reading the command line, with its two readers compared on generated lines.
 - `fill` uses the solver that was chosen, and prints every accepted fill, with the right number
-  beside the right gas. For a refusal, it prints the right words, and that highest target.
+  beside the right gas. For a refusal, it prints the right words, and the target to suggest.
 - The same goes for `refill`'s lines, and `fill` points to `refill` just when that has a plan.
 - An operator who stops at the hot pressure, with the gas that hot, has a cylinder that cools to
   within 0.01 bar of the target, with each gas within 0.015 bar of its amount.
-- With `--hot`, `fill` refuses nothing more than NOTES.md says, and both solvers refuse alike.
+- With `--hot`, neither command refuses more than NOTES.md says, and both solvers refuse alike.
 - A flush leaves under 0.001 bar of the old gas, and keeps to the rating.
 - The mix that skipping the flush would give, which is compared with a separate model.
 - An operator who stops at the rounded pressures ends within 0.015 bar of each gas's target amount,
