@@ -80,3 +80,49 @@ These do as NOTES.md or README.md says. The first three are for the refill above
    rating of 232 bar and 20 °C, with `--add helium --add air --add oxygen --hot 45`, it flushes only
    to avoid the little oxygen that would come last. Then it adds 232 bar of air with no hot stop,
    since air isn't listed last. The alternative is to refuse for the heat.
+
+## 2027-01-07: third independent review, of how the answers fit together
+
+I found no new bug. The second review's bug is still there, since no code has changed.
+
+### What I tried
+- 30,000 requests, each run again with one thing changed. These all held:
+  - `fill` and `refill`, run from where a bleed or a flush leaves the cylinder, give the plan's stops.
+    A finished cylinder needs nothing more.
+  - A higher bank, or a fuller cylinder, never means a lower start. A higher rating never refuses.
+  - Without `--bank` and `--hot`, the order of `--add` doesn't change a refusal or a bleed.
+  - `--hot` at the fill's own temperature changes only the last line's wording. Without `--hot`,
+    every answer is that of the build from before `--hot` was added.
+- README.md's `stet release`, whose program answered those requests alike, and everything in slow/,
+  which the gate doesn't run. All of it works.
+- 8,500 of `fill`'s suggested targets, and some just under each. None was refused for the rating or
+  the heat, so I saw the second review's bug only in `refill`.
+- 4,500 flushes, following the printed stops with the flush left out, under a separate calculation.
+  Each part of the "Skipping the flush" mix was right to within 1.2 parts per thousand.
+- Odd numbers and mixes, as `--option value` and `--option=value`, in both commands, and the help.
+
+The model's data is still unchecked (NOTES.md, question 1).
+
+### For the owner to decide
+Both do as NOTES.md says, and neither prints a wrong stop.
+1. **`--bank` can waste gas, or refuse, for a job that needs only the compressor.** To thin a mix:
+
+       refill --mix o2=210,he=350,n2=440 --pressure 180 --rating 232 --temperature 20 \
+           --target-mix o2=210,he=250,n2=540 --target-pressure 200
+
+   That says to bleed to 139.71 bar, add no helium, add no oxygen, and add air. So the banks aren't
+   opened. Yet with `--bank 100`, it bleeds 72 bar more, and then adds 25.78 bar of helium and
+   6.37 bar of oxygen. With `--bank 60` it empties and flushes the cylinder, and with `--bank 50` it
+   says that the bank's pressure is too low. Nitrox 36 to nitrox 32 goes the same way, and bleeds
+   52 bar more with `--bank 100`. `--add air` is no way out, since it's refused for its gases.
+
+   The refill's ticket asked for this: a gas counts against the bank unless none at all is needed,
+   and here it's too little to move the gauge. But it also said "Gas is dear, so never bleed more",
+   and nothing in the output shows that the cheaper plan exists. The alternative is to leave out of
+   the bank's check a gas that doesn't move the gauge.
+2. **A suggested hot target can be below what's in the cylinder.** Top off nitrox 32 from 220 to
+   232 bar, with `--rating 232 --temperature 20 --hot 45`. `fill` says "choose a target of 206.29 bar
+   at most". It refuses that target and points to `refill`, which says to bleed off 13.71 bar and add
+   nothing. So an operator who follows the advice lets out good gas, where a cool fill would reach
+   232 bar. The alternative is to suggest no target below the current pressure, and to say that the
+   fill can be done cool.
