@@ -488,6 +488,16 @@ test "the target that's suggested with --hot is accepted, and 0.01 bar more isn'
   })
 }
 
+test "a refill suggests the same target as a fill, however little of the last gas it needs"
+    with scenarios {
+  cold = "--rating 232 --temperature 5 --hot 35"
+  with_tool(() => {
+    expect run_refill_with(change("air", "108", trimix, "232") + " --hot 45")
+      == too_hot_above("210.61")
+    expect run_refill_with(change("air", "150", trimix, "232", cold)) == refused_above("205.17")
+  })
+}
+
 test "a cold fill's highest target is lowered only if it would be too hot" with scenarios {
   heliox = "o2=100,he=900"
   no_air = "fill {change(heliox, "40", heliox, "232", "--rating 232 --temperature -20")}"
