@@ -82,7 +82,12 @@ pub fn Fill.ending_at(self, pressure: Pressure) -> Fill {
 // checks and isn't too hot, which isn't so of 0.01 bar more.
 pub fn Fill.target_to_suggest(self, is_too_hot: fn(Fill) -> Bool) -> Pressure? {
   claim never panics
-  claim if result is some(end) { @allows_target(end) and not is_too_hot(@ending_at(end)) }
+  claim every end: Pressure {
+    if result is some(highest) and end <= highest {
+      @allows_target(end) and not is_too_hot(@ending_at(end))
+    }
+  }
+
   claim if not @allows_target(@target.pressure) or is_too_hot(self) {
     next = if result is some(end) { end.units + 1 } else { 0 }
     next <= @target.pressure.units

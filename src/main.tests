@@ -2,7 +2,8 @@
 import random
 import system { FakeEnv }
 import server/scenarios { CommandResult, run_command }
-import ./samples { random_mix, random_standard_fill }
+import ./operator { hot_reading, is_too_much_gas }
+import ./samples { random_hot, random_job, random_mix, random_standard_fill }
 
 const trimix = "o2=210,he=350,n2=440"
 
@@ -496,6 +497,44 @@ test "a refill suggests the same target as a fill, however little of the last ga
       == too_hot_above("210.61")
     expect run_refill_with(change("air", "150", trimix, "232", cold)) == refused_above("205.17")
   })
+}
+
+fn options_for(request: Fill) -> Text {
+  Fill { current, target, rating, temperature, supply: listed } = request
+  gases = listed.corners[listed.spares..].map(gas => " --add {gas}").join("")
+  cylinder = "--rating {rating} --temperature {temperature}{gases}"
+  change("{current.mix}", "{current.pressure}", "{target.mix}", "{target.pressure}", cylinder)
+}
+
+fn random_command(edit rng: random.Rng) -> Text {
+  pick(edit rng, ["fill", "refill", "refill", "refill --bank 150"])
+}
+
+test "a suggested target is the highest within the rating, and no lower one is refused for it"
+    with scenarios {
+  set_time_limit(120s)
+  var rng = random.new(each(0..4)), suggested = 0
+  with_tool(() => {
+    for _ in 0..60 {
+      (request, command) = (random_job(edit rng), random_command(edit rng))
+      hot = random_hot(edit rng, request.temperature)
+      outcome = run_command("{command} {options_for(request)} --hot {hot}")
+      if not outcome.stderr.ends_with("at most\n") { continue }
+
+      suggested += 1
+      highest = suggested_target(outcome)
+      (at_limit, above) = (request.ending_at(highest), request.ending_at(highest + 0.01))
+      expect hot_reading(at_limit, hot) < F64(request.rating) + 0.005
+      expect not is_too_much_gas(at_limit)
+      expect hot_reading(above, hot) > F64(request.rating) + 0.0048 or is_too_much_gas(above)
+      for less in [0, rng.below(100), rng.below(highest.units + 1)] {
+        lower = options_for(request.ending_at(highest - Bar.units(less)))
+        expect not run_command("{command} {lower} --hot {hot}").stderr.contains("rating")
+      }
+    }
+  })
+
+  expect suggested >= 10
 }
 
 test "a cold fill's highest target is lowered only if it would be too hot" with scenarios {

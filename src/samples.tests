@@ -3,7 +3,7 @@ import random
 import ./fill { Bar, Contents, Fill, Pressure }
 import ./mix { Mix, Parts }
 import ./model { Celsius, Temperature }
-import ./supply
+import ./supply { Supply }
 
 // The rest is nitrogen.
 pub fn blend(helium: Int, oxygen: Int) -> Mix {
@@ -47,6 +47,24 @@ pub fn random_standard_fill(edit rng: random.Rng) -> Fill {
     rating: if rng.below(20) == 0 { 232 } else { 400 },
     temperature: Celsius.units(rng.below(901) - 200),
     supply: supply.standard,
+  }
+}
+
+// Returns a job as a station might meet it, with a target that's near the rating.
+pub fn random_job(edit rng: random.Rng) -> Fill {
+  usual = [mix.air, mix.nitrogen, blend(0, 320), blend(350, 210), blend(250, 210), blend(900, 100)]
+  var gases = [mix.helium, mix.oxygen, mix.air]
+  if rng.below(3) == 0 { rng.shuffle(edit gases) }
+
+  rating = 4000 + rng.below(26_001)
+  end = rating - rng.below(rating / 10)
+  start = [rng.below(rating + 1), end - rng.below(1000)][rng.below(2)]
+  Fill {
+    current: Contents { mix: usual[rng.below(usual.size)], pressure: Bar.units(start) },
+    target: Contents { mix: usual[rng.below(usual.size)], pressure: Bar.units(end) },
+    rating: Bar.units(rating),
+    temperature: Celsius.units(rng.below(401) - 50),
+    supply: Supply.of(gases) else panic("the gases are independent"),
   }
 }
 
