@@ -18,7 +18,8 @@
    or at 15 °C.
 5. `fill` refuses whatever would need gas to be bled off, and gives me no stops for it.
 6. A mix is taken only if it's in whole parts per thousand that sum to exactly 1000.
-7. The highest target that I'm told of passes the rating's checks, and 0.01 bar more doesn't.
+7. The highest target that I'm told of passes the rating's checks, and 0.01 bar more doesn't. With
+   `--hot`, one of those checks is that its hot pressure is within the rating.
 8. I'm never told to choose other gases when starting from a lower pressure would do.
 9. A refill never has me add any gas but the last above my bank's pressure.
 10. I'm never told to bleed further than I must, nor to flush when bleeding would do.
@@ -26,6 +27,7 @@
 12. If I stop at the hot pressure, with the gas at the hot temperature, the cylinder cools to the mix
     and pressure that I asked for.
 13. Both solvers' hot pressures are within 0.01 bar.
+14. No target at or below one that I'm told of is refused for the rating or the heat.
 
 ## Other rules
 - The atmosphere is 1.01325 bar. A cylinder at 0 bar still holds that much of its current mix, so
@@ -47,11 +49,10 @@
   printed, is above the rating. That doesn't apply if its last line is "Add no air" or the like with
   both solvers. They can round the stop before it differently, so one may add 0.01 bar of the last
   gas, with a hot pressure, where the other adds none.
-- The highest target that a refusal gives goes by the rating alone. It may be below the current
-  pressure, or be refused for another reason. If even 0 bar is too much, no target is given. With
-  `--hot`, it's below the target that was asked for, and its hot pressure is within the rating too,
-  unless the same command would accept it with none of the last gas. Such targets can be scattered,
-  so another one higher up may be accepted as well.
+- The highest target that a refusal gives depends only on the target mix, the rating and the two
+  temperatures. So a cold fill's may be below the current pressure, any may be refused for another
+  reason, and a higher one may be accepted if its last gas doesn't heat the cylinder. If even 0 bar
+  is too much, no target is given.
 - An option other than `--add` can't be given twice.
 - `fill`'s refusal for bleeding ends with "; refill gives the steps" just when `refill`, with the
   same options, would give a plan.

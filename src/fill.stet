@@ -79,21 +79,34 @@ pub fn Fill.check_rating(self) {
   if @overfills_at(@target.pressure) { fail Refusal.over_rating_when_warm }
 }
 
-// Returns the highest target pressure that the rating allows, or none if even 0 bar is too much.
-pub fn Fill.highest_target(self) -> Pressure? {
+// Returns the highest target pressure that the rating allows, even with the gas at the hot
+// temperature, or none if even 0 bar is too much.
+pub fn Fill.highest_target(self, hot: Temperature? = none) -> Pressure? {
   claim never panics
   claim every end: Pressure {
-    @allows_target(end) == (result is some(highest) and end <= highest)
+    @allows_hot_target(end, hot) == (result is some(highest) and end <= highest)
   }
 
-  allowed = (@rating.units + 1).partition_point(units => not @overfills_at(Bar.units(units)))
-  prove every end: Pressure { @allows_target(end) == (end.units < allowed) } by {
+  allowed = (@rating.units + 1).partition_point(units => @has_room_for(Bar.units(units), hot))
+  prove every end: Pressure { @allows_hot_target(end, hot) == (end.units < allowed) } by {
     // The search looked only at the targets on either side of the limit.
-    if allowed > 0 { higher_target_overfills(self, end, Bar.units(allowed - 1)) }
-    if allowed <= @rating.units { higher_target_overfills(self, Bar.units(allowed), end) }
+    if allowed > 0 {
+      lower_target_has_room(self, end, Bar.units(allowed - 1), hot)
+    }
+
+    if allowed <= @rating.units { lower_target_has_room(self, Bar.units(allowed), end, hot) }
   }
 
   Pressure.of(Bar.units(allowed - 1))
+}
+
+fn Fill.has_room_for(self, end: Pressure, hot: Temperature?) -> Bool {
+  not @overfills_at(end)
+    and not (hot is some(warmed) and @ending_at(end).overfills_when_hot(warmed))
+}
+
+pub fn Fill.ending_at(self, pressure: Pressure) -> Fill {
+  Fill { ..self, target: Contents { ..@target, pressure } }
 }
 
 pub fn Fill.starting_at(self, pressure: Pressure) -> Fill {

@@ -73,31 +73,3 @@ pub fn Fill.skips_compressor(self) -> Bool {
 pub fn Fill.is_too_hot(self, hot: Temperature?) -> Bool {
   hot is some(temperature) and @overfills_when_hot(temperature) and not @skips_compressor()
 }
-
-pub fn Fill.ending_at(self, pressure: Pressure) -> Fill {
-  Fill { ..self, target: Contents { ..@target, pressure } }
-}
-
-// Returns a target to suggest for a fill that's refused for its rating. It passes the rating's
-// checks and isn't too hot, which isn't so of 0.01 bar more.
-pub fn Fill.target_to_suggest(self, is_too_hot: fn(Fill) -> Bool) -> Pressure? {
-  claim never panics
-  claim every end: Pressure {
-    if result is some(highest) and end <= highest {
-      @allows_target(end) and not is_too_hot(@ending_at(end))
-    }
-  }
-
-  claim if not @allows_target(@target.pressure) or is_too_hot(self) {
-    next = if result is some(end) { end.units + 1 } else { 0 }
-    next <= @target.pressure.units
-      and (not @allows_target(Bar.units(next)) or is_too_hot(@ending_at(Bar.units(next))))
-  }
-
-  highest: Pressure = min(try @highest_target(), @target.pressure)
-  if not is_too_hot(@ending_at(highest)) { return highest }
-
-  // Targets that need none of the last gas can be scattered, so there may be several such limits.
-  allowed = highest.units.partition_point(units => not is_too_hot(@ending_at(Bar.units(units))))
-  Pressure.of(Bar.units(allowed - 1))
-}

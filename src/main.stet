@@ -53,12 +53,12 @@ FillOptions is cli.Cli {
   solver as "--solver"
 }
 
-fn explain(refusal: Refusal, request: Fill, is_too_hot: fn(Fill) -> Bool) -> LogLine {
+fn explain(refusal: Refusal, request: Fill, hot: Temperature?) -> LogLine {
   match refusal {
     :over_rating => "the target pressure is above the cylinder's rating"
     :over_rating_when_warm => {
       problem: LogLine = "the cylinder would be above its rating once it warmed to 15 C"
-      highest = request.target_to_suggest(is_too_hot) else return problem
+      highest = request.highest_target(hot) else return problem
       "{problem}; at this temperature, fill to {highest} bar at most"
     }
     // A cylinder at 0 bar can't be bled, but may still hold an atmosphere of the wrong gas.
@@ -67,9 +67,9 @@ fn explain(refusal: Refusal, request: Fill, is_too_hot: fn(Fill) -> Bool) -> Log
   }
 }
 
-fn explain_heat(request: Fill, is_too_hot: fn(Fill) -> Bool) -> LogLine {
+fn explain_heat(request: Fill, hot: Temperature?) -> LogLine {
   problem: LogLine = "the cylinder would be above its rating at the --hot temperature"
-  highest = request.target_to_suggest(is_too_hot) else return problem
+  highest = request.highest_target(hot) else return problem
   "{problem}; choose a target of {highest} bar at most"
 }
 
@@ -208,15 +208,13 @@ fn run_fill(options: FillOptions) -> u8 {
 
   // A run has only one fill, which takes a thousandth of its time, so it uses the plain code.
   stops = request.plain_stops(options.solver) catch refusal {
-    reason = explain(refusal, request, lower => lower.is_too_hot(options.hot))
+    reason = explain(refusal, request, options.hot)
     can_refill =
       refusal == :needs_bleeding and refill.has_plan(request, refill.unlimited, options.hot)
     return refuse(if can_refill { "{reason}; refill gives the steps" } else { reason })
   }
 
-  if request.is_too_hot(options.hot) {
-    return refuse(explain_heat(request, lower => lower.is_too_hot(options.hot)))
-  }
+  if request.is_too_hot(options.hot) { return refuse(explain_heat(request, options.hot)) }
 
   Console.print(instructions(request, stops, options.hot_stop(request)))
   0
@@ -239,9 +237,8 @@ fn run_refill(options: FillOptions, bank: Bank) -> u8 {
   request = options.request() else return reject_gases()
   preparation = refill.plan(request, bank, options.hot) catch e {
     return refuse(match e {
-      Refusal(refusal) =>
-        explain(refusal, request, lower => refill.is_too_hot(lower, bank, options.hot))
-      TooHot(_) => explain_heat(request, lower => refill.is_too_hot(lower, bank, options.hot))
+      Refusal(refusal) => explain(refusal, request, options.hot)
+      TooHot(_) => explain_heat(request, options.hot)
       LowBank(_) => "the bank's pressure is too low for this fill"
     })
   }

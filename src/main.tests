@@ -465,11 +465,12 @@ fn suggested_target(outcome: CommandResult) -> Bar {
   Bar.read(number) else panic("a target is a number")
 }
 
-test "the target that's suggested with --hot is accepted, and 0.01 bar more isn't" with scenarios {
+test "the target that's suggested with --hot is accepted, and 0.01 bar more gets no hot stop"
+    with scenarios {
   heliox = "o2=100,he=900"
   (command, from, start, to) = each(
     ("fill", "air", "10", trimix),
-    ("fill", heliox, "180", heliox),
+    ("fill", heliox, "40", heliox),
     ("refill", "air", "10", trimix),
     ("refill", "air", "150", trimix),
     ("refill", "air", "10", heliox),
@@ -482,9 +483,16 @@ test "the target that's suggested with --hot is accepted, and 0.01 bar more isn'
       highest =
         suggested_target(run_command("{command} {change(from, start, to, "232", cylinder)}"))
       at_limit = run_command("{command} {change(from, start, to, "{highest}", cylinder)}")
-      above = run_command("{command} {change(from, start, to, "{highest + 0.01}", cylinder)}")
       expect at_limit.exit_code == 0
-      expect above.stderr.contains("above its rating") and suggested_target(above) <= highest
+
+      more = change(from, start, to, "{highest + 0.01}", "--rating 232 --temperature {cool}")
+      (above, unheated) =
+        (run_command("{command} {more} --hot {hot}"), run_command("{command} {more}"))
+      if unheated.stdout.contains("Add no air") {
+        expect above == unheated
+      } else {
+        expect above.stderr.contains("above its rating") and suggested_target(above) == highest
+      }
     }
   })
 }
@@ -539,21 +547,21 @@ test "a suggested target is the highest within the rating, and no lower one is r
 
 test "a cold fill's highest target is lowered only if it would be too hot" with scenarios {
   heliox = "o2=100,he=900"
-  no_air = "fill {change(heliox, "40", heliox, "232", "--rating 232 --temperature -20")}"
+  no_air =
+    "fill {change(heliox, each("40", "200"), heliox, "232", "--rating 232 --temperature -20")}"
   with_tool(() => {
     expect run_air("232", "--rating 232 --temperature -20 --hot 10") == refused_above("189.17")
     expect run_air("232", "--rating 232 --temperature -20 --hot 40") == refused_above("168.85")
-    expect run_command("{no_air} --hot 40") == run_command(no_air)
+    expect run_command(no_air) == refused_above("203.67")
+    expect run_command("{no_air} --hot 40") == refused_above("187.35")
   })
 }
 
-test "no target is suggested if even 0 bar would be too hot, unless it needs no gas"
-    with scenarios {
+test "no target is suggested if even 0 bar would be too hot" with scenarios {
   cylinder = "--rating 0.17 --temperature 15 --hot 70"
   with_tool(() => {
     expect run_command("fill {change("air", "0", nitrox_32, "0.17", cylinder)}") == refused(too_hot)
-    expect run_command("fill {change("air", "0", "air", "0.17", cylinder)}")
-      == too_hot_above("0.00")
+    expect run_command("fill {change("air", "0", "air", "0.17", cylinder)}") == refused(too_hot)
   })
 }
 

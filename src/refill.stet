@@ -78,14 +78,6 @@ pub fn has_plan(request: Fill, bank: Bank, hot: Temperature?) -> Bool {
   least_preparation(request, bank, hot) is not none
 }
 
-// Whether the target's gas is above the rating when it's hot, and no plan does without the last
-// gas.
-pub fn is_too_hot(request: Fill, bank: Bank, hot: Temperature?) -> Bool {
-  hot is some(temperature)
-    and request.overfills_when_hot(temperature)
-    and not has_plan(request, bank, hot)
-}
-
 fn can_start(start: Fill, bank: Bank, hot: Temperature?, isotherm: Isotherm) -> Bool {
   proved require identical(isotherm, Isotherm.at(start.temperature))
   proved require start.allows_target(start.target.pressure)

@@ -70,6 +70,13 @@ pub spec fn Fill.allows_target(self, pressure: Pressure) -> Bool {
   pressure <= @rating and not @overfills_at(pressure)
 }
 
+// Whether it passes them, and its hot pressure is within the rating too. What's in the cylinder and
+// which gases are added play no part.
+pub spec fn Fill.allows_hot_target(self, pressure: Pressure, hot: Temperature?) -> Bool {
+  @allows_target(pressure)
+    and if hot is some(warmed) { not @ending_at(pressure).overfills_when_hot(warmed) } else { true }
+}
+
 // Whether adding these amounts bleeds nothing off, uses only the listed gases, and gives the
 // target, with the gauge at each stop on the way.
 spec fn Fill.goes_by(self, added: [F64; 3], stops: [Bar; 3]) -> Bool {

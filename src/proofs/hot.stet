@@ -22,6 +22,52 @@ pub proof fn hot_stops_agree(request: Fill, hot: Temperature) {
   if newton is some(a) and bisection is some(b) { rounds_alike(a, b, request.hot_root(hot)) }
 }
 
+// No target at or below the one that's suggested is refused for the rating or the heat, whatever
+// the cylinder holds by then and whichever gases are added.
+pub proof fn suggested_target_is_a_limit(request: Fill, hot: Temperature?, retry: Fill) {
+  require retry.target.mix == request.target.mix, retry.rating == request.rating
+  require retry.temperature == request.temperature
+  require request.highest_target(hot) is some(highest) and retry.target.pressure <= highest
+
+  claim retry.refusal() != :over_rating and retry.refusal() != :over_rating_when_warm
+  claim not retry.is_too_hot(hot)
+
+  prove request.allows_hot_target(retry.target.pressure, hot)
+}
+
+proof fn lower_target_has_room(request: Fill, low: Pressure, high: Pressure, hot: Temperature?) {
+  claim if low < high and request.has_room_for(high, hot) { request.has_room_for(low, hot) }
+
+  higher_target_overfills(request, low, high)
+  if low < high and hot is some(warmed) { higher_target_is_more(request, low, high, warmed) }
+}
+
+proof fn higher_target_is_more(request: Fill, low: Pressure, high: Pressure, hot: Temperature) {
+  require low < high
+
+  claim request.ending_at(low).hot_amount(hot) <= request.ending_at(high).hot_amount(hot)
+
+  (gas, cool) = (request.target.mix, request.temperature)
+  hot_values_are_known(request.ending_at(low), hot)
+  hot_values_are_known(request.ending_at(high), hot)
+  model.kelvin_is_bounded(cool)
+  model.kelvin_is_bounded(hot)
+  amount_rises(gas, low, high, cool)
+  more_stays_more(
+    amount_of(gas, low, cool),
+    amount_of(gas, high, cool),
+    model.to_kelvin(cool),
+    model.to_kelvin(hot),
+  )
+}
+
+proof fn more_stays_more(less: F64, more: F64, cool: F64, hot: F64) {
+  require 0.7 <= less <= 399.0, less + 0.002 <= more <= 399.0
+  require 253.0 <= cool <= 344.0, 253.0 <= hot <= 344.0
+
+  claim less / cool * hot <= more / cool * hot
+}
+
 proof fn hot_miss_is_the_residual(request: Fill, hot: Temperature, pressure: F64) {
   claim identical(
     request.hot_miss(hot, pressure),
