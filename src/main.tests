@@ -608,6 +608,15 @@ test "--hot leaves the other refusals alone, but fill points only to a refill th
   })
 }
 
+test "a refill that's too hot is refused, though a flush would do without the last gas"
+    with scenarios {
+  options = change("nitrogen", "100", "air", "232") + " --add helium --add air --add oxygen"
+  with_tool(() => {
+    expect run_refill_with(options).stdout.starts_with("1. Add no helium\n")
+    expect run_refill_with("{options} --hot 45") == too_hot_above("206.50")
+  })
+}
+
 test "--hot is a temperature, and no lower than --temperature" with scenarios {
   command = "{each("fill", "refill")} {change("air", "10", trimix, "200")}"
   with_tool(() => {
