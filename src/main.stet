@@ -224,7 +224,7 @@ fn run_refill(options: FillOptions, bank: Bank) -> u8 {
   // The only steps that are ever written out are right ones, for the refill that was asked for.
   claim before refill_instructions(asked, preparation, given, last) {
     options.ask_for(asked)
-      and preparation.is_least_for(asked, bank, options.hot)
+      and preparation.is_least_for(asked, bank, none)
       and preparation.start(asked).is_answered_by(given)
       and preparation.start(asked).is_reached_by(given)
       and preparation.start(asked).keeps_to_rating()

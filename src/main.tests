@@ -617,6 +617,35 @@ test "a refill that's too hot is refused, though a flush would do without the la
   })
 }
 
+fn without_last_gas(outcome: CommandResult) -> List<Text> {
+  var lines = outcome.stdout.lines().map(line => "{line}")
+  if lines.find_last_where(line => line.contains(". Add ")) is some(at) { lines.remove(at) }
+  lines
+}
+
+test "--hot changes only the last gas's line, or refuses the whole plan" with scenarios {
+  set_time_limit(120s)
+  var rng = random.new(each(4..8)), kept = 0, refused = 0
+  with_tool(() => {
+    for _ in 0..100 {
+      request = random_job(edit rng)
+      command = "{random_command(edit rng)} {options_for(request)}"
+      unheated = run_command(command)
+      heated = run_command("{command} --hot {random_hot(edit rng, request.temperature)}")
+      if heated.stderr.contains(too_hot) {
+        expect unheated.exit_code == 0 and heated.exit_code == 1 and heated.stdout == ""
+        refused += 1
+      } else {
+        expect heated.exit_code == unheated.exit_code
+        expect without_last_gas(heated) == without_last_gas(unheated)
+        if heated.exit_code == 0 { kept += 1 }
+      }
+    }
+  })
+
+  expect kept >= 10 and refused >= 3
+}
+
 test "--hot is a temperature, and no lower than --temperature" with scenarios {
   command = "{each("fill", "refill")} {change("air", "10", trimix, "200")}"
   with_tool(() => {
