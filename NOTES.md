@@ -23,11 +23,13 @@
 8. I'm never told to choose other gases when starting from a lower pressure would do.
 9. A refill never has me add any gas but the last above my bank's pressure.
 10. I'm never told to bleed further than I must, nor to flush when bleeding would do.
-11. A refill is never refused if it works as it is, after bleeding or after a flush.
+11. A refill is never refused if it works as it is, after bleeding or after a flush, unless the plan
+    that I'd get without `--hot` is too hot.
 12. If I stop at the hot pressure, with the gas at the hot temperature, the cylinder cools to the mix
     and pressure that I asked for.
 13. Both solvers' hot pressures are within 0.01 bar.
 14. No target at or below one that I'm told of is refused for the rating or the heat.
+15. With `--hot`, every step but the last gas's is as it would be without it.
 
 ## Other rules
 - The atmosphere is 1.01325 bar. A cylinder at 0 bar still holds that much of its current mix, so
@@ -56,13 +58,12 @@
 - An option other than `--add` can't be given twice.
 - `fill`'s refusal for bleeding ends with "; refill gives the steps" just when `refill`, with the
   same options, would give a plan.
-- A start *works* if `fill` would accept it, with the same `--hot`, and no gas but the last is added
+- A start *works* if `fill` would accept it without `--hot`, and no gas but the last is added
   above `--bank`. That goes by the exact pressures, so a gas that's shown as "Add no helium" counts
   unless none at all is needed. A gas may be added right up to the bank's pressure.
 - A refill is refused first for the rating, as a fill is, though a cylinder that's above its rating
-  now may be bled. One with no plan is refused for its hot pressure if it would have a plan without
-  `--hot`, for the bank if it would have one without `--bank` as well, and otherwise in the words that
-  `fill` would use from 0 bar.
+  now may be bled. One with no plan is refused for the bank if it would have one without `--bank`,
+  and otherwise in the words that `fill` would use from 0 bar. Only then is the heat looked at.
 - After a flush, the cylinder is taken to hold only the flush gas, at 0 bar. Under 0.001 bar of the
   old gas is really left.
 - The mix that skipping a flush would give has each part rounded down, and the missing thousandths

@@ -6,7 +6,7 @@ import ./bench
 import ./fill { Bar, Contents, Fill, Pressure, Refusal }
 import ./mix { Mix }
 import ./model { Celsius, Temperature }
-import ./refill { Bank, LowBank, Preparation, TooHot }
+import ./refill { Bank, LowBank, Preparation }
 import ./solvers { Solver }
 import ./supply { Supply }
 
@@ -209,8 +209,7 @@ fn run_fill(options: FillOptions) -> u8 {
   // A run has only one fill, which takes a thousandth of its time, so it uses the plain code.
   stops = request.plain_stops(options.solver) catch refusal {
     reason = explain(refusal, request, options.hot)
-    can_refill =
-      refusal == :needs_bleeding and refill.has_plan(request, refill.unlimited, options.hot)
+    can_refill = refusal == :needs_bleeding and refill.has_plan(request, options.hot)
     return refuse(if can_refill { "{reason}; refill gives the steps" } else { reason })
   }
 
@@ -224,7 +223,7 @@ fn run_refill(options: FillOptions, bank: Bank) -> u8 {
   // The only steps that are ever written out are right ones, for the refill that was asked for.
   claim before refill_instructions(asked, preparation, given, last) {
     options.ask_for(asked)
-      and preparation.is_least_for(asked, bank, none)
+      and preparation.is_least_for(asked, bank)
       and preparation.start(asked).is_answered_by(given)
       and preparation.start(asked).is_reached_by(given)
       and preparation.start(asked).keeps_to_rating()
@@ -235,15 +234,15 @@ fn run_refill(options: FillOptions, bank: Bank) -> u8 {
   claim before Console.print(_) { refill_instructions returned _ }
 
   request = options.request() else return reject_gases()
-  preparation = refill.plan(request, bank, options.hot) catch e {
+  preparation = refill.plan(request, bank) catch e {
     return refuse(match e {
       Refusal(refusal) => explain(refusal, request, options.hot)
-      TooHot(_) => explain_heat(request, options.hot)
       LowBank(_) => "the bank's pressure is too low for this fill"
     })
   }
 
   start = preparation.leaves(request)
+  if start.is_too_hot(options.hot) { return refuse(explain_heat(start, options.hot)) }
 
   // This shows that the panic below is never reached.
   prove start.refusal() is none

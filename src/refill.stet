@@ -16,9 +16,6 @@ pub const unlimited: Bank = 400
 // There would be a plan if the bank had no limit.
 pub data LowBank {}
 
-// There would be a plan if the compressor didn't heat the cylinder.
-pub data TooHot {}
-
 pub type Preparation = as_is | bleed(to: Pressure) | flush(gas: Mix)
 
 // These leave under 0.001 bar of the old gas, so the cylinder is taken to hold only the flush gas.
@@ -38,29 +35,26 @@ pub fn Preparation.leaves(self, request: Fill) -> Fill {
   }
 }
 
-// Returns the preparation that wastes the least gas, or fails with a Refusal, a TooHot or a
-// LowBank.
-pub fn plan(request: Fill, bank: Bank, hot: Temperature?) -> Preparation {
+// Returns the preparation that wastes the least gas, or fails with a Refusal or a LowBank.
+// It isn't told of --hot, which must never cost a bleed or a flush.
+pub fn plan(request: Fill, bank: Bank) -> Preparation {
   claim never panics
   claim terminates
-  claim succeeds == can_be_refilled(request, bank, hot)
-  claim if succeeds { result.is_least_for(request, bank, hot) }
-  claim (fails TooHot)
-    == (not can_be_refilled(request, bank, hot) and can_be_refilled(request, bank, none))
+  claim succeeds == can_be_refilled(request, bank)
+  claim if succeeds { result.is_least_for(request, bank) }
   claim (fails LowBank)
-    == (not can_be_refilled(request, bank, none) and can_be_refilled(request, unlimited, none))
+    == (not can_be_refilled(request, bank) and can_be_refilled(request, unlimited))
   claim if request.refusal() is some(reason) and reason is :over_rating | :over_rating_when_warm {
     fails Refusal(given) and given == reason
   }
 
-  claim if not can_be_refilled(request, unlimited, none) {
+  claim if not can_be_refilled(request, unlimited) {
     request.starting_at(0).refusal() is some(reason) and fails Refusal(given) and given == reason
   }
 
   request.check_rating()
-  if least_preparation(request, bank, hot) is some(found) { return found }
-  if hot is not none and has_plan(request, bank, none) { fail TooHot {} }
-  if has_plan(request, unlimited, none) { fail LowBank {} }
+  if least_preparation(request, bank) is some(found) { return found }
+  if least_preparation(request, unlimited) is not none { fail LowBank {} }
 
   prove request.starting_at(0).refusal() is not none by {
     fill.highest_bank_is_no_limit(with_start(request, request.current.mix, 0))
@@ -70,76 +64,68 @@ pub fn plan(request: Fill, bank: Bank, hot: Temperature?) -> Preparation {
   panic("a fill from 0 bar is refused if no start works")
 }
 
-pub fn has_plan(request: Fill, bank: Bank, hot: Temperature?) -> Bool {
+// Whether a refill with no bank's limit has a plan, and it isn't too hot.
+pub fn has_plan(request: Fill, hot: Temperature?) -> Bool {
   claim never panics
-  claim result == can_be_refilled(request, bank, hot)
+  claim if hot is none or result { result == can_be_refilled(request, unlimited) }
 
-  request.check_rating() catch _ { return false }
-  least_preparation(request, bank, hot) is not none
-}
-
-fn can_start(start: Fill, bank: Bank, hot: Temperature?, isotherm: Isotherm) -> Bool {
-  proved require identical(isotherm, Isotherm.at(start.temperature))
-  proved require start.allows_target(start.target.pressure)
-  claim never panics
-  claim result == works(start, bank, hot)
-
-  start.can_be_blended(bank, isotherm) and not start.is_too_hot(hot)
+  preparation = plan(request, unlimited) catch _ { return false }
+  not preparation.leaves(request).is_too_hot(hot)
 }
 
 // This leaves check_rating to the caller, since it's the same for every start.
-fn least_preparation(request: Fill, bank: Bank, hot: Temperature?) -> Preparation? {
+fn least_preparation(request: Fill, bank: Bank) -> Preparation? {
   proved require request.allows_target(request.target.pressure)
   claim never panics
-  claim (result is not none) == can_be_refilled(request, bank, hot)
-  claim if result is some(found) { found.is_least_for(request, bank, hot) }
+  claim (result is not none) == can_be_refilled(request, bank)
+  claim if result is some(found) { found.is_least_for(request, bank) }
 
   isotherm = Isotherm.at(request.temperature)
-  if can_start(request, bank, hot, isotherm) { return :as_is }
-  if bleeding_stop(request, bank, hot, isotherm) is some(lower) { return :bleed(lower) }
-  :flush(try flush_gas(request, bank, hot, isotherm))
+  if request.can_be_blended(bank, isotherm) { return :as_is }
+  if bleeding_stop(request, bank, isotherm) is some(lower) { return :bleed(lower) }
+  :flush(try flush_gas(request, bank, isotherm))
 }
 
 // Bleeding lowers the stops of some fills and raises those of others, so this tries each pressure.
-// Unless the bank or the heat is in the way, the first one works.
-fn bleeding_stop(request: Fill, bank: Bank, hot: Temperature?, isotherm: Isotherm) -> Pressure? {
-  proved require request.allows_target(request.target.pressure), not works(request, bank, hot)
+// Unless the bank is in the way, the first one works.
+fn bleeding_stop(request: Fill, bank: Bank, isotherm: Isotherm) -> Pressure? {
+  proved require request.allows_target(request.target.pressure), not request.works(bank)
   proved require identical(isotherm, Isotherm.at(request.temperature))
   claim never panics
   claim if result is some(to) {
-    Preparation.bleed(to).is_least_for(request, bank, hot)
+    Preparation.bleed(to).is_least_for(request, bank)
   } else {
-    not works_from_at_least(request, bank, hot, 0)
+    not works_from_at_least(request, bank, 0)
   }
 
   highest = try request.highest_lower_start()
   for units in reverse 0..highest.units + 1 {
-    invariant not works_from_at_least(request, bank, hot, units)
+    invariant not works_from_at_least(request, bank, units)
 
     lower: Pressure = Bar.units(units)
-    if can_start(request.starting_at(lower), bank, hot, isotherm) { return lower }
+    if request.starting_at(lower).can_be_blended(bank, isotherm) { return lower }
   }
 
   none
 }
 
-fn flush_gas(request: Fill, bank: Bank, hot: Temperature?, isotherm: Isotherm) -> Mix? {
+fn flush_gas(request: Fill, bank: Bank, isotherm: Isotherm) -> Mix? {
   proved require request.allows_target(request.target.pressure)
   proved require identical(isotherm, Isotherm.at(request.temperature))
   claim never panics
   claim if result is some(gas) {
-    is_last_flush_gas(request, bank, hot, gas)
+    is_last_flush_gas(request, bank, gas)
   } else {
-    every corner in 0..3 { not may_flush_with(request, bank, hot, corner) }
+    every corner in 0..3 { not may_flush_with(request, bank, corner) }
   }
 
   if request.target.pressure < lowest_target_to_flush_for { return none }
 
   for corner in reverse request.supply.spares..3 {
-    invariant every later in corner..3 { not may_flush_with(request, bank, hot, later) }
+    invariant every later in corner..3 { not may_flush_with(request, bank, later) }
 
     gas = request.supply.corners[corner]
-    if can_start(Preparation.flush(gas).leaves(request), bank, hot, isotherm) { return gas }
+    if Preparation.flush(gas).leaves(request).can_be_blended(bank, isotherm) { return gas }
   }
 
   none

@@ -13,13 +13,14 @@ import ./supply { Supply }
 type Outcome = planned(Preparation) | refused(Refusal) | too_hot | low_bank
 
 fn outcome(request: Fill, bank: Bank, hot: Temperature? = none) -> Outcome {
-  :planned(plan(request, bank, hot) catch e {
+  preparation = plan(request, bank) catch e {
     return match e {
       Refusal(reason) => :refused(reason)
-      TooHot(_) => :too_hot
       LowBank(_) => :low_bank
     }
-  })
+  }
+
+  if preparation.leaves(request).is_too_hot(hot) { :too_hot } else { :planned(preparation) }
 }
 
 fn adds_last_gas(start: Fill, solver: Solver) -> Bool {
@@ -27,9 +28,8 @@ fn adds_last_gas(start: Fill, solver: Solver) -> Bool {
 }
 
 // Adds each gas in turn, and looks at the gauge.
-fn operator_can_fill(start: Fill, bank: Bank?, must_stay_cool: Bool) -> Bool {
+fn operator_can_fill(start: Fill, bank: Bank?) -> Bool {
   if not (is_possible(start) else panic("a random fill isn't too close to call")) { return false }
-  if must_stay_cool and Solver.all.any(solver => adds_last_gas(start, solver)) { return false }
 
   limit = bank else return true
   (isotherm, amounts) = (Isotherm.at(start.temperature), amounts_needed(start))
@@ -43,30 +43,33 @@ fn operator_can_fill(start: Fill, bank: Bank?, must_stay_cool: Bool) -> Bool {
 }
 
 // The ticket's list, with every pressure tried in turn.
-fn expected_outcome(request: Fill, bank: Bank?, hot: Temperature? = none) -> Outcome {
+fn expected_cool_outcome(request: Fill, bank: Bank?) -> Outcome {
   if request.target.pressure > request.rating { return :refused(:over_rating) }
   if is_too_much_gas(request) { return :refused(:over_rating_when_warm) }
 
-  must_stay_cool =
-    hot is some(warmed) and hot_reading(request, warmed) > F64(request.rating) + 0.005
-  if operator_can_fill(request, bank, must_stay_cool) { return :planned(:as_is) }
+  if operator_can_fill(request, bank) { return :planned(:as_is) }
   for units in reverse 0..request.current.pressure.units {
     lower = Bar.units(units)
-    if operator_can_fill(request.starting_at(lower), bank, must_stay_cool) {
-      return :planned(:bleed(lower))
-    }
+    if operator_can_fill(request.starting_at(lower), bank) { return :planned(:bleed(lower)) }
   }
 
   for gas in request.supply.corners[request.supply.spares..].reversed() {
     flushed = Fill { ..request, current: Contents { mix: gas, pressure: 0 } }
-    if request.target.pressure >= 20 and operator_can_fill(flushed, bank, must_stay_cool) {
+    if request.target.pressure >= 20 and operator_can_fill(flushed, bank) {
       return :planned(:flush(gas))
     }
   }
 
-  if must_stay_cool and expected_outcome(request, bank) is :planned(_) { return :too_hot }
-  if bank is not none and expected_outcome(request, none) is :planned(_) { return :low_bank }
+  if bank is not none and expected_cool_outcome(request, none) is :planned(_) { return :low_bank }
   :refused(expected_reason(request.starting_at(0)))
+}
+
+fn expected_outcome(request: Fill, bank: Bank?, hot: Temperature?) -> Outcome {
+  cool = expected_cool_outcome(request, bank)
+  (:planned(preparation), some(warmed)) = (cool, hot) else return cool
+  is_heated = Solver.all.any(solver => adds_last_gas(preparation.leaves(request), solver))
+  is_over_rating = hot_reading(request, warmed) > F64(request.rating) + 0.005
+  if is_heated and is_over_rating { :too_hot } else { cool }
 }
 
 fn bled_to(gases: Gases, gauge: Pressure, isotherm: Isotherm) -> Gases {
@@ -107,7 +110,8 @@ fn follow(request: Fill, bank: Bank, preparation: Preparation, solver: Solver) {
 fn check_refill(request: Fill, bank: Bank?, hot: Temperature? = none) -> Outcome {
   found = outcome(request, bank else unlimited, hot)
   expect found == expected_outcome(request, bank, hot)
-  expect has_plan(request, unlimited, none) == (found is :planned(_) | :too_hot | :low_bank)
+  expect has_plan(request, none) == (found is :planned(_) | :too_hot | :low_bank)
+  if bank is none { expect has_plan(request, hot) == (found is :planned(_)) }
   if found is :planned(preparation) {
     for solver in Solver.all {
       follow(request, bank else unlimited, preparation, solver)
@@ -199,7 +203,7 @@ test "a bank's limit can call for more bleeding, a flush or a refusal" {
   for common in ["bleed", "flush", "low bank"] { expect (changed_to.get(common) else 0) >= 3 }
 }
 
-test "a refill that would pass the rating when it's hot has to do without the last gas" {
+test "a refill that would pass the rating when it's hot is refused if it needs the last gas" {
   set_time_limit(120s)
   var rng = random.new(each(8..12)), over_rating = Map<Text, Int>()
   for _ in 0..250 {
@@ -214,11 +218,11 @@ test "a refill that would pass the rating when it's hot has to do without the la
   for common in ["bleed", "too hot"] { expect (over_rating.get(common) else 0) >= 3 }
 }
 
-test "a refill wastes more gas than a cool one would, if that's the only way to keep to the rating" {
+test "a refill wastes no more gas than a cool one would, even to keep to the rating" {
   oxygen_last = Supply.of([mix.helium, mix.air, mix.oxygen]) else panic("the gases are independent")
   to_air = Fill { ..flushed_top_off(mix.nitrogen, mix.air, 200), rating: 200, supply: oxygen_last }
   expect check_refill(to_air, none) == :planned(:as_is)
-  expect check_refill(to_air, none, 45) == :planned(:flush(mix.air))
+  expect check_refill(to_air, none, 45) == :too_hot
 
   to_lean = Fill {
     ..to_air.starting_at(150),
@@ -226,7 +230,7 @@ test "a refill wastes more gas than a cool one would, if that's the only way to 
   }
 
   expect check_refill(to_lean, none) == :planned(:as_is)
-  expect check_refill(to_lean, none, 45) is :planned(:bleed(_))
+  expect check_refill(to_lean, none, 45) == :too_hot
 }
 
 test "the rules hold for generated refills" (

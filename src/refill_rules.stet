@@ -5,11 +5,6 @@ spec fn with_start(request: Fill, gas: Mix, pressure: Pressure) -> Fill {
   Fill { ..request, current: Contents { mix: gas, pressure } }
 }
 
-// Whether `fill` would accept this start, with the same --hot, and the bank can reach its stops.
-spec fn works(start: Fill, bank: Bank, hot: Temperature?) -> Bool {
-  start.works(bank) and not start.is_too_hot(hot)
-}
-
 // The fill that's left once the operator has prepared the cylinder.
 pub spec fn Preparation.start(self, request: Fill) -> Fill {
   match self {
@@ -20,43 +15,43 @@ pub spec fn Preparation.start(self, request: Fill) -> Fill {
 }
 
 // Whether the current mix works from some pressure between this many hundredths and its own.
-spec fn works_from_at_least(request: Fill, bank: Bank, hot: Temperature?, units: Int) -> Bool {
+spec fn works_from_at_least(request: Fill, bank: Bank, units: Int) -> Bool {
   any pressure: Pressure {
     units <= pressure.units
       and pressure <= request.current.pressure
-      and works(with_start(request, request.current.mix, pressure), bank, hot)
+      and with_start(request, request.current.mix, pressure).works(bank)
   }
 }
 
-spec fn may_flush_with(request: Fill, bank: Bank, hot: Temperature?, corner: Int) -> Bool {
+spec fn may_flush_with(request: Fill, bank: Bank, corner: Int) -> Bool {
   require 0 <= corner < 3
 
   request.target.pressure >= 20
     and corner >= request.supply.spares
-    and works(with_start(request, request.supply.corners[corner], 0), bank, hot)
+    and with_start(request, request.supply.corners[corner], 0).works(bank)
 }
 
-spec fn is_last_flush_gas(request: Fill, bank: Bank, hot: Temperature?, gas: Mix) -> Bool {
+spec fn is_last_flush_gas(request: Fill, bank: Bank, gas: Mix) -> Bool {
   any corner in 0..3 {
     gas == request.supply.corners[corner]
-      and may_flush_with(request, bank, hot, corner)
-      and every later in corner + 1..3 { not may_flush_with(request, bank, hot, later) }
+      and may_flush_with(request, bank, corner)
+      and every later in corner + 1..3 { not may_flush_with(request, bank, later) }
   }
 }
 
 // Whether the cylinder works as it is, after bleeding or after a flush.
-pub spec fn can_be_refilled(request: Fill, bank: Bank, hot: Temperature?) -> Bool {
-  works_from_at_least(request, bank, hot, 0)
-    or any corner in 0..3 { may_flush_with(request, bank, hot, corner) }
+pub spec fn can_be_refilled(request: Fill, bank: Bank) -> Bool {
+  works_from_at_least(request, bank, 0)
+    or any corner in 0..3 { may_flush_with(request, bank, corner) }
 }
 
 // Whether this works, and nothing that wastes less gas does.
-pub spec fn Preparation.is_least_for(self, request: Fill, bank: Bank, hot: Temperature?) -> Bool {
-  works(@start(request), bank, hot) and match self {
+pub spec fn Preparation.is_least_for(self, request: Fill, bank: Bank) -> Bool {
+  @start(request).works(bank) and match self {
     :as_is => true
     :bleed(to) =>
-      to < request.current.pressure and not works_from_at_least(request, bank, hot, to.units + 1)
+      to < request.current.pressure and not works_from_at_least(request, bank, to.units + 1)
     :flush(gas) =>
-      not works_from_at_least(request, bank, hot, 0) and is_last_flush_gas(request, bank, hot, gas)
+      not works_from_at_least(request, bank, 0) and is_last_flush_gas(request, bank, gas)
   }
 }

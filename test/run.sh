@@ -64,7 +64,7 @@ for solver in newton bisection; do
   expect_text out '3. Add air up to 399.99 bar at 70.0 C (273.72 bar once it cools)'
 done
 
-# This tries every lower start before it's refused.
+# A refill is refused for the heat in the same way.
 expect_exit 1 "$PROGRAM" refill --mix o2=320,n2=680 --pressure 290 --target-mix o2=320,n2=680 \
   --target-pressure 400 --rating 400 --temperature 15 --hot 70
 expect_text err 'choose a target of 306.37 bar at most'
