@@ -450,6 +450,19 @@ test "--hot changes nothing if the last gas isn't added, even at the rating" wit
   })
 }
 
+test "a refusal for the heat suggests no target that would only let gas out" with scenarios {
+  command = "{each("fill", "refill")} --hot 45"
+  with_tool(() => {
+    for start in ["220", "206.29"] {
+      expect run_command("{command} {change(nitrox_32, start, nitrox_32, "232")}")
+        == refused("{too_hot}; fill it cool without --hot")
+    }
+
+    expect run_command("{command} {change(nitrox_32, "206.28", nitrox_32, "232")}")
+      == refused("{too_hot}; fill it cool without --hot, or choose a target of 206.29 bar at most")
+  })
+}
+
 test "a hot stop may reach the rating, but a fill whose stop would pass it is refused"
     with scenarios {
   options = change("air", "10", trimix, "200", "--temperature 20 --hot 45")
