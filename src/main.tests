@@ -630,6 +630,41 @@ test "a refill that's too hot is refused, though a flush would do without the la
   })
 }
 
+// What the gauge reads once any bleed or flush in these steps is done.
+fn gauge_before_adding(request: Fill, steps: Str) -> Bar {
+  ["1.", "Bleed", "down", "to", reading, ..] =
+    steps.words().list() else return request.current.pressure
+  Bar.read(reading) else panic("a bleed ends at a number")
+}
+
+test "a refusal for the heat suggests a target just when one is above where I'd begin adding"
+    with scenarios {
+  set_time_limit(120s)
+  var rng = random.new(each(8..12)), with_target = 0, without = 0
+  with_tool(() => {
+    for _ in 0..200 {
+      request = random_job(edit rng)
+      command = "{random_command(edit rng)} {options_for(request)}"
+      hot = random_hot(edit rng, request.temperature)
+      outcome = run_command("{command} --hot {hot}")
+      if not outcome.stderr.contains(too_hot) { continue }
+
+      cool = run_command(command)
+      expect cool.exit_code == 0
+      begin = gauge_before_adding(request, cool.stdout)
+      if outcome.stderr.ends_with("at most\n") {
+        expect suggested_target(outcome) > begin
+        with_target += 1
+      } else {
+        expect hot_reading(request.ending_at(begin + 0.01), hot) > F64(request.rating) + 0.0048
+        without += 1
+      }
+    }
+  })
+
+  expect with_target >= 3 and without >= 3
+}
+
 fn without_last_gas(outcome: CommandResult) -> List<Text> {
   var lines = outcome.stdout.lines().map(line => "{line}")
   if lines.find_last_where(line => line.contains(". Add ")) is some(at) { lines.remove(at) }
