@@ -4,11 +4,6 @@
 1. **Can someone check the model's data against a handbook?** SPEC.md names no model, and no
    reference was at hand, so the compressibility figures were written from memory of published
    tables. The owner says that nobody can check them yet, so README.md keeps its warning.
-2. **May a hot cylinder be above its rating?** `--hot` is the fill's temperature when the last gas is
-   in, so rule 4 and SPEC.md both forbid a hot stop above the rating, and such a fill is refused. That
-   rules out filling a 232 bar cylinder to 232 bar in one go: 21/35 that warms from 20 °C to 45 °C
-   can have a target of about 210 bar. To allow more, the owner has to give a limit for a hot
-   cylinder, and the model's data ends at 400 bar.
 
 ## Rules that must always hold
 1. If I follow the steps of a fill or a refill, I end with the mix and the pressure that I asked for.
@@ -55,6 +50,8 @@
   temperatures. So a cold fill's may be below the current pressure, any may be refused for another
   reason, and a higher one may be accepted if its last gas doesn't heat the cylinder. If even 0 bar
   is too much, no target is given.
+- A refusal for the heat gives that target only if it's above the pressure at which the refused plan
+  would begin adding gas. A refill to the lower target may bleed further than that plan.
 - An option other than `--add` can't be given twice.
 - `fill`'s refusal for bleeding ends with "; refill gives the steps" just when `refill`, with the
   same options, would give a plan.

@@ -67,10 +67,15 @@ fn explain(refusal: Refusal, request: Fill, hot: Temperature?) -> LogLine {
   }
 }
 
-fn explain_heat(request: Fill, hot: Temperature?) -> LogLine {
+// `start` is the fill that's left after any bleed or flush.
+fn explain_heat(start: Fill, hot: Temperature?) -> LogLine {
   problem: LogLine = "the cylinder would be above its rating at the --hot temperature"
-  highest = request.highest_target(hot) else return problem
-  "{problem}; choose a target of {highest} bar at most"
+  advice: LogLine = "{problem}; fill it cool without --hot"
+  if start.highest_target(hot) is some(highest) and highest > start.current.pressure {
+    "{advice}, or choose a target of {highest} bar at most"
+  } else {
+    advice
+  }
 }
 
 // The last gas's stop, for a cylinder that's hot from the compressor.

@@ -378,10 +378,12 @@ test "only refill takes a bank, from 20 to 400 bar" with scenarios {
 }
 
 const nitrox_32 = "o2=320,n2=680"
-const too_hot = "the cylinder would be above its rating at the --hot temperature"
+
+const too_hot =
+  "the cylinder would be above its rating at the --hot temperature; fill it cool without --hot"
 
 fn too_hot_above(highest: Str) -> CommandResult {
-  refused("{too_hot}; choose a target of {highest} bar at most")
+  refused("{too_hot}, or choose a target of {highest} bar at most")
 }
 
 test "with --hot, fill gives the last stop for the hot cylinder" with scenarios {
@@ -455,11 +457,24 @@ test "a refusal for the heat suggests no target that would only let gas out" wit
   with_tool(() => {
     for start in ["220", "206.29"] {
       expect run_command("{command} {change(nitrox_32, start, nitrox_32, "232")}")
-        == refused("{too_hot}; fill it cool without --hot")
+        == refused(too_hot)
     }
 
     expect run_command("{command} {change(nitrox_32, "206.28", nitrox_32, "232")}")
-      == refused("{too_hot}; fill it cool without --hot, or choose a target of 206.29 bar at most")
+      == too_hot_above("206.29")
+  })
+}
+
+test "a refill's target need only be above what's left after the bleed or flush" with scenarios {
+  with_tool(() => {
+    expect run_refill_with(change(trimix, "230", "o2=210,he=250,n2=540", "232") + " --hot 45")
+      == too_hot_above("209.64")
+    expect run_refill_with(change(trimix, "230", nitrox_32, "232") + " --hot 45")
+      == too_hot_above("206.29")
+
+    // This is bled only to 209.35 bar.
+    expect run_refill_with(change("o2=330,n2=670", "230", nitrox_32, "232") + " --hot 45")
+      == refused(too_hot)
   })
 }
 

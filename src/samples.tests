@@ -59,9 +59,11 @@ pub fn random_job(edit rng: random.Rng) -> Fill {
   rating = 4000 + rng.below(26_001)
   end = rating - rng.below(rating / 10)
   start = [rng.below(rating + 1), end - rng.below(1000)][rng.below(2)]
+  wanted = usual[rng.below(usual.size)]
+  left_over = if rng.below(4) == 0 { wanted } else { usual[rng.below(usual.size)] }
   Fill {
-    current: Contents { mix: usual[rng.below(usual.size)], pressure: Bar.units(start) },
-    target: Contents { mix: usual[rng.below(usual.size)], pressure: Bar.units(end) },
+    current: Contents { mix: left_over, pressure: Bar.units(start) },
+    target: Contents { mix: wanted, pressure: Bar.units(end) },
     rating: Bar.units(rating),
     temperature: Celsius.units(rng.below(401) - 50),
     supply: Supply.of(gases) else panic("the gases are independent"),
