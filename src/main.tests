@@ -452,6 +452,34 @@ test "--hot changes nothing if the last gas isn't added, even at the rating" wit
   })
 }
 
+test "a last gas of 5 bar or less keeps its ordinary line, and is never refused for the heat"
+    with scenarios {
+  solver = "--solver {each(Solver.all).name}"
+  with_tool(() => {
+    expect run_refill_with(change("air", "150", trimix, "200") + " --hot 45") == printed([
+      "1. Bleed down to 100.63 bar (-49.37)",
+      "2. Add helium up to 181.08 bar (+80.45)",
+      "3. Add oxygen up to 199.99 bar (+18.91)",
+      "4. Add air up to 200.00 bar (+0.01)",
+    ])
+
+    for end in ["200", "207", "230", "231"] {
+      options = "{change("air", "150", trimix, end)} {solver}"
+      expect run_refill_with(options).exit_code == 0
+      expect run_refill_with("{options} --hot 45") == run_refill_with(options)
+    }
+
+    for command in ["fill", "refill"] {
+      top_off = "{command} {solver} --add air --hot 45"
+      expect run_command("{top_off} {change("air", "227", "air", "232")}")
+        == printed(["1. Add air up to 232.00 bar (+5.00)"])
+      expect run_command("{top_off} {change("air", "226.99", "air", "232")}") == refused(too_hot)
+      expect run_command("{top_off} {change("air", "194.99", "air", "200")}")
+        == printed(["1. Add air up to 224.53 bar at 45.0 C (200.00 bar once it cools)"])
+    }
+  })
+}
+
 test "a refusal for the heat suggests no target that would only let gas out" with scenarios {
   command = "{each("fill", "refill")} --hot 45"
   with_tool(() => {
