@@ -155,12 +155,15 @@ spec fn FillOptions.ask_for(self, request: Fill) -> Bool {
     and if @add.is_empty() { listed == [mix.helium, mix.oxygen, mix.air] } else { listed == @add }
 }
 
-// With --hot, the last gas has a right hot stop, unless it isn't added. Without it, there's none.
-spec fn FillOptions.ask_for_hot(self, request: Fill, stops: [Bar; 3], last: HotStop?) -> Bool {
+// With --hot, the last gas has a right hot stop, unless there's too little of it to heat anything.
+// Without it, there's none.
+spec fn FillOptions.ask_for_hot(self, request: Fill, last: HotStop?) -> Bool {
   if last is some(stop) {
-    @hot == stop.temperature and request.has_hot_stop(stop.temperature, stop.pressure)
+    @hot == stop.temperature
+      and request.has_hot_stop(stop.temperature, stop.pressure)
+      and request.needs_much_last_gas()
   } else {
-    @hot is none or stops[1] == stops[2]
+    @hot is none or request.needs_little_last_gas()
   }
 }
 
@@ -198,10 +201,11 @@ fn run_fill(options: FillOptions) -> u8 {
       and asked.is_answered_by(given)
       and asked.is_reached_by(given)
       and asked.keeps_to_rating()
-      and options.ask_for_hot(asked, given, last)
+      and options.ask_for_hot(asked, last)
   }
 
   claim before Console.print(_) { instructions returned _ }
+  claim before explain_heat(asked, _) { options.ask_for(asked) and asked.overheats(options.hot) }
 
   // They come from the code that bench's first table times.
   claim before instructions(_, _, _, _) { Fill.plain_stops returned _ }
@@ -233,10 +237,11 @@ fn run_refill(options: FillOptions, bank: Bank) -> u8 {
       and preparation.start(asked).is_reached_by(given)
       and preparation.start(asked).keeps_to_rating()
       and preparation.start(asked).is_within_reach(given, bank)
-      and options.ask_for_hot(preparation.start(asked), given, last)
+      and options.ask_for_hot(preparation.start(asked), last)
   }
 
   claim before Console.print(_) { refill_instructions returned _ }
+  claim before explain_heat(refused, _) { refused.overheats(options.hot) }
 
   request = options.request() else return reject_gases()
   preparation = refill.plan(request, bank) catch e {

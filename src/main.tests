@@ -2,7 +2,7 @@
 import random
 import system { FakeEnv }
 import server/scenarios { CommandResult, run_command }
-import ./operator { hot_reading, is_too_much_gas }
+import ./operator { hot_reading, is_heated, is_too_much_gas }
 import ./samples { random_hot, random_job, random_mix, random_standard_fill }
 
 const trimix = "o2=210,he=350,n2=440"
@@ -706,6 +706,47 @@ test "a refusal for the heat suggests a target just when one is above where I'd 
   })
 
   expect with_target >= 3 and without >= 3
+}
+
+test "both solvers count the heat just when the last gas raises the gauge by over 5 bar"
+    with scenarios {
+  set_time_limit(120s)
+  var rng = random.new(each(12..16)), seen = Map<Text, Int>()
+  with_tool(() => {
+    for _ in 0..150 {
+      drawn = random_job(edit rng)
+      (preparation, hot) = (
+        refill.plan(drawn, refill.unlimited) catch _ { continue },
+        random_hot(edit rng, drawn.temperature),
+      )
+
+      // These starts are around the one from which the last gas is 5 bar.
+      highest = preparation.leaves(drawn)
+      edge = highest.current.pressure.units.partition_point(units => {
+        is_heated(highest.starting_at(Bar.units(units)))
+      })
+
+      request = highest.starting_at(Bar.units(max(edge + [-100, -1, 0, 100][rng.below(4)], 0)))
+      _ = request.plan() catch _ { continue }
+      name = pick(edit rng, ["fill", "refill"])
+      for solver in Solver.all {
+        command = "{name} {options_for(request)} --solver {solver.name}"
+        outcome = run_command("{command} --hot {hot}")
+        if not is_heated(request) {
+          expect outcome == run_command(command)
+          seen.increment("ordinary")
+        } else if hot_reading(request, hot) > F64(request.rating) + 0.005 {
+          expect outcome.stderr.contains(too_hot)
+          seen.increment("refused")
+        } else {
+          expect outcome.stdout.ends_with("bar once it cools)\n")
+          seen.increment("hot stop")
+        }
+      }
+    }
+  })
+
+  expect seen.size == 3 and seen.all((_, count) => count >= 10)
 }
 
 fn without_last_gas(outcome: CommandResult) -> List<Text> {

@@ -90,6 +90,19 @@ pub fn amounts_needed(request: Fill) -> List<F64> {
   })
 }
 
+// What the gauge reads when a possible fill has all but its last gas in.
+pub fn reading_before_last(request: Fill) -> F64 {
+  (isotherm, amounts) = (Isotherm.at(request.temperature), amounts_needed(request))
+  [first, second, _] = request.supply.corners
+  others = Gases.of(first) * amounts[0] + Gases.of(second) * amounts[1]
+  reading(held(request.current, isotherm) + others, isotherm)
+}
+
+// Whether the last gas raises the gauge by more than 5 bar. The margin is for `reading`'s error.
+pub fn is_heated(request: Fill) -> Bool {
+  F64(request.target.pressure) - reading_before_last(request) > 5.0 + 1e-8
+}
+
 // Whether the current gas and the listed ones can add up to the target. Returns none if it's too
 // close to call.
 pub fn is_possible(request: Fill) -> Bool? {

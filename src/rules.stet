@@ -65,6 +65,28 @@ pub spec fn Fill.has_hot_stop(self, hot: Temperature, stop: Bar) -> Bool {
     and @hot_miss(hot, at_gauge(stop) + 0.008) > 0.0
 }
 
+// How far the last gas raises the cool gauge, by the exact pressures.
+spec fn Fill.last_rise(self) -> F64 { at_gauge(@target.pressure) - @root(1) }
+
+// Whether that's more than 5 bar, or else no more. Within 0.0005 bar of it, both are true.
+pub spec fn Fill.needs_much_last_gas(self) -> Bool {
+  opaque
+  @last_rise() >= 4.9995
+}
+
+pub spec fn Fill.needs_little_last_gas(self) -> Bool {
+  opaque
+  @last_rise() <= 5.0005
+}
+
+// Whether there's enough of the last gas to heat the cylinder, and that takes it past its rating.
+pub spec fn Fill.overheats(self, hot: Temperature?) -> Bool {
+  opaque
+  hot is some(warmed)
+    and @needs_much_last_gas()
+    and @hot_miss(warmed, at_gauge(@rating) + 0.0049) <= 1e-6
+}
+
 // Whether a target pressure passes both of the rating's checks.
 pub spec fn Fill.allows_target(self, pressure: Pressure) -> Bool {
   pressure <= @rating and not @overfills_at(pressure)
