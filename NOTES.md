@@ -22,7 +22,7 @@
     that I'd get without `--hot` is too hot.
 12. If I stop at the hot pressure, with the gas at the hot temperature, the cylinder cools to the mix
     and pressure that I asked for.
-13. Both solvers' hot pressures are within 0.01 bar.
+13. Both solvers decide alike whether there's a hot stop, and their hot pressures are within 0.01 bar.
 14. No target at or below one that I'm told of is refused for the rating or the heat.
 15. With `--hot`, every step but the last gas's is as it would be without it.
 
@@ -43,9 +43,7 @@
   make the target in a vacuum, or if it would be accepted from a lower pressure in whole hundredths
   of a bar. The rest are refused for their gases.
 - With `--hot`, a fill that would otherwise be accepted is refused if its hot pressure, as it would be
-  printed, is above the rating. That doesn't apply if its last line is "Add no air" or the like with
-  both solvers. They can round the stop before it differently, so one may add 0.01 bar of the last
-  gas, with a hot pressure, where the other adds none.
+  printed, is above the rating. A hot cylinder gets no allowance above it.
 - The highest target that a refusal gives depends only on the target mix, the rating and the two
   temperatures. So a cold fill's may be below the current pressure, any may be refused for another
   reason, and a higher one may be accepted if its last gas doesn't heat the cylinder. If even 0 bar

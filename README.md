@@ -67,11 +67,14 @@ you needn't wait for it to cool and top it up again:
 
 - `--hot` is the gas's temperature by the time that the last listed gas is in, from `--temperature`
   to 70 °C. Every other pressure is still read at `--temperature`.
-- **Stop at the hot pressure only if the gas really is that hot.** A little air won't warm it much,
-  and after a refill has bled the cylinder, the last gas may be only 0.01 bar.
-- **A fill whose hot pressure would be above the rating is refused,** and the refusal suggests a
-  lower target. The one above can go to 210.61 bar. Without `--hot`, it can still go to 232 bar.
-- A line such as "Add no air" stays as it is, and isn't refused, since the compressor isn't used.
+- **A last gas that raises the cool gauge by 5 bar or less keeps its ordinary line,** and is never
+  refused for the heat. That goes by the exact pressures, so "(+5.00)" can be on either side of it.
+- **Stop at the hot pressure only if the gas really is that hot.** A few bar more than that won't
+  warm it much.
+- **A fill whose hot pressure would be above the rating is refused.** The refusal says to fill it
+  cool, and gives the highest target whose hot pressure is within the rating, if that would add any
+  gas. The one above can go to 210.61 bar. Without `--hot`, it can still go to 232 bar.
+- `--hot` never changes a refill's bleed or flush. If that plan is too hot, it's refused.
 
 `out/topoff bench` times both solvers over about 900 typical fills, each from its request to its
 stops. Its first table times one fill at a time, by the code that `fill` runs, and its second times

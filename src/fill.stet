@@ -161,9 +161,14 @@ pub fn Fill.can_be_blended(self, bank: Pressure, isotherm: Isotherm) -> Bool {
   // This also settles a stop that's exactly at both, which floats could put on either side.
   if @target.pressure <= bank { return true }
 
-  stages = @supply.after_adding(Gases.of(@current.mix) * @current.amount(isotherm), amounts)
+  stages = @stages(amounts, isotherm)
   (amounts[0] == 0.0 or fits_at(stages[0], bank, isotherm))
     and (amounts[1] == 0.0 or fits_at(stages[1], bank, isotherm))
+}
+
+// Returns what the cylinder holds after each of these amounts has been added.
+fn Fill.stages(self, amounts: [F64; 3], isotherm: Isotherm) -> [Gases; 3] {
+  @supply.after_adding(Gases.of(@current.mix) * @current.amount(isotherm), amounts)
 }
 
 // Whether the gauge reads at most `limit` with these gases in the cylinder.

@@ -1,6 +1,9 @@
 // Where to stop adding the last gas, if the compressor has heated the cylinder by then.
 part of fill
 
+// A last gas that raises the cool gauge by no more than this is taken to heat nothing.
+const most_without_heating: Bar = 5
+
 // A pressure that's this far above a hundredth of a bar is still sure to be rounded down to it.
 const rounded_away = 0.0049
 
@@ -57,19 +60,28 @@ fn Fill.hot_equation(self, hot: Temperature) -> Equation {
   }
 }
 
-// Whether the fill is accepted, and its last gas doesn't move the gauge. The solvers can round the
-// stop before it differently, so this asks both.
-pub fn Fill.skips_compressor(self) -> Bool {
-  claim result
-    == every solver: Solver { @plain_stops(solver) returns stops and stops[1] == stops[2] }
+// Whether an accepted fill has enough of its last gas to heat the cylinder. That takes no solver,
+// so it doesn't depend on how a stop is rounded.
+pub fn Fill.is_heated(self) -> Bool {
+  claim never panics
+  claim if @has_plan() {
+    if result { @needs_much_last_gas() } else { @needs_little_last_gas() }
+  }
 
-  Solver.all.all(solver => {
-    stops = @plain_stops(solver) catch _ { return false }
-    stops[1] == stops[2]
-  })
+  proof if @has_plan() { heating_goes_by_the_rise(self) }
+
+  // This also settles a top-off of exactly that much, which floats could put on either side.
+  if @target.pressure - @current.pressure <= most_without_heating { return false }
+
+  isotherm = Isotherm.at(@temperature)
+  before_last = @stages(@amounts_from(@current.pressure, isotherm), isotherm)[1]
+  fits_at(before_last, @target.pressure - most_without_heating, isotherm)
 }
 
 // Whether the last gas would have to be added to above the rating.
 pub fn Fill.is_too_hot(self, hot: Temperature?) -> Bool {
-  hot is some(temperature) and @overfills_when_hot(temperature) and not @skips_compressor()
+  claim if result and @has_plan() { @overheats(hot) }
+
+  proof if hot is some(temperature) { hot_check_finds_the_excess(self, temperature) }
+  hot is some(temperature) and @overfills_when_hot(temperature) and @is_heated()
 }

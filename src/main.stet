@@ -156,14 +156,15 @@ spec fn FillOptions.ask_for(self, request: Fill) -> Bool {
 }
 
 // With --hot, the last gas has a right hot stop, unless there's too little of it to heat anything.
-// Without it, there's none.
+// Without it, there's none. The solver has no say in which it is.
 spec fn FillOptions.ask_for_hot(self, request: Fill, last: HotStop?) -> Bool {
   if last is some(stop) {
     @hot == stop.temperature
       and request.has_hot_stop(stop.temperature, stop.pressure)
+      and request.is_heated()
       and request.needs_much_last_gas()
   } else {
-    @hot is none or request.needs_little_last_gas()
+    @hot is none or (not request.is_heated() and request.needs_little_last_gas())
   }
 }
 
@@ -178,11 +179,13 @@ fn FillOptions.request(self) -> Fill? {
   }
 }
 
-// Returns none without --hot, or if the stop would be above the rating.
+// Returns none without --hot, if the last gas heats nothing, or if the stop would be above the
+// rating.
 fn FillOptions.hot_stop(self, request: Fill) -> HotStop? {
   proved require request.temperature == @temperature, request.target.pressure <= request.rating
 
   temperature = try @hot
+  if not request.is_heated() { return none }
   HotStop { pressure: try request.hot_stop(temperature, @solver), temperature }
 }
 

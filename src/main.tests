@@ -521,6 +521,14 @@ fn suggested_target(outcome: CommandResult) -> Bar {
   Bar.read(number) else panic("a target is a number")
 }
 
+// How far the last gas's ordinary line has the gauge rise.
+fn last_rise(outcome: CommandResult) -> Bar {
+  line =
+    outcome.stdout.lines().last_where(line => line.contains(". Add ")) else panic("there's a gas")
+  (_, some(rise)) = line.cut('+') else return 0
+  Bar.read(rise.trim_suffix(")")) else panic("a rise is a number")
+}
+
 test "the target that's suggested with --hot is accepted, and 0.01 bar more gets no hot stop"
     with scenarios {
   heliox = "o2=100,he=900"
@@ -544,7 +552,7 @@ test "the target that's suggested with --hot is accepted, and 0.01 bar more gets
       more = change(from, start, to, "{highest + 0.01}", "--rating 232 --temperature {cool}")
       (above, unheated) =
         (run_command("{command} {more} --hot {hot}"), run_command("{command} {more}"))
-      if unheated.stdout.contains("Add no air") {
+      if unheated.exit_code == 0 and last_rise(unheated) <= 5 {
         expect above == unheated
       } else {
         expect above.stderr.contains("above its rating") and suggested_target(above) == highest
@@ -614,31 +622,30 @@ test "a cold fill's highest target is lowered only if it would be too hot" with 
 }
 
 test "no target is suggested if even 0 bar would be too hot" with scenarios {
-  cylinder = "--rating 0.17 --temperature 15 --hot 70"
+  cold = "fill {change("air", "0", "air", "0.17", "--rating 0.17 --temperature -20")}"
+  mild =
+    "fill {change("air", "0", each("air", nitrox_32), "0.17", "--rating 0.17 --temperature 15")}"
   with_tool(() => {
-    expect run_command("fill {change("air", "0", nitrox_32, "0.17", cylinder)}") == refused(too_hot)
-    expect run_command("fill {change("air", "0", "air", "0.17", cylinder)}") == refused(too_hot)
+    expect run_command(cold) == refused_above("0.02")
+    expect run_command("{cold} --hot 70") == refused(too_full)
+
+    // A cylinder that's rated this low never takes enough gas to heat it.
+    expect run_command(mild).exit_code == 0 and run_command("{mild} --hot 70") == run_command(mild)
   })
 }
 
-test "both solvers refuse it, even if only one would add any of the last gas" with scenarios {
+test "neither solver refuses it, even if only one would add any of the last gas" with scenarios {
   set_time_limit(120s)
   with_tool(() => {
     var split = 0
     for units in 3000..3100 {
       options = change("air", "20", trimix, "{Bar.units(units)}", "--rating 31 --temperature 20")
-      [newton, bisection] = Solver.all.map(solver => "{options} --solver {solver.name}")
-        else panic("there are two solvers")
-      skips = [newton, bisection].count(line => run_refill_with(line).stdout.contains("Add no air"))
+      lines = Solver.all.map(solver => "{options} --solver {solver.name}")
+      skips = lines.count(line => run_refill_with(line).stdout.contains("Add no air"))
       if skips == 1 { split += 1 }
-      for line in [newton, bisection] {
+      for line in lines {
         outcome = run_refill_with("{line} --hot 45")
-        if skips == 2 {
-          expect outcome == run_refill_with(line)
-        } else {
-          expect outcome
-            == too_hot_above("{suggested_target(run_refill_with("{newton} --hot 45"))}")
-        }
+        expect outcome.exit_code == 0 and outcome == run_refill_with(line)
       }
     }
 
@@ -685,7 +692,7 @@ test "a refusal for the heat suggests a target just when one is above where I'd 
   set_time_limit(120s)
   var rng = random.new(each(8..12)), with_target = 0, without = 0
   with_tool(() => {
-    for _ in 0..200 {
+    for _ in 0..600 {
       request = random_job(edit rng)
       command = "{random_command(edit rng)} {options_for(request)}"
       hot = random_hot(edit rng, request.temperature)

@@ -1,8 +1,8 @@
 import random
 import ./fill { Refusal }
 import ./operator {
-  add_until, amounts_needed, expected_reason, held, hot_reading, is_possible, is_too_much_gas,
-  reading, reading_at_15,
+  add_until, amounts_needed, expected_reason, held, hot_reading, is_heated, is_possible,
+  is_too_much_gas, reading, reading_at_15,
 }
 import ./samples {
   AnyContents, AnyMix, blend, random_hot, random_mix, random_mixes_in_line, random_standard_fill,
@@ -21,10 +21,6 @@ fn outcome(request: Fill, bank: Bank, hot: Temperature? = none) -> Outcome {
   }
 
   if preparation.leaves(request).is_too_hot(hot) { :too_hot } else { :planned(preparation) }
-}
-
-fn adds_last_gas(start: Fill, solver: Solver) -> Bool {
-  start.plain_stops(solver)[1] < start.target.pressure
 }
 
 // Adds each gas in turn, and looks at the gauge.
@@ -67,9 +63,8 @@ fn expected_cool_outcome(request: Fill, bank: Bank?) -> Outcome {
 fn expected_outcome(request: Fill, bank: Bank?, hot: Temperature?) -> Outcome {
   cool = expected_cool_outcome(request, bank)
   (:planned(preparation), some(warmed)) = (cool, hot) else return cool
-  is_heated = Solver.all.any(solver => adds_last_gas(preparation.leaves(request), solver))
   is_over_rating = hot_reading(request, warmed) > F64(request.rating) + 0.005
-  if is_heated and is_over_rating { :too_hot } else { cool }
+  if is_over_rating and is_heated(preparation.leaves(request)) { :too_hot } else { cool }
 }
 
 fn bled_to(gases: Gases, gauge: Pressure, isotherm: Isotherm) -> Gases {
@@ -115,7 +110,7 @@ fn check_refill(request: Fill, bank: Bank?, hot: Temperature? = none) -> Outcome
   if found is :planned(preparation) {
     for solver in Solver.all {
       follow(request, bank else unlimited, preparation, solver)
-      if hot is some(warmed) and adds_last_gas(preparation.leaves(request), solver) {
+      if hot is some(warmed) and is_heated(preparation.leaves(request)) {
         expect request.hot_stop(warmed, solver) is some(stop) and stop <= request.rating
       }
     }
@@ -203,12 +198,15 @@ test "a bank's limit can call for more bleeding, a flush or a refusal" {
   for common in ["bleed", "flush", "low bank"] { expect (changed_to.get(common) else 0) >= 3 }
 }
 
-test "a refill that would pass the rating when it's hot is refused if it needs the last gas" {
+test "a refill that would pass the rating when it's hot is refused if its last gas heats it" {
   set_time_limit(120s)
   var rng = random.new(each(8..12)), over_rating = Map<Text, Int>()
-  for _ in 0..250 {
+  for _ in 0..400 {
     drawn = random_refill(edit rng)
-    request = Fill { ..drawn, rating: min(drawn.target.pressure + Bar.units(rng.below(500)), 400) }
+
+    // Half of the targets are raised, so that they often take over 5 bar of the last gas.
+    end: Pressure = min(drawn.target.pressure + Bar.units(6000 * rng.below(2)), 400)
+    request = Fill { ..drawn.ending_at(end), rating: min(end + Bar.units(rng.below(500)), 400) }
     hot = random_hot(edit rng, request.temperature)
     bank = Bank.of(request.target.pressure - Bar.units(rng.below(1000)))
     found = check_refill(request, bank, hot)

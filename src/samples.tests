@@ -58,7 +58,7 @@ pub fn random_job(edit rng: random.Rng) -> Fill {
 
   rating = 4000 + rng.below(26_001)
   end = rating - rng.below(rating / 10)
-  start = [rng.below(rating + 1), end - rng.below(1000)][rng.below(2)]
+  start = [rng.below(rating + 1), end - rng.below(2000)][rng.below(2)]
   wanted = usual[rng.below(usual.size)]
   left_over = if rng.below(4) == 0 { wanted } else { usual[rng.below(usual.size)] }
   Fill {

@@ -4,10 +4,7 @@ part of fill
 proof fn blending_works(request: Fill, bank: Pressure) {
   spec isotherm = Isotherm.at(request.temperature)
   spec amounts = request.amounts_from(request.current.pressure, isotherm)
-  spec stages = request.supply.after_adding(
-    Gases.of(request.current.mix) * request.current.amount(isotherm),
-    amounts,
-  )
+  spec stages = request.stages(amounts, isotherm)
 
   require request.allows_target(request.target.pressure)
 

@@ -68,6 +68,41 @@ proof fn more_stays_more(less: F64, more: F64, cool: F64, hot: F64) {
   claim less / cool * hot <= more / cool * hot
 }
 
+proof fn heating_goes_by_the_rise(request: Fill) {
+  spec isotherm = Isotherm.at(request.temperature)
+  spec stages = request.stages(request.amounts_from(request.current.pressure, isotherm), isotherm)
+  spec limit = request.target.pressure - most_without_heating
+
+  require request.has_plan()
+
+  claim if request.current.pressure < limit and fits_at(stages[1], limit, isotherm) {
+    request.needs_much_last_gas()
+  } else {
+    request.needs_little_last_gas()
+  }
+
+  added_is_the_difference(request)
+  stages_are_solvable(request)
+  unfold request.stage(1)
+  prove identical(stages[1], request.stage(1))
+  miss_locates(request, 1, at_gauge(request.current.pressure))
+  if request.current.pressure < limit {
+    fitting_is_missing(request, 1, limit)
+    miss_locates(request, 1, at_gauge(limit))
+  }
+
+  rise_is_about_the_limit(request.current.pressure, request.target.pressure, request.root(1))
+}
+
+proof fn rise_is_about_the_limit(start: Pressure, end: Pressure, root: F64) {
+  spec (limit, rise) = (end - most_without_heating, at_gauge(end) - root)
+
+  require is_covered(root), root >= absolute(start) - 0.00031
+
+  claim if start < limit and at_gauge(limit) >= root - 0.0004 { rise >= 4.9995 }
+  claim if start >= limit or at_gauge(limit) <= root + 0.0004 { rise <= 5.0005 }
+}
+
 proof fn hot_miss_is_the_residual(request: Fill, hot: Temperature, pressure: F64) {
   claim identical(
     request.hot_miss(hot, pressure),
