@@ -349,6 +349,46 @@ test "a gas that isn't needed at all doesn't count against the bank" with scenar
   })
 }
 
+test "the bank doesn't change a job that needs only the compressor" with scenarios {
+  solver = " --solver {each(Solver.all).name}"
+  thinned = change(trimix, "180", "o2=210,he=250,n2=540", "200") + solver
+  with_tool(() => {
+    for bank in ["", " --bank 100", " --bank 50"] {
+      expect run_refill_with(thinned + bank) == printed([
+        "1. Bleed down to 139.71 bar (-40.29)",
+        "2. Add no helium",
+        "3. Add no oxygen",
+        "4. Add air up to 200.00 bar (+60.29)",
+      ])
+    }
+
+    // This oxygen rounds up to 0.01 bar, so it's left out just if that's above the bank.
+    rich = change("oxygen", "170", "o2=800,n2=200", "210") + solver
+    expect run_refill_with(rich).stdout.contains("3. Add oxygen up to 151.70 bar (+0.01)")
+    expect run_refill_with("{rich} --bank 151.70") == run_refill_with(rich)
+    for bank in ["120", "151.69"] {
+      expect run_refill_with("{rich} --bank {bank}") == printed([
+        "1. Bleed down to 151.69 bar (-18.31)",
+        "2. Add no helium",
+        "3. Add no oxygen",
+        "4. Add air up to 210.00 bar (+58.31)",
+      ])
+    }
+  })
+}
+
+test "exactly 0.01 bar before the last gas still counts against the bank" with scenarios {
+  with_tool(() => {
+    for gas in ["o2=100,he=900", "oxygen"] {
+      for units in 2001..=23_200 by 499 {
+        end = Bar.units(units)
+        expect run_refill_with(change(gas, "{end - 0.01}", gas, "{end}") + " --bank 20")
+          == refused(low_bank)
+      }
+    }
+  })
+}
+
 test "a gas may be added right up to the bank's pressure" with scenarios {
   heliox = "o2=100,he=900"
   with_tool(() => {
