@@ -2,7 +2,7 @@ import random
 import ./fill { Refusal }
 import ./operator {
   add_until, amounts_needed, expected_reason, held, hot_reading, is_heated, is_possible,
-  is_too_much_gas, reading, reading_at_15,
+  is_too_much_gas, reading, reading_at_15, reading_before_last,
 }
 import ./samples {
   AnyContents, AnyMix, blend, random_hot, random_mix, random_mixes_in_line, random_standard_fill,
@@ -23,11 +23,18 @@ fn outcome(request: Fill, bank: Bank, hot: Temperature? = none) -> Outcome {
   if preparation.leaves(request).is_too_hot(hot) { :too_hot } else { :planned(preparation) }
 }
 
+// The margin is for the error of a reading.
+fn needs_only_last_gas(start: Fill) -> Bool {
+  reading_before_last(start) - F64(start.current.pressure) < 0.01 - 1e-8
+}
+
 // Adds each gas in turn, and looks at the gauge.
 fn operator_can_fill(start: Fill, bank: Bank?) -> Bool {
   if not (is_possible(start) else panic("a random fill isn't too close to call")) { return false }
 
   limit = bank else return true
+  if needs_only_last_gas(start) { return true }
+
   (isotherm, amounts) = (Isotherm.at(start.temperature), amounts_needed(start))
   var gases = held(start.current, isotherm)
   for corner in start.supply.spares..2 {
@@ -196,6 +203,33 @@ test "a bank's limit can call for more bleeding, a flush or a refusal" {
   }
 
   for common in ["bleed", "flush", "low bank"] { expect (changed_to.get(common) else 0) >= 3 }
+}
+
+test "no bank changes a bleed that leaves under 0.01 bar to add before the last gas" {
+  set_time_limit(120s)
+  var rng = random.new(each(12..16)), above_bank = 0
+  for _ in 0..1500 {
+    // The target lies between the current mix and the last gas, so it's that mix thinned.
+    [from, to, _, last] = random_mixes_in_line(edit rng) else continue
+    drawn = random_standard_fill(edit rng)
+    request = Fill {
+      ..drawn,
+      current: Contents { mix: from, pressure: 400 },
+      target: Contents { ..drawn.target, mix: to },
+      supply: Supply.of([random_mix(edit rng), random_mix(edit rng), last]) else continue,
+    }
+
+    :planned(:bleed(lower)) = outcome(request, unlimited) else continue
+    if not needs_only_last_gas(request.starting_at(lower)) { continue }
+
+    near = [lower, lower + 0.01, Bar.units(rng.below(lower.units + 1))][rng.below(3)]
+    bank = Bank.of(near) else continue
+    expect outcome(request, bank) == :planned(:bleed(lower))
+    for solver in Solver.all { follow(request, bank, :bleed(lower), solver) }
+    if lower >= bank { above_bank += 1 }
+  }
+
+  expect above_bank >= 50
 }
 
 test "a refill that would pass the rating when it's hot is refused if its last gas heats it" {

@@ -162,6 +162,9 @@ pub spec fn Fill.keeps_to_bank(self, bank: Pressure) -> Bool {
   }
 }
 
+// How far the gases before the last raise the gauge, by the exact pressures.
+pub spec fn Fill.rise_before_last(self) -> F64 { @root(1) - at_gauge(@current.pressure) }
+
 // Whether what's in the cylinder works as a refill's start.
 pub spec fn Fill.works(self, bank: Pressure) -> Bool {
   opaque

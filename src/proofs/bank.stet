@@ -39,13 +39,16 @@ pub proof fn highest_bank_is_no_limit(request: Fill) {
   claim request.works(400) == (request.refusal() is none)
 }
 
-// A start is turned down for the bank only if some gas that's needed does end above it.
+// A start is turned down for the bank only if some gas that's needed does end above it, and the
+// gases before the last come to 0.01 bar.
 pub proof fn bank_check_finds_the_excess(request: Fill, bank: Pressure) {
   require request.has_plan(), not request.keeps_to_bank(bank)
 
   claim any corner in 0..2 {
     request.added()[corner] > 0.0 and request.root(corner) >= at_gauge(bank) - 0.0005
   }
+
+  claim request.rise_before_last() >= 0.0095
 
   unfold request.keeps_to_bank(bank)
   miss_locates(request, 0, at_gauge(bank))
