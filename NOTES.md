@@ -25,6 +25,7 @@
 13. Both solvers decide alike whether there's a hot stop, and their hot pressures are within 0.01 bar.
 14. No target at or below one that I'm told of is refused for the rating or the heat.
 15. With `--hot`, every step but the last gas's is as it would be without it.
+16. `--bank` never changes a bleed that leaves under 0.01 bar to add before the last gas.
 
 ## Other rules
 - The atmosphere is 1.01325 bar. A cylinder at 0 bar still holds that much of its current mix, so
@@ -53,9 +54,10 @@
 - An option other than `--add` can't be given twice.
 - `fill`'s refusal for bleeding ends with "; refill gives the steps" just when `refill`, with the
   same options, would give a plan.
-- A start *works* if `fill` would accept it without `--hot`, and no gas but the last is added
-  above `--bank`. That goes by the exact pressures, so a gas that's shown as "Add no helium" counts
-  unless none at all is needed. A gas may be added right up to the bank's pressure.
+- A start *works* if `fill` would accept it without `--hot`, and either no gas but the last is added
+  above `--bank`, or those gases together raise the gauge by under 0.01 bar. Both go by the exact
+  pressures. So if they come to 0.01 bar or more, a gas that's shown as "Add no helium" counts unless
+  none at all is needed. A gas may be added right up to the bank's pressure.
 - A refill is refused first for the rating, as a fill is, though a cylinder that's above its rating
   now may be bled. One with no plan is refused for the bank if it would have one without `--bank`,
   and otherwise in the words that `fill` would use from 0 bar. Only then is the heat looked at.

@@ -50,7 +50,8 @@ the whole job:
     Skipping the flush would give o2=320,he=2,n2=678
 
 - `--bank BAR`, from 20 to 400, is the highest pressure that your banks can reach. It limits every
-  gas but the last listed one, which is taken to come from the compressor.
+  gas but the last listed one, which is taken to come from the compressor. If the other gases come
+  to under 0.01 bar, the bank doesn't matter, and one that it can't reach is shown as "Add no oxygen".
 - It bleeds only if it must, and then to the highest pressure that works. Bleeding chills the gas,
   so let it come back to the fill's temperature before you read the gauge.
 - It flushes only if no bleeding would do and the target is at least 20 bar, with the last listed

@@ -75,7 +75,7 @@ pub fn Fill.is_heated(self) -> Bool {
 
   isotherm = Isotherm.at(@temperature)
   before_last = @stages(@amounts_from(@current.pressure, isotherm), isotherm)[1]
-  fits_at(before_last, @target.pressure - most_without_heating, isotherm)
+  fits_at(before_last, absolute(@target.pressure - most_without_heating), isotherm)
 }
 
 // Whether the last gas would have to be added to above the rating.

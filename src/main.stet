@@ -236,8 +236,9 @@ fn run_refill(options: FillOptions, bank: Bank) -> u8 {
   claim before refill_instructions(asked, preparation, given, last) {
     options.ask_for(asked)
       and preparation.is_least_for(asked, bank)
-      and preparation.start(asked).is_answered_by(given)
-      and preparation.start(asked).is_reached_by(given)
+      and (preparation.start(asked).skips_to_last_gas(given, bank)
+        or (preparation.start(asked).is_answered_by(given)
+          and preparation.start(asked).is_reached_by(given)))
       and preparation.start(asked).keeps_to_rating()
       and preparation.start(asked).is_within_reach(given, bank)
       and options.ask_for_hot(preparation.start(asked), last)
@@ -260,8 +261,8 @@ fn run_refill(options: FillOptions, bank: Bank) -> u8 {
   // This shows that the panic below is never reached.
   prove start.refusal() is none
   stops = start.plain_stops(options.solver) catch _ { panic("a start that works is accepted") }
-  proof fill.stops_are_within_reach(start, stops, bank)
-  Console.print(refill_instructions(request, preparation, stops, options.hot_stop(start)))
+  reachable = start.kept_to_bank(stops, bank)
+  Console.print(refill_instructions(request, preparation, reachable, options.hot_stop(start)))
   0
 }
 

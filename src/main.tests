@@ -342,10 +342,12 @@ test "a gas that isn't needed at all doesn't count against the bank" with scenar
     expect run_refill_with(change("air", "150", "air", "200") + " --bank 20")
       == printed(["1. Add no helium", "2. Add no oxygen", "3. Add air up to 200.00 bar (+50.00)"])
 
-    // This needs too little oxygen to move the gauge, but it needs some.
-    expect run_refill_with(
-      change("o2=211,n2=789", "199", "o2=211,n2=789", "200") + " --bank 150"
-    ).stdout.starts_with("1. Bleed down to 149.")
+    // Nor does under 0.01 bar of oxygen, but a little more than that does.
+    lean = "o2=211,n2=789"
+    expect run_refill_with(change(lean, "199", lean, "200") + " --bank 150")
+      == printed(["1. Add no helium", "2. Add no oxygen", "3. Add air up to 200.00 bar (+1.00)"])
+    expect run_refill_with(change(lean, "185", lean, "200") + " --bank 150").stdout
+      .starts_with("1. Bleed down to 149.")
   })
 }
 

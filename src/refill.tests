@@ -94,13 +94,14 @@ fn follow(request: Fill, bank: Bank, preparation: Preparation, solver: Solver) {
     expect max(left.helium.abs(), max(left.oxygen.abs(), left.nitrogen.abs())) < 0.001
   }
 
-  stops = start.plain_stops(solver)
+  stops = start.kept_to_bank(start.plain_stops(solver), bank)
+  by_newton = start.kept_to_bank(start.plain_stops(:newton), bank)
   var gauge: Bar = start.current.pressure
   for corner in request.supply.spares..3 {
     expect gauge <= stops[corner] <= request.rating
     expect corner == 2 or stops[corner] == gauge or stops[corner] <= bank
     gauge = stops[corner]
-    expect (stops[corner] - start.plain_stops(:newton)[corner]).abs() <= 0.01
+    expect (stops[corner] - by_newton[corner]).abs() <= 0.01
     gases = add_until(gases, request.supply.corners[corner], stops[corner], isotherm)
     expect reading_at_15(gases, request.temperature) <= F64(request.rating) + 0.01
   }

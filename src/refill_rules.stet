@@ -55,3 +55,14 @@ pub spec fn Preparation.is_least_for(self, request: Fill, bank: Bank) -> Bool {
       not works_from_at_least(request, bank, 0) and is_last_flush_gas(request, bank, gas)
   }
 }
+
+// A bank never changes a bleed that leaves under 0.01 bar to add before the last gas.
+pub proof fn bank_leaves_bleed_alone(request: Fill, bank: Bank, to: Pressure) {
+  spec start = Preparation.bleed(to).start(request)
+
+  require Preparation.bleed(to).is_least_for(request, unlimited), start.rise_before_last() < 0.0095
+
+  claim Preparation.bleed(to).is_least_for(request, bank)
+
+  if not start.keeps_to_bank(bank) { fill.bank_check_finds_the_excess(start, bank) }
+}

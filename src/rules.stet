@@ -154,16 +154,34 @@ pub spec fn Fill.refusal(self) -> Refusal? {
   if @has_lower_start() { :needs_bleeding } else { :wrong_gases }
 }
 
-// Whether no gas but the last is added above the bank's pressure, by the exact pressures.
+// Whether no gas but the last is added above the bank's pressure, or those gases together raise the
+// gauge by under 0.01 bar. Both go by the exact pressures.
 pub spec fn Fill.keeps_to_bank(self, bank: Pressure) -> Bool {
   opaque
-  @target.pressure <= bank or every corner in 0..2 {
-    @added()[corner] == 0.0 or @miss(corner, at_gauge(bank)) >= 0.0
-  }
+  @target.pressure <= bank
+    or (every corner in 0..2 {
+      @added()[corner] == 0.0 or @miss(corner, at_gauge(bank)) >= 0.0
+    })
+    or @miss(1, just_above(@current.pressure)) >= 0.0
 }
+
+// The highest absolute pressure that counts as under 0.01 bar above this reading.
+spec fn just_above(reading: Pressure) -> F64 { at_gauge(reading) + 0.009_999_999 }
 
 // How far the gases before the last raise the gauge, by the exact pressures.
 pub spec fn Fill.rise_before_last(self) -> F64 { @root(1) - at_gauge(@current.pressure) }
+
+// Whether these stops add only the last gas, because the bank can add nothing to this cylinder and
+// the others come to 0.01 bar at most.
+pub spec fn Fill.skips_to_last_gas(self, stops: [Bar; 3], bank: Pressure) -> Bool {
+  opaque
+  @has_plan()
+    and bank <= @current.pressure
+    and @rise_before_last() <= 0.0105
+    and stops[0] == @current.pressure
+    and stops[1] == @current.pressure
+    and stops[2] == @target.pressure
+}
 
 // Whether what's in the cylinder works as a refill's start.
 pub spec fn Fill.works(self, bank: Pressure) -> Bool {

@@ -11,8 +11,9 @@ proof fn blending_works(request: Fill, bank: Pressure) {
   claim request.works(bank)
     == (request.supply.can_add(amounts)
       and (request.target.pressure <= bank
-        or ((amounts[0] == 0.0 or fits_at(stages[0], bank, isotherm))
-          and (amounts[1] == 0.0 or fits_at(stages[1], bank, isotherm)))))
+        or ((amounts[0] == 0.0 or fits_at(stages[0], absolute(bank), isotherm))
+          and (amounts[1] == 0.0 or fits_at(stages[1], absolute(bank), isotherm)))
+        or fits_at(stages[1], absolute(request.current.pressure) + under_a_hundredth, isotherm)))
 
   added_is_the_difference(request)
   prove identical(amounts, request.added())
@@ -23,16 +24,18 @@ proof fn blending_works(request: Fill, bank: Pressure) {
     // The code's two stages are the rule's.
     unfold request.stage(0)
     unfold request.stage(1)
-    fitting_is_missing(request, 0, bank)
-    fitting_is_missing(request, 1, bank)
+    prove identical(stages[0], request.stage(0)) and identical(stages[1], request.stage(1))
+    fitting_is_missing(request, 0, absolute(bank))
+    fitting_is_missing(request, 1, absolute(bank))
+    fitting_is_missing(request, 1, just_above(request.current.pressure))
   }
 }
 
-proof fn fitting_is_missing(request: Fill, corner: Int, bank: Pressure) {
+proof fn fitting_is_missing(request: Fill, corner: Int, pressure: F64) {
   require 0 <= corner < 2
 
-  claim fits_at(request.stage(corner), bank, request.isotherm())
-    == (request.miss(corner, at_gauge(bank)) >= 0.0)
+  claim fits_at(request.stage(corner), pressure, request.isotherm())
+    == (request.miss(corner, pressure) >= 0.0)
 }
 
 pub proof fn highest_bank_is_no_limit(request: Fill) {
@@ -53,10 +56,51 @@ pub proof fn bank_check_finds_the_excess(request: Fill, bank: Pressure) {
   unfold request.keeps_to_bank(bank)
   miss_locates(request, 0, at_gauge(bank))
   miss_locates(request, 1, at_gauge(bank))
+  miss_locates(request, 1, just_above(request.current.pressure))
+  more_than_a_trace(request.root(1), request.current.pressure)
 }
 
-pub proof fn stops_are_within_reach(request: Fill, stops: [Bar; 3], bank: Pressure) {
+proof fn more_than_a_trace(root: F64, start: Pressure) {
+  require is_covered(root), just_above(start) <= root + 0.0004
+
+  claim root - at_gauge(start) >= 0.0095
+}
+
+// A stop before the last is above the bank only if those gases all but leave the gauge alone.
+proof fn stops_are_within_reach(request: Fill, stops: [Bar; 3], bank: Pressure) {
   require request.works(bank), request.is_answered_by(stops)
+
+  claim stops[1] <= bank
+    or (bank <= request.current.pressure and request.rise_before_last() <= 0.0105)
+
+  unfold request.keeps_to_bank(bank)
+  if request.miss(1, just_above(request.current.pressure)) >= 0.0 {
+    miss_locates(request, 1, just_above(request.current.pressure))
+    trace_rounds_to_a_hundredth(stops[1], request.root(1), request.current.pressure)
+  } else {
+    banked_stops_are_within_reach(request, stops, bank)
+    if stops[1] > bank {
+      unmoved_stop_is_a_trace(request.root(1), request.current.pressure)
+    }
+  }
+}
+
+proof fn trace_rounds_to_a_hundredth(stop: Bar, root: F64, start: Pressure) {
+  require is_covered(root), is_near(stop, root, 0.007)
+  require just_above(start) >= root - 0.0004
+
+  claim stop <= start + 0.01 and root - at_gauge(start) <= 0.0105
+}
+
+proof fn unmoved_stop_is_a_trace(root: F64, start: Pressure) {
+  require is_covered(root), is_near(start, root, 0.007)
+
+  claim root - at_gauge(start) <= 0.0105
+}
+
+proof fn banked_stops_are_within_reach(request: Fill, stops: [Bar; 3], bank: Pressure) {
+  require request.works(bank), request.is_answered_by(stops)
+  require not (request.miss(1, just_above(request.current.pressure)) >= 0.0)
 
   claim request.is_within_reach(stops, bank)
 

@@ -75,7 +75,7 @@ proof fn heating_goes_by_the_rise(request: Fill) {
 
   require request.has_plan()
 
-  claim if request.current.pressure < limit and fits_at(stages[1], limit, isotherm) {
+  claim if request.current.pressure < limit and fits_at(stages[1], absolute(limit), isotherm) {
     request.needs_much_last_gas()
   } else {
     request.needs_little_last_gas()
@@ -87,7 +87,7 @@ proof fn heating_goes_by_the_rise(request: Fill) {
   prove identical(stages[1], request.stage(1))
   miss_locates(request, 1, at_gauge(request.current.pressure))
   if request.current.pressure < limit {
-    fitting_is_missing(request, 1, limit)
+    fitting_is_missing(request, 1, absolute(limit))
     miss_locates(request, 1, at_gauge(limit))
   }
 
