@@ -195,7 +195,8 @@ Only tested:
 - A flush leaves under 0.001 bar of the old gas, and keeps to the rating.
 - The mix that skipping the flush would give, which is compared with a separate model.
 - An operator who stops at the rounded pressures ends within 0.015 bar of each gas's target amount,
-  in a refill too. The proof is about each stop alone, and not about how their roundings add up.
+  in a refill too, or within 0.02 bar if a gas was left out for the bank. The proof is about each
+  stop alone, and not about how their roundings add up.
 - After each of those stops, the cylinder would be at most 0.01 bar above its rating at 15 °C. The
   proof is about the exact target, and leaves out the stops' rounding.
 - Bleeding is blamed only where NOTES.md says, which is compared with a separate model on random

@@ -106,8 +106,10 @@ fn follow(request: Fill, bank: Bank, preparation: Preparation, solver: Solver) {
     expect reading_at_15(gases, request.temperature) <= F64(request.rating) + 0.01
   }
 
+  // A stop is rounded by up to 0.005 bar, but a gas that's left out for the bank can be twice that.
+  allowed = if stops == start.plain_stops(solver) { 0.015 } else { 0.02 }
   missing = held(request.target, isotherm) - gases
-  expect max(missing.helium.abs(), max(missing.oxygen.abs(), missing.nitrogen.abs())) <= 0.015
+  expect max(missing.helium.abs(), max(missing.oxygen.abs(), missing.nitrogen.abs())) <= allowed
 }
 
 fn check_refill(request: Fill, bank: Bank?, hot: Temperature? = none) -> Outcome {
@@ -231,6 +233,20 @@ test "no bank changes a bleed that leaves under 0.01 bar to add before the last 
   }
 
   expect above_bank >= 50
+}
+
+// Cold oxygen is the densest gas that can take helium's place, so this ends 0.0157 bar over.
+test "leaving out nearly 0.01 bar of a gas for the bank still gives the target" {
+  request = Fill {
+    current: Contents { mix: mix.helium, pressure: 30 },
+    target: Contents { mix: blend(81, 919), pressure: 240.55 },
+    rating: 400,
+    temperature: -20,
+    supply: Supply.of([mix.nitrogen, mix.helium, mix.oxygen])
+      else panic("the gases are independent"),
+  }
+
+  expect check_refill(request, 20) == :planned(:bleed(20.35))
 }
 
 test "a refill that would pass the rating when it's hot is refused if its last gas heats it" {
