@@ -98,8 +98,7 @@ to tell whether bleeding would help, or if the gases aren't helium, oxygen and a
 
 The `fill` command uses the plain code, since a run takes about 0.2 ms, and nearly all of that goes
 on starting the process. So does `refill`. If the bank is in the way, it tries each lower pressure in
-turn, which adds about a millisecond at most. It does the same if the hot pressure is above the
-rating, and then again for the targets that it might suggest, which can take 0.2 s.
+turn, which adds about a millisecond at most.
 
 - slow/load.stet times 20 million fills, and slow/runs.py times 2,000 runs of `fill`.
 - slow/speed.stet checks that Newton's method is the faster in the first two ways, and slow/speed.sh
@@ -145,30 +144,31 @@ is looked at:
 Proved of `--hot`:
 - **The hot pressure is right.** It's within 0.008 bar of the pressure that the target's gas has at
   the hot temperature. What an operator who stops there has once it cools is only tested.
-- **It's never below the target, or above the rating.** Every accepted fill or refill has such a
-  pressure, unless its last gas doesn't move the gauge.
+- **It's never below the target, or above the rating.**
+- **It's given just when the last gas raises the cool gauge by over 5 bar,** to within 0.0005 bar,
+  in any fill or refill that's accepted. The choice of solver plays no part.
 - **The solvers' hot pressures are within 0.01 bar,** and both are within the rating or neither is.
-  But if about 0.01 bar of the last gas is needed, one solver may say "Add no air" where the other
-  gives a hot stop.
-- **A suggested target passes the rating's checks and isn't too hot,** while 0.01 bar more fails one
-  of those. That doesn't make it a limit: a refill may refuse a lower target as too hot, or accept a
-  higher one (see REVIEWS.md).
+- **A fill or a refill is refused for the heat only if** its last gas is over that same 5 bar, and its
+  hot pressure is above the rating.
+- **The highest target is a limit.** It passes the rating's checks with its hot pressure within the
+  rating, as does every lower target, and no higher one does. So none at or below it is refused for
+  the rating or the heat, whatever is in the cylinder. Whether a refusal shows it is only tested.
 
-Deciding which fills and refills to refuse as too hot is only tested. The proofs about a suggested
-target, and those below about a refill's choices, take that decision as right.
-
-Proved of a refill, where a start *works* if `fill` accepts it, with the same `--hot`, and the bank
-can reach its stops:
+Proved of a refill, where a start *works* if `fill` accepts it without `--hot`, and the bank can
+reach its stops or the gases before the last come to under 0.01 bar:
 - **It takes the first plan that works.** It bleeds only if no higher pressure works. It flushes
   only if no pressure does and the target is at least 20 bar, with the last listed gas that works.
-  The choice of solver plays no part.
-- **It's refused only if no such plan works.** The reason is the first of these that applies: the
-  target fails the rating's checks; there would be a plan without `--hot`; there would be one without
-  `--hot` and `--bank`; or whatever `fill` says from 0 bar.
+  Neither the solver nor `--hot` plays a part.
+- **It has no plan only if no such plan works.** The reason is the first of these that applies: the
+  target fails the rating's checks; there would be a plan without `--bank`; or whatever `fill` says
+  from 0 bar.
 - **Its stops are right ones for the start that it chose,** so they lead to the target, keep to the
   rating and agree between the solvers, as above. After a flush, that start is the flush gas alone.
+  The one exception is a start at or above the bank's pressure, where it may leave out the gases
+  before the last if they come to 0.0105 bar at most. Where that leads is only tested.
 - **No stop raises the gauge past the bank's pressure,** apart from the last gas's. The bank rules
-  out a start only if a gas that's needed would end above it, to within 0.0005 bar.
+  out a start only if a gas that's needed would end above it, and the gases before the last come to
+  0.01 bar, both to within 0.0005 bar. So it never changes a bleed that leaves less than that.
 - Choosing the plan always ends, and never panics.
 
 Also proved:
@@ -191,7 +191,10 @@ Only tested:
 - The same goes for `refill`'s lines, and `fill` points to `refill` just when that has a plan.
 - An operator who stops at the hot pressure, with the gas that hot, has a cylinder that cools to
   within 0.01 bar of the target, with each gas within 0.015 bar of its amount.
-- With `--hot`, neither command refuses more than NOTES.md says, and both solvers refuse alike.
+- `--hot` changes only the last gas's line, and both solvers refuse alike. A refusal for the heat
+  gives a target just when it's above the pressure at which gas would first be added.
+- A last gas of exactly 5 bar keeps its ordinary line, and exactly 0.01 bar before the last gas counts
+  against the bank.
 - A flush leaves under 0.001 bar of the old gas, and keeps to the rating.
 - The mix that skipping the flush would give, which is compared with a separate model.
 - An operator who stops at the rounded pressures ends within 0.015 bar of each gas's target amount,
