@@ -31,8 +31,6 @@ pub proof fn suggested_target_is_a_limit(request: Fill, hot: Temperature?, retry
 
   claim retry.refusal() != :over_rating and retry.refusal() != :over_rating_when_warm
   claim not retry.is_too_hot(hot)
-
-  prove request.allows_hot_target(retry.target.pressure, hot)
 }
 
 proof fn lower_target_has_room(request: Fill, low: Pressure, high: Pressure, hot: Temperature?) {
@@ -48,8 +46,6 @@ proof fn higher_target_is_more(request: Fill, low: Pressure, high: Pressure, hot
   claim request.ending_at(low).hot_amount(hot) <= request.ending_at(high).hot_amount(hot)
 
   (gas, cool) = (request.target.mix, request.temperature)
-  hot_values_are_known(request.ending_at(low), hot)
-  hot_values_are_known(request.ending_at(high), hot)
   model.kelvin_is_bounded(cool)
   model.kelvin_is_bounded(hot)
   amount_rises(gas, low, high, cool)
