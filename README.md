@@ -159,7 +159,7 @@ reach its stops or the gases before the last come to under 0.01 bar:
 - **It takes the first plan that works.** It bleeds only if no higher pressure works. It flushes
   only if no pressure does and the target is at least 20 bar, with the last listed gas that works.
   Neither the solver nor `--hot` plays a part.
-- **It has no plan only if no such plan works.** The reason is the first of these that applies: the
+- **Apart from the heat, it's refused only if no such plan works.** The reason is the first of these that applies: the
   target fails the rating's checks; there would be a plan without `--bank`; or whatever `fill` says
   from 0 bar.
 - **Its stops are right ones for the start that it chose,** so they lead to the target, keep to the

@@ -245,7 +245,15 @@ fn run_refill(options: FillOptions, bank: Bank) -> u8 {
   }
 
   claim before Console.print(_) { refill_instructions returned _ }
-  claim before explain_heat(refused, _) { refused.overheats(options.hot) }
+
+  // The heat is blamed only if it's in the way of the plan that there would be without --hot.
+  claim before explain_heat(refused, _) {
+    refused.overheats(options.hot) and any asked: Fill {
+      options.ask_for(asked) and any preparation: Preparation {
+        preparation.is_least_for(asked, bank) and refused == preparation.start(asked)
+      }
+    }
+  }
 
   request = options.request() else return reject_gases()
   preparation = refill.plan(request, bank) catch e {
