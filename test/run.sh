@@ -42,7 +42,7 @@ test ! -s out
 
 # This is refill's longest search. Every pressure is tried, and the bank is too low for them all.
 refill_nitrox() {
-  "$PROGRAM" refill --mix o2=320,n2=680 --pressure 399.99 --target-mix o2=320,n2=680 \
+  "$PROGRAM" refill --mix o2=320,n2=680 --pressure 399.9 --target-mix o2=320,n2=680 \
     --target-pressure 400 --rating 400 --temperature 70 "$@"
 }
 
