@@ -3,8 +3,8 @@
 Works out the gauge pressures at which to stop when blending helium, oxygen and nitrogen, allowing
 for the compressibility of real gases. It has two solvers, bisection and Newton's method.
 
-**Analyze every fill before it's breathed.** The model's data hasn't been checked against a
-reference yet (see NOTES.md).
+**Analyze every fill before it's breathed.** The model's data was written from memory of published
+tables, and nobody has checked it against a reference.
 
 ## Running it
 
@@ -27,6 +27,9 @@ To fill an empty cylinder with trimix 21/35:
 - The temperature is from -20 to 70 °C, and is the gas's own whenever the gauge is read, so let the
   cylinder cool before each stop, or give `--hot` for the last one.
 - `--add MIX`, up to three times, gives the gases and their order. The default is helium, oxygen, air.
+  None of them may be a blend of the others, as nitrox is of oxygen and air.
+- The listed gases have to give the target exactly, and a mix that only rounds to it is refused. So
+  in practice, one gas alone can only top off a cylinder that already holds that mix.
 - `--solver bisection` uses bisection in place of Newton's method.
 - It exits with 1 if the fill is refused, and with 2 for a wrong option.
 
@@ -129,7 +132,7 @@ is looked at:
   stop but the last is within 0.008 bar of the pressure once its gas is in, and the last is the
   target pressure. So a fill that needs bleeding is refused.
 - **A fill is accepted if the listed gases give the target exactly,** and it passes the rating's
-  checks. Coming close isn't enough, so one gas can't be relied on to change a mix (see NOTES.md).
+  checks. Coming close isn't enough, so one gas can't be relied on to change a mix.
   The proof covers the fills that need at least 0.001 bar of each listed gas, apart from a gas that's
   no part of either mix. With one or two gases, it covers those where both mixes are blends of them.
 - **No stop is below the current pressure** or the stop before it.

@@ -77,8 +77,8 @@ pub type Isotherm {
 
 Isotherm is vector
 
-// The rows for oxygen and nitrogen are handbook values, which NOTES.md asks to have checked. Those
-// with helium come from the virial equation in model.tests.
+// The rows for oxygen and nitrogen are handbook values, written from memory and never checked.
+// Those with helium come from the virial equation in model.tests.
 const at_250_kelvin = Isotherm {
   helium: through(1.0569, 1.1121, 1.1657, 1.2179),
   oxygen: through(0.8858, 0.8563, 0.9172, 1.0222),
