@@ -233,6 +233,16 @@ test "a hot stop may reach the rating, but not pass it" {
   expect Fill { ..request, rating: 220.20 }.hot_stop(45, solver) is none
 }
 
+test "the last gas gets an ordinary line, a hot stop or a refusal" {
+  (top_off, solver) = (fill(air, 194.99, air, 200), each(Solver.all))
+  expect top_off.last_stop(none, solver) == :ordinary
+  expect top_off.last_stop(45, solver) == :hot(224.53, 45)
+
+  at_rating = Fill { ..top_off, rating: 200 }
+  expect at_rating.last_stop(45, solver) fails TooHot {}
+  expect at_rating.starting_at(195).last_stop(45, solver) == :ordinary
+}
+
 test "a cylinder that hasn't warmed stops at its target, even at the rating" {
   var rng = random.new(1)
   for _ in 0..3000 {

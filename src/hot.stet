@@ -7,6 +7,28 @@ const most_without_heating: Bar = 5
 // A pressure that's this far above a hundredth of a bar is still sure to be rounded down to it.
 const rounded_away = 0.0049
 
+// Whether the last gas keeps its ordinary line, or stops at this reading of a hot cylinder.
+pub type LastStop = ordinary | hot(pressure: Bar, temperature: Temperature)
+
+// The last gas would have to be added to above the rating.
+pub data TooHot {}
+
+// The heat's whole rule, for a fill that's otherwise accepted: it chooses an ordinary line or a hot
+// stop, or fails with TooHot. The solver only works out the hot pressure, and has no say in which.
+pub fn Fill.last_stop(self, hot: Temperature?, solver: Solver) -> LastStop {
+  proved require @temperature <= (hot else @temperature), @target.pressure <= @rating
+  claim never panics
+  claim fails == @is_too_hot(hot)
+  claim if @has_plan() and succeeds { @may_end_with(result, hot) }
+  claim if @has_plan() and fails { @overheats(hot) }
+
+  temperature = hot else return :ordinary
+  if not @is_heated() { return :ordinary }
+
+  pressure = @hot_stop(temperature, solver) else fail TooHot {}
+  :hot(pressure, temperature)
+}
+
 // The highest pressure that would be printed as a stop within the rating.
 fn Fill.hot_limit(self) -> F64 { absolute(@rating) + rounded_away }
 
@@ -76,12 +98,4 @@ pub fn Fill.is_heated(self) -> Bool {
   isotherm = Isotherm.at(@temperature)
   before_last = @stages(@amounts_from(@current.pressure, isotherm), isotherm)[1]
   fits_at(before_last, absolute(@target.pressure - most_without_heating), isotherm)
-}
-
-// Whether the last gas would have to be added to above the rating.
-pub fn Fill.is_too_hot(self, hot: Temperature?) -> Bool {
-  claim if result and @has_plan() { @overheats(hot) }
-
-  proof if hot is some(temperature) { hot_check_finds_the_excess(self, temperature) }
-  hot is some(temperature) and @overfills_when_hot(temperature) and @is_heated()
 }

@@ -3,7 +3,7 @@ import cli
 import io
 import system { Setting }
 import ./bench
-import ./fill { Bar, Contents, Fill, Pressure, Refusal }
+import ./fill { Bar, Contents, Fill, LastStop, Pressure, Refusal }
 import ./mix { Mix }
 import ./model { Celsius, Temperature }
 import ./refill { Bank, LowBank, Preparation }
@@ -78,13 +78,10 @@ fn explain_heat(start: Fill, hot: Temperature?) -> LogLine {
   }
 }
 
-// The last gas's stop, for a cylinder that's hot from the compressor.
-data HotStop { pressure: Bar, temperature: Temperature }
-
 const usual_output_bytes = 128
 
 // Each size of allocation costs a run a page of memory, so this writes into just one Text.
-fn instructions(request: Fill, stops: [Bar; 3], hot: HotStop?, steps_before: Int = 0) -> Text {
+fn instructions(request: Fill, stops: [Bar; 3], last: LastStop, steps_before: Int = 0) -> Text {
   var lines = "", before: Bar = request.current.pressure
   lines.reserve(usual_output_bytes)
   for corner in request.supply.spares..3 {
@@ -93,10 +90,8 @@ fn instructions(request: Fill, stops: [Bar; 3], hot: HotStop?, steps_before: Int
     lines.add("{steps_before + corner - request.supply.spares + 1}. Add ")
     if stop == before {
       lines.add("no {gas}")
-    } else if corner == 2 and hot is some(last) {
-      lines.add(
-        "{gas} up to {last.pressure} bar at {last.temperature} C ({stop} bar once it cools)"
-      )
+    } else if corner == 2 and last is :hot(pressure, temperature) {
+      lines.add("{gas} up to {pressure} bar at {temperature} C ({stop} bar once it cools)")
     } else {
       lines.add("{gas} up to {stop} bar (+{stop - before})")
     }
@@ -127,12 +122,12 @@ fn refill_instructions(
   request: Fill,
   preparation: Preparation,
   stops: [Bar; 3],
-  hot: HotStop?,
+  last: LastStop,
 ) -> Text {
   steps = preparing_steps(request.current.pressure, preparation)
   var lines = ""
   for at, step in steps { lines.add("{at + 1}. {step}\n") }
-  lines.add(instructions(preparation.leaves(request), stops, hot, steps.size))
+  lines.add(instructions(preparation.leaves(request), stops, last, steps.size))
   if preparation is :flush(gas) {
     lines.add("\nSkipping the flush would give {refill.mix_without_flush(request, gas)}")
   }
@@ -155,19 +150,6 @@ spec fn FillOptions.ask_for(self, request: Fill) -> Bool {
     and if @add.is_empty() { listed == [mix.helium, mix.oxygen, mix.air] } else { listed == @add }
 }
 
-// With --hot, the last gas has a right hot stop, unless there's too little of it to heat anything.
-// Without it, there's none. The solver has no say in which it is.
-spec fn FillOptions.ask_for_hot(self, request: Fill, last: HotStop?) -> Bool {
-  if last is some(stop) {
-    @hot == stop.temperature
-      and request.has_hot_stop(stop.temperature, stop.pressure)
-      and request.is_heated()
-      and request.needs_much_last_gas()
-  } else {
-    @hot is none or (not request.is_heated() and request.needs_little_last_gas())
-  }
-}
-
 // Returns none if the listed gases aren't allowed.
 fn FillOptions.request(self) -> Fill? {
   Fill {
@@ -177,16 +159,6 @@ fn FillOptions.request(self) -> Fill? {
     temperature: @temperature,
     supply: try chosen_supply(@add),
   }
-}
-
-// Returns none without --hot, if the last gas heats nothing, or if the stop would be above the
-// rating.
-fn FillOptions.hot_stop(self, request: Fill) -> HotStop? {
-  proved require request.temperature == @temperature, request.target.pressure <= request.rating
-
-  temperature = try @hot
-  if not request.is_heated() { return none }
-  HotStop { pressure: try request.hot_stop(temperature, @solver), temperature }
 }
 
 fn reject_gases() -> u8 {
@@ -204,7 +176,7 @@ fn run_fill(options: FillOptions) -> u8 {
       and asked.is_answered_by(given)
       and asked.is_reached_by(given)
       and asked.keeps_to_rating()
-      and options.ask_for_hot(asked, last)
+      and asked.may_end_with(last, options.hot)
   }
 
   claim before Console.print(_) { instructions returned _ }
@@ -221,13 +193,16 @@ fn run_fill(options: FillOptions) -> u8 {
   // A run has only one fill, which takes a thousandth of its time, so it uses the plain code.
   stops = request.plain_stops(options.solver) catch refusal {
     reason = explain(refusal, request, options.hot)
-    can_refill = refusal == :needs_bleeding and refill.has_plan(request, options.hot)
+    can_refill =
+      refusal == :needs_bleeding and refill.has_plan(request, options.hot, options.solver)
     return refuse(if can_refill { "{reason}; refill gives the steps" } else { reason })
   }
 
-  if request.is_too_hot(options.hot) { return refuse(explain_heat(request, options.hot)) }
+  last = request.last_stop(options.hot, options.solver) catch _ {
+    return refuse(explain_heat(request, options.hot))
+  }
 
-  Console.print(instructions(request, stops, options.hot_stop(request)))
+  Console.print(instructions(request, stops, last))
   0
 }
 
@@ -241,7 +216,7 @@ fn run_refill(options: FillOptions, bank: Bank) -> u8 {
           and preparation.start(asked).is_reached_by(given)))
       and preparation.start(asked).keeps_to_rating()
       and preparation.start(asked).is_within_reach(given, bank)
-      and options.ask_for_hot(preparation.start(asked), last)
+      and preparation.start(asked).may_end_with(last, options.hot)
   }
 
   claim before Console.print(_) { refill_instructions returned _ }
@@ -264,13 +239,15 @@ fn run_refill(options: FillOptions, bank: Bank) -> u8 {
   }
 
   start = preparation.leaves(request)
-  if start.is_too_hot(options.hot) { return refuse(explain_heat(start, options.hot)) }
+  last = start.last_stop(options.hot, options.solver) catch _ {
+    return refuse(explain_heat(start, options.hot))
+  }
 
   // This shows that the panic below is never reached.
   prove start.refusal() is none
   stops = start.plain_stops(options.solver) catch _ { panic("a start that works is accepted") }
   reachable = start.kept_to_bank(stops, bank)
-  Console.print(refill_instructions(request, preparation, reachable, options.hot_stop(start)))
+  Console.print(refill_instructions(request, preparation, reachable, last))
   0
 }
 

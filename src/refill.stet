@@ -4,6 +4,7 @@
 import ./fill { Bar, Contents, Fill, Pressure, Refusal }
 import ./mix { Mix }
 import ./model { Gases, Isotherm, Temperature }
+import ./solvers { Solver }
 
 part refill_rules
 
@@ -65,12 +66,14 @@ pub fn plan(request: Fill, bank: Bank) -> Preparation {
 }
 
 // Whether a refill with no bank's limit has a plan, and it isn't too hot.
-pub fn has_plan(request: Fill, hot: Temperature?) -> Bool {
+pub fn has_plan(request: Fill, hot: Temperature?, solver: Solver) -> Bool {
+  proved require request.temperature <= (hot else request.temperature)
   claim never panics
   claim if hot is none or result { result == can_be_refilled(request, unlimited) }
 
   preparation = plan(request, unlimited) catch _ { return false }
-  not preparation.leaves(request).is_too_hot(hot)
+  _ = preparation.leaves(request).last_stop(hot, solver) catch _ { return false }
+  true
 }
 
 // This leaves check_rating to the caller, since it's the same for every start.

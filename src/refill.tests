@@ -7,7 +7,6 @@ import ./operator {
 import ./samples {
   AnyContents, AnyMix, blend, random_hot, random_mix, random_mixes_in_line, random_standard_fill,
 }
-import ./solvers { Solver }
 import ./supply { Supply }
 
 type Outcome = planned(Preparation) | refused(Refusal) | too_hot | low_bank
@@ -20,7 +19,8 @@ fn outcome(request: Fill, bank: Bank, hot: Temperature? = none) -> Outcome {
     }
   }
 
-  if preparation.leaves(request).is_too_hot(hot) { :too_hot } else { :planned(preparation) }
+  _ = preparation.leaves(request).last_stop(hot, :newton) catch _ { return :too_hot }
+  :planned(preparation)
 }
 
 // The margin is for the error of a reading.
@@ -115,8 +115,13 @@ fn follow(request: Fill, bank: Bank, preparation: Preparation, solver: Solver) {
 fn check_refill(request: Fill, bank: Bank?, hot: Temperature? = none) -> Outcome {
   found = outcome(request, bank else unlimited, hot)
   expect found == expected_outcome(request, bank, hot)
-  expect has_plan(request, none) == (found is :planned(_) | :too_hot | :low_bank)
-  if bank is none { expect has_plan(request, hot) == (found is :planned(_)) }
+  for solver in Solver.all {
+    expect has_plan(request, none, solver) == (found is :planned(_) | :too_hot | :low_bank)
+    if bank is none {
+      expect has_plan(request, hot, solver) == (found is :planned(_))
+    }
+  }
+
   if found is :planned(preparation) {
     for solver in Solver.all {
       follow(request, bank else unlimited, preparation, solver)

@@ -87,6 +87,23 @@ pub spec fn Fill.overheats(self, hot: Temperature?) -> Bool {
     and @hot_miss(warmed, at_gauge(@rating) + 0.0049) <= 1e-6
 }
 
+// Exactly when a fill is refused for the heat. `overheats` says what that means, by the pressures.
+pub spec fn Fill.is_too_hot(self, hot: Temperature?) -> Bool {
+  hot is some(warmed) and @overfills_when_hot(warmed) and @is_heated()
+}
+
+// With --hot, the last gas has a right hot stop, unless there's too little of it to heat anything.
+// Without it, there's none. The solver has no say in which it is.
+pub spec fn Fill.may_end_with(self, last: LastStop, hot: Temperature?) -> Bool {
+  match last {
+    :ordinary => hot is none or (not @is_heated() and @needs_little_last_gas())
+    :hot(pressure, temperature) => hot == temperature
+      and @has_hot_stop(temperature, pressure)
+      and @is_heated()
+      and @needs_much_last_gas()
+  }
+}
+
 // Whether a target pressure passes both of the rating's checks.
 pub spec fn Fill.allows_target(self, pressure: Pressure) -> Bool {
   pressure <= @rating and not @overfills_at(pressure)
