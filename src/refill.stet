@@ -69,9 +69,10 @@ pub fn plan(request: Fill, bank: Bank) -> Preparation {
 pub fn has_plan(request: Fill, hot: Temperature?, solver: Solver) -> Bool {
   proved require request.temperature <= (hot else request.temperature)
   claim never panics
-  claim if hot is none or result { result == can_be_refilled(request, unlimited) }
+  claim result == (can_be_refilled(request, unlimited) and not is_too_hot_to_refill(request, hot))
 
   preparation = plan(request, unlimited) catch _ { return false }
+  proof only_one_is_least(request, unlimited, preparation)
   _ = preparation.leaves(request).last_stop(hot, solver) catch _ { return false }
   true
 }

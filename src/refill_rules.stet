@@ -56,6 +56,22 @@ pub spec fn Preparation.is_least_for(self, request: Fill, bank: Bank) -> Bool {
   }
 }
 
+// Whether the plan that wastes the least gas, with no bank's limit, is refused for the heat.
+spec fn is_too_hot_to_refill(request: Fill, hot: Temperature?) -> Bool {
+  any preparation: Preparation {
+    preparation.is_least_for(request, unlimited) and preparation.start(request).is_too_hot(hot)
+  }
+}
+
+// The rules leave no choice of preparation.
+proof fn only_one_is_least(request: Fill, bank: Bank, chosen: Preparation) {
+  require chosen.is_least_for(request, bank)
+
+  claim every other: Preparation {
+    if other.is_least_for(request, bank) { other == chosen }
+  }
+}
+
 // A bank never changes a bleed that leaves under 0.01 bar to add before the last gas.
 pub proof fn bank_leaves_bleed_alone(request: Fill, bank: Bank, to: Pressure) {
   spec start = Preparation.bleed(to).start(request)
