@@ -1,11 +1,7 @@
 import random
-import ./mix { Mix, air }
-import ./model { Celsius }
-import ./samples { random_standard_fill }
+import ./mix { air }
+import ./samples { fill_of, random_standard_fill, supply_of, trimix_21_35 }
 import ./solvers
-import ./supply { Supply }
-
-const trimix = Mix { helium: 350, oxygen: 210, nitrogen: 440 }
 
 fn plain_outcome(request: Fill, solver: Solver) -> Outcome {
   :stops(request.plain_stops(solver) catch reason { return :refused(reason) })
@@ -17,16 +13,6 @@ fn expect_plain_outcomes(fills: [Fill], solver: Solver) {
   expect outcomes == fills.map(request => plain_outcome(request, solver))
 }
 
-fn trimix_fill(start: Int, end: Int, tenths: Int) -> Fill {
-  Fill {
-    current: Contents { mix: air, pressure: Bar.units(start) },
-    target: Contents { mix: trimix, pressure: Bar.units(end) },
-    rating: 400,
-    temperature: Celsius.units(tenths),
-    supply: supply.standard,
-  }
-}
-
 test "a list of any size gets the plain answers, in order" {
   size = each(0..3 * lanes + 2)
   var rng = random.new(size)
@@ -36,7 +22,7 @@ test "a list of any size gets the plain answers, in order" {
 test "fills with other supplies get the plain answers, alone or among standard ones" {
   one_in = each(1, 2, 50)
   gases = each([mix.oxygen, mix.helium, air], [mix.helium, mix.oxygen, mix.nitrogen])
-  other = Supply.of(gases) else panic("the gases are independent")
+  other = supply_of(gases)
   var rng = random.new(one_in)
   fills = List.filled_by(500, _ => {
     request = random_standard_fill(edit rng)
@@ -47,7 +33,10 @@ test "fills with other supplies get the plain answers, alone or among standard o
 }
 
 test "the lanes answer ordinary fills themselves, however wide their brackets" {
-  fills = List.filled_by(lanes, lane => trimix_fill(lane * 7, 40_000 - lane * 1200, 200))
+  fills = List.filled_by(lanes, lane => {
+    fill_of(air, Bar.units(lane * 7), trimix_21_35, Bar.units(40_000 - lane * 1200), rating: 400)
+  })
+
   var block = Block {}
   block.estimate(fills, each(Solver.all))
   expect block.estimates.verdict.all(verdict => verdict == estimate.accepted)
@@ -55,12 +44,12 @@ test "the lanes answer ordinary fills themselves, however wide their brackets" {
 
 test "a close call in one lane is left to the plain code" {
   (close, solver) = each(
-    (trimix_fill(559, 20_111, 201), Solver.newton),
-    (trimix_fill(449, 20_305, -200), Solver.newton),
-    (trimix_fill(4754, 20_219, 201), Solver.bisection),
+    (fill_of(air, 5.59, trimix_21_35, 201.11, rating: 400, temperature: 20.1), Solver.newton),
+    (fill_of(air, 4.49, trimix_21_35, 203.05, rating: 400, temperature: -20), Solver.newton),
+    (fill_of(air, 47.54, trimix_21_35, 202.19, rating: 400, temperature: 20.1), Solver.bisection),
   )
   lane = each(0, 13, lanes - 1)
-  var fills = List.filled(lanes, trimix_fill(0, 20_000, 200)), block = Block {}
+  var fills = List.filled(lanes, fill_of(air, 0, trimix_21_35, 200, rating: 400)), block = Block {}
   fills[lane] = close
   block.estimate(fills, solver)
   expect block.estimates.verdict[lane] == estimate.too_close

@@ -5,71 +5,55 @@ import ./operator {
   reading_at_15,
 }
 import ./samples {
-  AnyContents, AnyMix, random_hot, random_mix, random_mixes_in_line, random_standard_fill,
+  AnyContents, AnyMix, blend, fill_of, heliox_10, nitrox_32, random_hot, random_mix,
+  random_mixes_in_line, random_standard_fill, supply_of, trimix_21_35,
 }
 
-const nitrox_32 = Mix { helium: 0, oxygen: 320, nitrogen: 680 }
-const trimix_21_35 = Mix { helium: 350, oxygen: 210, nitrogen: 440 }
 const trimix_10_50 = Mix { helium: 500, oxygen: 100, nitrogen: 400 }
-const heliox_10 = Mix { helium: 900, oxygen: 100, nitrogen: 0 }
-
-fn fill(from: Mix, start: Pressure, to: Mix, end: Pressure) -> Fill {
-  Fill {
-    current: Contents { mix: from, pressure: start },
-    target: Contents { mix: to, pressure: end },
-    rating: 232,
-    temperature: 20,
-    supply: supply.standard,
-  }
-}
-
-fn Fill.using(self, gases: [Mix]) -> Fill {
-  Fill { ..self, supply: Supply.of(gases) else panic("the gases are independent") }
-}
 
 test "a gas that isn't needed leaves the pressure where it was" {
   solver = each(Solver.all)
-  expect fill(air, 50, air, 200).stops(solver) == [50, 50, 200]
-  expect fill(trimix_21_35, 80.07, trimix_21_35, 80.07).stops(solver) == [80.07, 80.07, 80.07]
-  expect fill(heliox_10, 30, heliox_10, 200).stops(solver)[1] == 200
-  expect fill(nitrox_32, 50, nitrox_32, 200).using([nitrox_32]).stops(solver) == [50, 50, 200]
+  expect fill_of(air, 50, air, 200).stops(solver) == [50, 50, 200]
+  expect fill_of(trimix_21_35, 80.07, trimix_21_35, 80.07).stops(solver) == [80.07, 80.07, 80.07]
+  expect fill_of(heliox_10, 30, heliox_10, 200).stops(solver)[1] == 200
+  expect fill_of(nitrox_32, 50, nitrox_32, 200, gases: [nitrox_32]).stops(solver) == [50, 50, 200]
 }
 
 test "the rating may be reached, but not passed" {
-  expect fill(air, 0, air, 232).stops(:newton)[2] == 232
-  expect fill(air, 0, air, 232.01).plan() fails :over_rating
-  expect fill(air, 250, air, 250).plan() fails :over_rating
+  expect fill_of(air, 0, air, 232).stops(:newton)[2] == 232
+  expect fill_of(air, 0, air, 232.01).plan() fails :over_rating
+  expect fill_of(air, 250, air, 250).plan() fails :over_rating
 }
 
 test "a fill that has to lose some gas is refused" {
-  expect fill(air, 200, air, 199.99).plan() fails :needs_bleeding
-  expect fill(air, 200, nitrox_32, 200).plan() fails :needs_bleeding
-  expect fill(air, 150, trimix_21_35, 200).plan() fails :needs_bleeding
-  expect fill(trimix_21_35, 10, nitrox_32, 200).plan() fails :needs_bleeding
+  expect fill_of(air, 200, air, 199.99).plan() fails :needs_bleeding
+  expect fill_of(air, 200, nitrox_32, 200).plan() fails :needs_bleeding
+  expect fill_of(air, 150, trimix_21_35, 200).plan() fails :needs_bleeding
+  expect fill_of(trimix_21_35, 10, nitrox_32, 200).plan() fails :needs_bleeding
 
   // The gauge reads zero, but an atmosphere of air is still there.
-  expect fill(air, 0, heliox_10, 200).plan() fails :needs_bleeding
+  expect fill_of(air, 0, heliox_10, 200).plan() fails :needs_bleeding
 
   // Each gas's amount would rise, but air brings too much oxygen with its nitrogen.
-  expect fill(nitrox_32, 50, air, 200).plan() fails :needs_bleeding
+  expect fill_of(nitrox_32, 50, air, 200).plan() fails :needs_bleeding
 }
 
 test "a fill that bleeding wouldn't help is refused for its gases" {
-  expect fill(air, 0, trimix_10_50, 200).plan() fails :wrong_gases
-  expect fill(air, 0, trimix_21_35, 200).using([mix.oxygen, air]).plan() fails :wrong_gases
+  expect fill_of(air, 0, trimix_10_50, 200).plan() fails :wrong_gases
+  expect fill_of(air, 0, trimix_21_35, 200, gases: [mix.oxygen, air]).plan() fails :wrong_gases
 }
 
 test "one lower pressure that would do is enough to blame bleeding, if it can be typed" {
-  lean = fill(mix.nitrogen, 1, Mix { helium: 0, oxygen: 100, nitrogen: 900 }, 1)
+  lean = fill_of(mix.nitrogen, 1, blend(0, 100), 1)
 
   // These gases work from about 0.041 to 0.055 bar.
-  one = lean.using([mix.helium, air, Mix { helium: 0, oxygen: 213, nitrogen: 787 }])
+  one = Fill { ..lean, supply: supply_of([mix.helium, air, blend(0, 213)]) }
   expect one.starting_at(0.04).plan() fails :wrong_gases
   expect one.starting_at(0.05).stops(:newton)[2] == 1
   expect one.starting_at(each(0.06, 1)).plan() fails :needs_bleeding
 
   // These work only up to 0.046 bar.
-  between = lean.using([mix.helium, air, Mix { helium: 0, oxygen: 211, nitrogen: 789 }])
+  between = Fill { ..lean, supply: supply_of([mix.helium, air, blend(0, 211)]) }
   expect between.plan() fails :wrong_gases
 }
 
@@ -154,7 +138,7 @@ test "the gases are blamed only if no lower pressure is accepted" {
   for _ in 0..1500 {
     gases = List.filled_by(3, _ => random_mix(edit rng))
     end = rng.below(60)
-    drawn = fill(random_mix(edit rng), Bar.units(end), random_mix(edit rng), Bar.units(end * 3))
+    drawn = fill_of(random_mix(edit rng), Bar.units(end), random_mix(edit rng), Bar.units(end * 3))
     request = if rng.below(2) == 0 {
       drawn
     } else {
@@ -177,13 +161,13 @@ test "the gases are blamed only if no lower pressure is accepted" {
 
 test "nitrox can be made from two gases, in either order" {
   gases = each([mix.oxygen, air], [air, mix.oxygen], [mix.nitrogen, mix.oxygen])
-  expect check_fill(fill(air, each(0, 100), nitrox_32, 232).using(gases))
+  expect check_fill(fill_of(air, each(0, 100), nitrox_32, 232, gases: gases))
 }
 
 test "a fill may go to the limits of the model" {
   gases = each([mix.oxygen, mix.nitrogen, mix.helium], [mix.nitrogen, mix.helium, mix.oxygen])
   gas = each(mix.oxygen, mix.nitrogen, mix.helium, air, trimix_10_50)
-  full = Fill { ..fill(gas, 0, gas, 400).using(gases), rating: 400, temperature: each(-20, 15, 70) }
+  full = fill_of(gas, 0, gas, 400, rating: 400, temperature: each(-20, 15, 70), gases: gases)
   expect check_fill(full) == (full.temperature >= 15)
 
   end = full.highest_target() else panic("the rating allows some gas")
@@ -227,14 +211,14 @@ test "the rules hold for generated fills" (
 }
 
 test "a hot stop may reach the rating, but not pass it" {
-  (request, solver) = (fill(air, 10, trimix_21_35, 200), each(Solver.all))
+  (request, solver) = (fill_of(air, 10, trimix_21_35, 200), each(Solver.all))
   expect request.hot_stop(45, solver) == 220.21
   expect Fill { ..request, rating: 220.21 }.hot_stop(45, solver) == 220.21
   expect Fill { ..request, rating: 220.20 }.hot_stop(45, solver) is none
 }
 
 test "the last gas gets an ordinary line, a hot stop or a refusal" {
-  (top_off, solver) = (fill(air, 194.99, air, 200), each(Solver.all))
+  (top_off, solver) = (fill_of(air, 194.99, air, 200), each(Solver.all))
   expect top_off.last_stop(none, solver) == :ordinary
   expect top_off.last_stop(45, solver) == :hot(224.53, 45)
 
@@ -306,12 +290,7 @@ test "a cylinder that's stopped at the hot pressure cools to the target" {
 
 test "a hot fill may go to the limits of the model, and is turned down past them" {
   (gas, solver) = (each(mix.oxygen, mix.nitrogen, mix.helium, trimix_10_50), each(Solver.all))
-  full = Fill {
-    ..fill(gas, 0, gas, 400).using([gas]),
-    rating: 400,
-    temperature: each(-20, 15, 69.9),
-  }
-
+  full = fill_of(gas, 0, gas, 400, rating: 400, temperature: each(-20, 15, 69.9), gases: [gas])
   expect full.hot_stop(70, solver) is none
 
   fitting =
@@ -374,7 +353,7 @@ test "the estimate's equations are within a hundredth of its margin of the plain
 }
 
 test "the estimate answers ordinary fills itself" {
-  request = fill(each(air, nitrox_32), each(0, 10, 30.5), each(nitrox_32, trimix_21_35), 232)
+  request = fill_of(each(air, nitrox_32), each(0, 10, 30.5), each(nitrox_32, trimix_21_35), 232)
   expect estimate.for_fill(request, each(Solver.all)).verdict == estimate.accepted
   expect Supply.of([mix.helium, mix.oxygen, air])?.is_standard == true
 }
@@ -382,24 +361,24 @@ test "the estimate answers ordinary fills itself" {
 test "a fill that rounding could change is left to the plain code" {
   (request, temperature, solver) = each(
     // A stop is within 1e-9 bar of halfway between two hundredths.
-    (fill(air, 5.59, trimix_21_35, 201.11), model.Celsius.units(201), Solver.newton),
-    (fill(air, 12.30, trimix_21_35, 200.56), model.Celsius.units(202), Solver.newton),
+    (fill_of(air, 5.59, trimix_21_35, 201.11), model.Celsius.units(201), Solver.newton),
+    (fill_of(air, 12.30, trimix_21_35, 200.56), model.Celsius.units(202), Solver.newton),
     // A guess is on the edge of the tolerance.
-    (fill(air, 4.49, trimix_21_35, 203.05), model.Celsius.units(-200), Solver.newton),
+    (fill_of(air, 4.49, trimix_21_35, 203.05), model.Celsius.units(-200), Solver.newton),
     // A stop is on a midpoint.
-    (fill(air, 47.54, trimix_21_35, 202.19), model.Celsius.units(201), Solver.bisection),
+    (fill_of(air, 47.54, trimix_21_35, 202.19), model.Celsius.units(201), Solver.bisection),
     // What's wanted and what's there cancel.
-    (fill(trimix_21_35, 80, trimix_21_35, 80), model.Celsius.units(200), Solver.bisection),
+    (fill_of(trimix_21_35, 80, trimix_21_35, 80), model.Celsius.units(200), Solver.bisection),
   )
   close = Fill { ..request, rating: 400, temperature }
   expect estimate.for_fill(close, solver).verdict == estimate.too_close
   expect_same_answers(close, solver)
 }
 
-test "so is a cold fill that's within a billionth of what the rating allows" {
+test "a cold fill that's within a billionth of what the rating allows is left to the plain code" {
   (end, rating, temperature): (Pressure, Pressure, Temperature) =
     each((219.58, 234.13, 3.2), (224.27, 232.58, 8.2))
-  close = Fill { ..fill(air, 0, air, end), rating, temperature }
+  close = fill_of(air, 0, air, end, rating, temperature)
   expect estimate.for_fill(close, :newton).verdict == estimate.too_close
   expect_same_answers(close, :newton)
 }

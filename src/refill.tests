@@ -5,7 +5,8 @@ import ./operator {
   is_too_much_gas, reading, reading_at_15, reading_before_last,
 }
 import ./samples {
-  AnyContents, AnyMix, blend, random_hot, random_mix, random_mixes_in_line, random_standard_fill,
+  AnyContents, AnyMix, blend, fill_of, random_hot, random_mix, random_mixes_in_line,
+  random_standard_fill, trimix_21_35,
 }
 import ./supply { Supply }
 
@@ -242,15 +243,9 @@ test "no bank changes a bleed that leaves under 0.01 bar to add before the last 
 
 // Cold oxygen is the densest gas that can take helium's place, so this ends 0.0157 bar over.
 test "leaving out nearly 0.01 bar of a gas for the bank still gives the target" {
-  request = Fill {
-    current: Contents { mix: mix.helium, pressure: 30 },
-    target: Contents { mix: blend(81, 919), pressure: 240.55 },
-    rating: 400,
-    temperature: -20,
-    supply: Supply.of([mix.nitrogen, mix.helium, mix.oxygen])
-      else panic("the gases are independent"),
-  }
-
+  gases = [mix.nitrogen, mix.helium, mix.oxygen]
+  request =
+    fill_of(mix.helium, 30, blend(81, 919), 240.55, rating: 400, temperature: -20, gases: gases)
   expect check_refill(request, 20) == :planned(:bleed(20.35))
 }
 
@@ -273,16 +268,12 @@ test "a refill that would pass the rating when it's hot is refused if its last g
 }
 
 test "a refill wastes no more gas than a cool one would, even to keep to the rating" {
-  oxygen_last = Supply.of([mix.helium, mix.air, mix.oxygen]) else panic("the gases are independent")
-  to_air = Fill { ..flushed_top_off(mix.nitrogen, mix.air, 200), rating: 200, supply: oxygen_last }
+  oxygen_last = [mix.helium, mix.air, mix.oxygen]
+  to_air = fill_of(mix.nitrogen, 50, mix.air, 200, rating: 200, gases: oxygen_last)
   expect check_refill(to_air, none) == :planned(:as_is)
   expect check_refill(to_air, none, 45) == :too_hot
 
-  to_lean = Fill {
-    ..to_air.starting_at(150),
-    target: Contents { mix: blend(0, 100), pressure: 200 },
-  }
-
+  to_lean = fill_of(mix.nitrogen, 150, blend(0, 100), 200, rating: 200, gases: oxygen_last)
   expect check_refill(to_lean, none) == :planned(:as_is)
   expect check_refill(to_lean, none, 45) == :too_hot
 }
@@ -320,18 +311,8 @@ fn expected_without_flush(request: Fill, gas: Mix) -> Mix {
   blend(parts[1], parts[0])
 }
 
-fn flushed_top_off(from: Mix, to: Mix, end: Pressure) -> Fill {
-  Fill {
-    current: Contents { mix: from, pressure: 50 },
-    target: Contents { mix: to, pressure: end },
-    rating: 400,
-    temperature: 20,
-    supply: Supply.of([to]) else panic("one gas is allowed"),
-  }
-}
-
 test "without the flush, a tied remainder goes to oxygen, then helium" {
-  wanted = blend(350, 210)
+  wanted = trimix_21_35
 
   // Two parts are each 0.40 over the target, and the third is 0.80 under.
   for (from, expected) in [
@@ -339,9 +320,10 @@ test "without the flush, a tied remainder goes to oxygen, then helium" {
     (blend(150, 310), blend(349, 211)),
     (blend(450, 10), blend(351, 209)),
   ] {
-    expect mix_without_flush(flushed_top_off(from, wanted, 300), wanted) == expected
+    top_off = fill_of(from, 50, wanted, 300, rating: 400, gases: [wanted])
+    expect mix_without_flush(top_off, wanted) == expected
     for end in 2000..=40_000 by 97 {
-      request = flushed_top_off(from, wanted, Bar.units(end))
+      request = top_off.ending_at(Bar.units(end))
       expect mix_without_flush(request, wanted) == expected_without_flush(request, wanted)
     }
   }

@@ -5,9 +5,35 @@ import ./mix { Mix, Parts }
 import ./model { Celsius, Temperature }
 import ./supply { Supply }
 
+pub const nitrox_32 = Mix { helium: 0, oxygen: 320, nitrogen: 680 }
+pub const trimix_21_35 = Mix { helium: 350, oxygen: 210, nitrogen: 440 }
+pub const heliox_10 = Mix { helium: 900, oxygen: 100, nitrogen: 0 }
+
 // The rest is nitrogen.
 pub fn blend(helium: Int, oxygen: Int) -> Mix {
   mix.from_parts(helium, oxygen, 1000 - helium - oxygen) else panic("the parts fit in a whole")
+}
+
+pub fn supply_of(gases: [Mix]) -> Supply {
+  Supply.of(gases) else panic("the gases are independent")
+}
+
+pub fn fill_of(
+  from: Mix,
+  start: Pressure,
+  to: Mix,
+  end: Pressure,
+  rating: Pressure = 232,
+  temperature: Temperature = 20,
+  gases: [Mix] = [mix.helium, mix.oxygen, mix.air],
+) -> Fill {
+  Fill {
+    current: Contents { mix: from, pressure: start },
+    target: Contents { mix: to, pressure: end },
+    rating,
+    temperature,
+    supply: supply_of(gases),
+  }
 }
 
 // Three generated parts seldom sum to 1000, so a test asks for two places to cut the whole.
@@ -52,7 +78,7 @@ pub fn random_standard_fill(edit rng: random.Rng) -> Fill {
 
 // Returns a job as a station might meet it, with a target that's near the rating.
 pub fn random_job(edit rng: random.Rng) -> Fill {
-  usual = [mix.air, mix.nitrogen, blend(0, 320), blend(350, 210), blend(250, 210), blend(900, 100)]
+  usual = [mix.air, mix.nitrogen, nitrox_32, trimix_21_35, blend(250, 210), heliox_10]
   var gases = [mix.helium, mix.oxygen, mix.air]
   if rng.below(3) == 0 { rng.shuffle(edit gases) }
 
@@ -66,7 +92,7 @@ pub fn random_job(edit rng: random.Rng) -> Fill {
     target: Contents { mix: wanted, pressure: Bar.units(end) },
     rating: Bar.units(rating),
     temperature: Celsius.units(rng.below(401) - 50),
-    supply: Supply.of(gases) else panic("the gases are independent"),
+    supply: supply_of(gases),
   }
 }
 

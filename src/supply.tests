@@ -1,16 +1,16 @@
 import random
-import ./samples { AnyMix, blend, random_mixes_in_line }
+import ./samples { AnyMix, blend, nitrox_32, random_mixes_in_line, supply_of }
 
-const nitrox_32 = Mix { helium: 0, oxygen: 320, nitrogen: 680 }
-const trimix = Mix { helium: 350, oxygen: 255, nitrogen: 395 }
+// This is 35% helium, 15% oxygen and 50% air.
+const half_air = Mix { helium: 350, oxygen: 255, nitrogen: 395 }
 
 fn can_make(gases: [Mix], wanted: Mix) -> Bool {
-  supply = Supply.of(gases) else panic("the gases are independent")
+  supply = supply_of(gases)
   supply.can_add(supply.shares(wanted))
 }
 
 expect Supply.of([mix.helium, mix.oxygen, mix.air]) == standard
-expect standard.shares(trimix) == [0.35, 0.15, 0.5]
+expect standard.shares(half_air) == [0.35, 0.15, 0.5]
 expect standard.shares(mix.air) == [0.0, 0.0, 1.0]
 
 test "gases that would leave a fill with many answers are rejected" {
@@ -52,9 +52,9 @@ test "three gases in a line are rejected, in any order" (seed: Int) {
 test "a mix can be made only from gases that surround it" {
   expect can_make([mix.air], mix.air)
   expect can_make([mix.oxygen, mix.air], nitrox_32)
-  expect can_make([mix.air, mix.oxygen, mix.helium], trimix)
+  expect can_make([mix.air, mix.oxygen, mix.helium], half_air)
   expect not can_make([mix.air], nitrox_32)
-  expect not can_make([mix.oxygen, mix.air], trimix)
+  expect not can_make([mix.oxygen, mix.air], half_air)
   expect not can_make([mix.oxygen, nitrox_32], mix.air)
   expect not can_make([mix.helium, mix.oxygen, mix.air], mix.nitrogen)
 }
