@@ -1,8 +1,8 @@
 import random
 import ./mix { air }
 import ./operator {
-  add_until, brought, expected_reason, held, hot_reading, is_possible, is_too_much_gas, reading,
-  reading_at_15,
+  add_until, brought, expect_stops_agree, expected_reason, follow_stops, held, hot_reading,
+  is_possible, is_too_much_gas, largest_error, reading, reading_at_15,
 }
 import ./samples {
   AnyContents, AnyMix, blend, fill_of, heliox_10, nitrox_32, random_hot, random_mix,
@@ -70,19 +70,11 @@ fn check_fill(request: Fill) -> Bool {
   for solver in Solver.all {
     stops = plan.stops(solver)
     expect request.current.pressure <= stops[0] <= stops[1] <= stops[2] <= request.rating
-
-    var gases = held(request.current, isotherm)
-    for corner in request.supply.spares..3 {
-      expect (stops[corner] - plan.stops(:newton)[corner]).abs() <= 0.01
-      gases = add_until(gases, request.supply.corners[corner], stops[corner], isotherm)
-
-      // A stop is rounded by up to 0.005 bar, which can leave that much more gas in the cylinder.
-      expect reading_at_15(gases, request.temperature) <= F64(request.rating) + 0.01
-    }
+    expect_stops_agree(stops, plan.stops(:newton))
 
     // Two stops are each rounded by up to 0.005 bar.
-    missing = held(request.target, isotherm) - gases
-    expect max(missing.helium.abs(), max(missing.oxygen.abs(), missing.nitrogen.abs())) <= 0.015
+    filled = follow_stops(request, held(request.current, isotherm), stops)
+    expect largest_error(filled, request.target, isotherm) <= 0.015
   }
 
   true
@@ -252,17 +244,11 @@ fn check_hot_fill(request: Fill, hot: Temperature, solver: Solver) -> Bool {
   expect F64(stop).is_near(exact, 0.0055) and stops[2] <= stop <= request.rating
   expect request.hot_stop(hot, :newton) is some(other) and (stop - other).abs() <= 0.01
 
-  (cool, corners) = (request.temperature, request.supply.corners)
-  isotherm = Isotherm.at(cool)
-  var gases = held(request.current, isotherm)
-  for corner in request.supply.spares..2 {
-    gases = add_until(gases, corners[corner], stops[corner], isotherm)
-  }
-
-  filled = add_until(brought(gases, cool, hot), corners[2], stop, Isotherm.at(hot))
+  (cool, isotherm) = (request.temperature, Isotherm.at(request.temperature))
+  gases = follow_stops(request, held(request.current, isotherm), stops[..2])
+  filled = add_until(brought(gases, cool, hot), request.supply.corners[2], stop, Isotherm.at(hot))
   cooled = brought(filled, hot, cool)
-  missing = held(request.target, isotherm) - cooled
-  expect max(missing.helium.abs(), max(missing.oxygen.abs(), missing.nitrogen.abs())) <= 0.015
+  expect largest_error(cooled, request.target, isotherm) <= 0.015
   expect reading(cooled, isotherm).is_near(F64(request.target.pressure), 0.01)
   expect reading_at_15(cooled, cool) <= F64(request.rating) + 0.01
   true

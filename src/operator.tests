@@ -45,7 +45,34 @@ pub fn reading_at_15(gases: Gases, temperature: Temperature) -> F64 {
   reading(brought(gases, temperature, 15), Isotherm.at(15))
 }
 
-// What it would read with the finished fill's gas at the hot temperature.
+// Lets each listed gas in up to its stop, and checks the cylinder after each one. With only two
+// stops, it leaves out the last gas.
+pub fn follow_stops(request: Fill, before: Gases, stops: [Bar]) -> Gases {
+  isotherm = Isotherm.at(request.temperature)
+  var gases = before, gauge: Bar = request.current.pressure
+  for corner in request.supply.spares..stops.size {
+    expect gauge <= stops[corner] <= request.rating
+    gauge = stops[corner]
+    gases = add_until(gases, request.supply.corners[corner], gauge, isotherm)
+
+    // A stop is rounded by up to 0.005 bar, which can leave that much more gas in the cylinder.
+    expect reading_at_15(gases, request.temperature) <= F64(request.rating) + 0.01
+  }
+
+  gases
+}
+
+// The most by which any one gas is over or under its amount in `wanted`.
+pub fn largest_error(gases: Gases, wanted: Contents, isotherm: Isotherm) -> F64 {
+  missing = held(wanted, isotherm) - gases
+  max(missing.helium.abs(), max(missing.oxygen.abs(), missing.nitrogen.abs()))
+}
+
+pub fn expect_stops_agree(stops: [Bar; 3], others: [Bar; 3]) {
+  for corner in 0..3 { expect (stops[corner] - others[corner]).abs() <= 0.01 }
+}
+
+// What the gauge would read with the finished fill's gas at the hot temperature.
 pub fn hot_reading(request: Fill, hot: Temperature) -> F64 {
   gases = held(request.target, Isotherm.at(request.temperature))
   reading(brought(gases, request.temperature, hot), Isotherm.at(hot))

@@ -1,8 +1,9 @@
 import random
 import ./fill { Refusal }
 import ./operator {
-  add_until, amounts_needed, expected_reason, held, hot_reading, is_heated, is_possible,
-  is_too_much_gas, reading, reading_at_15, reading_before_last,
+  add_until, amounts_needed, expect_stops_agree, expected_reason, follow_stops, held, hot_reading,
+  is_heated, is_possible, is_too_much_gas, largest_error, reading, reading_at_15,
+  reading_before_last,
 }
 import ./samples {
   AnyContents, AnyMix, blend, fill_of, random_hot, random_mix, random_mixes_in_line,
@@ -81,7 +82,7 @@ fn bled_to(gases: Gases, gauge: Pressure, isotherm: Isotherm) -> Gases {
 }
 
 // Does each step to the gas that's really in the cylinder.
-fn follow(request: Fill, bank: Bank, preparation: Preparation, solver: Solver) {
+fn follow_refill(request: Fill, bank: Bank, preparation: Preparation, solver: Solver) {
   (isotherm, start) = (Isotherm.at(request.temperature), preparation.leaves(request))
   var gases = bled_to(held(request.current, isotherm), start.current.pressure, isotherm)
   if preparation is :flush(gas) {
@@ -91,26 +92,17 @@ fn follow(request: Fill, bank: Bank, preparation: Preparation, solver: Solver) {
       gases = bled_to(gases, 0, isotherm)
     }
 
-    left = gases - held(start.current, isotherm)
-    expect max(left.helium.abs(), max(left.oxygen.abs(), left.nitrogen.abs())) < 0.001
+    expect largest_error(gases, start.current, isotherm) < 0.001
   }
 
   stops = start.kept_to_bank(start.plain_stops(solver), bank)
-  by_newton = start.kept_to_bank(start.plain_stops(:newton), bank)
-  var gauge: Bar = start.current.pressure
-  for corner in request.supply.spares..3 {
-    expect gauge <= stops[corner] <= request.rating
-    expect corner == 2 or stops[corner] == gauge or stops[corner] <= bank
-    gauge = stops[corner]
-    expect (stops[corner] - by_newton[corner]).abs() <= 0.01
-    gases = add_until(gases, request.supply.corners[corner], stops[corner], isotherm)
-    expect reading_at_15(gases, request.temperature) <= F64(request.rating) + 0.01
-  }
+  expect_stops_agree(stops, start.kept_to_bank(start.plain_stops(:newton), bank))
+  expect stops[0] == start.current.pressure or stops[0] <= bank
+  expect stops[1] == stops[0] or stops[1] <= bank
 
   // A stop is rounded by up to 0.005 bar, but a gas that's left out for the bank can be twice that.
   allowed = if stops == start.plain_stops(solver) { 0.015 } else { 0.02 }
-  missing = held(request.target, isotherm) - gases
-  expect max(missing.helium.abs(), max(missing.oxygen.abs(), missing.nitrogen.abs())) <= allowed
+  expect largest_error(follow_stops(start, gases, stops), request.target, isotherm) <= allowed
 }
 
 fn check_refill(request: Fill, bank: Bank?, hot: Temperature? = none) -> Outcome {
@@ -125,7 +117,7 @@ fn check_refill(request: Fill, bank: Bank?, hot: Temperature? = none) -> Outcome
 
   if found is :planned(preparation) {
     for solver in Solver.all {
-      follow(request, bank else unlimited, preparation, solver)
+      follow_refill(request, bank else unlimited, preparation, solver)
       if hot is some(warmed) and is_heated(preparation.leaves(request)) {
         expect request.hot_stop(warmed, solver) is some(stop) and stop <= request.rating
       }
@@ -234,7 +226,7 @@ test "no bank changes a bleed that leaves under 0.01 bar to add before the last 
     near = [lower, lower + 0.01, Bar.units(rng.below(lower.units + 1))][rng.below(3)]
     bank = Bank.of(near) else continue
     expect outcome(request, bank) == :planned(:bleed(lower))
-    for solver in Solver.all { follow(request, bank, :bleed(lower), solver) }
+    for solver in Solver.all { follow_refill(request, bank, :bleed(lower), solver) }
     if lower >= bank { above_bank += 1 }
   }
 
