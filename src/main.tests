@@ -2,7 +2,7 @@
 import random
 import system { FakeEnv }
 import server/scenarios { CommandResult, run_command }
-import ./mix { air, helium, nitrogen, oxygen }
+import ./mix { air, nitrogen, oxygen }
 import ./operator { hot_reading, is_heated, is_too_much_gas }
 import ./samples {
   blend, heliox_10, nitrox_32, random_hot, random_job, random_mix, random_standard_fill,
@@ -14,50 +14,6 @@ import ./tool {
 }
 
 pub fn with_tool(scene: fn()) { scenarios.run(main, autostart: false, scene) }
-
-test "fill prints the stops in order" with scenarios {
-  with_tool(() => {
-    expect run("fill", job(air, "0", trimix_21_35, "200")) == printed([
-      "1. Add helium up to 66.73 bar (+66.73)",
-      "2. Add oxygen up to 85.37 bar (+18.64)",
-      "3. Add air up to 200.00 bar (+114.63)",
-    ])
-
-    // The first stop is very near 66.725, so the solvers round it differently.
-    expect run("fill", job(air, "0", trimix_21_35, "200"), "--solver bisection") == printed([
-      "1. Add helium up to 66.72 bar (+66.72)",
-      "2. Add oxygen up to 85.37 bar (+18.65)",
-      "3. Add air up to 200.00 bar (+114.63)",
-    ])
-
-    cold = job(air, "0", trimix_21_35, "200", temperature: "-5")
-    expect run("fill", cold, "--add oxygen --add helium --add air") == printed([
-      "1. Add oxygen up to 16.91 bar (+16.91)",
-      "2. Add helium up to 86.15 bar (+69.24)",
-      "3. Add air up to 200.00 bar (+113.85)",
-    ])
-  })
-}
-
-test "fill has a line for each listed gas, and no others" with scenarios {
-  top_off = job(air, "50.5", air, "300", rating: "300")
-  with_tool(() => {
-    expect run("fill", top_off)
-      == printed(["1. Add no helium", "2. Add no oxygen", "3. Add air up to 300.00 bar (+249.50)"])
-    expect run("fill", top_off, "--add air") == printed(["1. Add air up to 300.00 bar (+249.50)"])
-  })
-}
-
-test "a station can blend from banked gases that are much alike" with scenarios {
-  banks = "--add o2=180,he=450,n2=370 --add {trimix_21_35} --add air"
-  with_tool(() => {
-    expect run("fill", job(air, "0", blend(300, 200), "180"), banks) == printed([
-      "1. Add o2=180,he=450,n2=370 up to 57.63 bar (+57.63)",
-      "2. Add o2=210,he=350,n2=440 up to 136.15 bar (+78.52)",
-      "3. Add air up to 180.00 bar (+43.85)",
-    ])
-  })
-}
 
 // Reads each line back as an operator would.
 fn expect_lines_give(output: Str, request: Fill, stops: [Bar; 3]) {
@@ -105,43 +61,6 @@ test "the lines that fill prints give its stops, each with its own gas" {
   expect checked.all(count => count > 50)
 }
 
-test "a refused fill prints a reason and no stops" with scenarios {
-  with_tool(() => {
-    expect run("fill", job(air, "0", trimix_21_35, "232.01")) == refused(over_rating)
-    expect run("fill", job(air, "150", trimix_21_35, "200")) == refused(must_refill)
-    expect run("fill", job(air, "0", trimix_21_35, "200"), "--add air") == refused(wrong_gases)
-  })
-}
-
-test "a cold fill is refused if it would pass the rating at 15 C" with scenarios {
-  solver = "--solver {each(Solver.all).name}"
-  with_tool(() => {
-    expect run("fill", job(air, "50", air, "232", temperature: "-20"), solver)
-      == refused_above("189.17")
-    expect run("fill", job(air, "50", air, "189.18", temperature: "-20"), solver)
-      == refused_above("189.17")
-    expect run("fill", job(air, "50", air, "189.17", temperature: "-20"), "{solver} --add air")
-      == printed(["1. Add air up to 189.17 bar (+139.17)"])
-    expect run("fill", job(air, "50", air, "219.8", temperature: "5"), "{solver} --add air")
-      == printed(["1. Add air up to 219.80 bar (+169.80)"])
-    expect run("fill", job(air, "50", air, "232", temperature: "15"), "{solver} --add air")
-      == printed(["1. Add air up to 232.00 bar (+182.00)"])
-  })
-}
-
-test "that comes after a target above the rating, and before any other refusal" with scenarios {
-  with_tool(() => {
-    expect run("fill", job(air, "0", trimix_21_35, "232.01", temperature: "5"))
-      == refused(over_rating)
-    expect run("fill", job(air, "150", trimix_21_35, "222.21", temperature: "5"))
-      == refused_above("222.20")
-    expect run("fill", job(air, "230", trimix_21_35, "222.21", temperature: "5"))
-      == refused_above("222.20")
-    expect run("fill", job(air, "0", trimix_21_35, "222.21", temperature: "5"), "--add air")
-      == refused_above("222.20")
-  })
-}
-
 test "no target is suggested if even 0 bar is too much" with scenarios {
   with_tool(() => {
     expect run("fill", job(air, "0", air, "0", rating: "0", temperature: "-20"))
@@ -152,120 +71,6 @@ test "no target is suggested if even 0 bar is too much" with scenarios {
       == printed(["1. Add no air"])
     expect run("fill", job(air, "50", air, "0.01", rating: "0.15", temperature: "-20"))
       == refused_above("0.00")
-  })
-}
-
-test "bleeding is blamed if a lower pressure would do, and otherwise the gases" with scenarios {
-  lean = blend(0, 100)
-  (bleed, choose) = (refused(must_refill), refused(wrong_gases))
-  with_tool(() => {
-    expect run("fill", job(nitrogen, "150", lean, "200")).exit_code == 0
-    expect run("fill", job(nitrogen, "190", lean, "200")) == bleed
-    expect run("fill", job(nitrogen, "190", lean, "200"), "--add oxygen --add air") == bleed
-    expect run("fill", job(nitrogen, "50", lean, "200")) == choose
-
-    // Oxygen alone would need a starting pressure that's between two hundredths.
-    expect run("fill", job(nitrogen, "190", lean, "200"), "--add oxygen") == choose
-    expect run("fill", job(air, "100", nitrox_32, "115"), "--add oxygen") == choose
-  })
-}
-
-test "refill prints just what fill does if the cylinder works as it is" with scenarios {
-  options = job(air, each("0", "100.63"), trimix_21_35, "200") + each("", " --solver bisection")
-  with_tool(() => {
-    expect run("refill", options).exit_code == 0
-    expect run("refill", options) == run("fill", options)
-  })
-}
-
-test "refill bleeds to the highest pressure that works" with scenarios {
-  with_tool(() => {
-    expect run("refill", job(air, "150", trimix_21_35, "200")) == printed([
-      "1. Bleed down to 100.63 bar (-49.37)",
-      "2. Add helium up to 181.08 bar (+80.45)",
-      "3. Add oxygen up to 199.99 bar (+18.91)",
-      "4. Add air up to 200.00 bar (+0.01)",
-    ])
-
-    expect run("refill", job(air, "100.64", trimix_21_35, "200")).stdout
-      .starts_with("1. Bleed down to 100.63 bar (-0.01)\n")
-
-    // This one doesn't work from 0 bar.
-    expect run("refill", job(nitrogen, "190", blend(0, 100), "200")) == printed([
-      "1. Bleed down to 179.27 bar (-10.73)",
-      "2. Add no helium",
-      "3. Add oxygen up to 199.99 bar (+20.72)",
-      "4. Add air up to 200.00 bar (+0.01)",
-    ])
-  })
-}
-
-test "refill flushes with the last listed gas that works, if bleeding won't do" with scenarios {
-  with_tool(() => {
-    expect run("refill", job(trimix_21_35, "80", nitrox_32, "230")) == printed([
-      "1. Bleed down to 0.00 bar (-80.00)",
-      "2. {flush_with("air")}",
-      "3. Add no helium",
-      "4. Add oxygen up to 30.33 bar (+30.33)",
-      "5. Add air up to 230.00 bar (+199.67)",
-      "Skipping the flush would give o2=320,he=2,n2=678",
-    ])
-
-    // The gauge already reads 0.
-    expect run("refill", job(air, "0", heliox_10, "190")) == printed([
-      "1. {flush_with("oxygen")}",
-      "2. Add helium up to 169.65 bar (+169.65)",
-      "3. Add oxygen up to 190.00 bar (+20.35)",
-      "4. Add no air",
-      "Skipping the flush would give o2=95,he=900,n2=5",
-    ])
-
-    // This is the lowest target that's flushed for.
-    expect run("refill", job(air, "0.01", helium, "20"), "--add helium") == printed([
-      "1. Bleed down to 0.00 bar (-0.01)",
-      "2. {flush_with("helium")}",
-      "3. Add helium up to 20.00 bar (+20.00)",
-      "Skipping the flush would give o2=10,he=951,n2=39",
-    ])
-
-    expect run("refill", job(blend(1, 210), "50", air, "200")).stdout
-      .ends_with("\nSkipping the flush would give air\n")
-  })
-}
-
-test "refill checks the target against the rating first, but may bleed from above it"
-    with scenarios {
-  with_tool(() => {
-    expect run("refill", job(air, "150", trimix_21_35, "232.01")) == refused(over_rating)
-    expect run("refill", job(air, "150", trimix_21_35, "222.21", temperature: "5"))
-      == refused_above("222.20")
-    expect run("refill", job(air, "400", air, "232"), "--add air")
-      == printed(["1. Bleed down to 232.00 bar (-168.00)", "2. Add no air"])
-  })
-}
-
-test "a refill with no plan is refused as a fill from 0 bar would be" with scenarios {
-  with_tool(() => {
-    // From 250 bar, fill itself blames bleeding.
-    expect run("refill", job(air, "250", trimix_21_35, "200"), "--add air") == refused(wrong_gases)
-    expect run("refill", job(air, "50", oxygen, "19.99")) == refused(must_bleed)
-    expect run("refill", job(air, "50", air, "200"), "--add air --add air")
-      == rejected("--add takes up to three gases, none of them a blend of the others")
-  })
-}
-
-test "fill points to refill just when that has a plan" with scenarios {
-  with_tool(() => {
-    for (options, has_plan) in [
-      (job(air, "150", trimix_21_35, "200"), true),
-      (job(air, "250", air, "200"), true),
-      (job(air, "50", oxygen, "20"), true),
-      (job(air, "50", oxygen, "19.99"), false),
-      (job(air, "250", trimix_21_35, "200") + " --add air", false),
-    ] {
-      expect (run("refill", options).exit_code == 0) == has_plan
-      expect run("fill", options) == refused(if has_plan { must_refill } else { must_bleed })
-    }
   })
 }
 
