@@ -43,6 +43,8 @@ pub data AnyContents { gas: AnyMix, pressure: Pressure }
 pub fn AnyMix.mix(self) -> Mix { blend(min(@a, @b), max(@a, @b) - min(@a, @b)) }
 pub fn AnyContents.contents(self) -> Contents { Contents { mix: @gas.mix(), pressure: @pressure } }
 
+pub fn pick(edit rng: random.Rng, choices: [Str]) -> Text { choices[rng.below(choices.size)] }
+
 pub fn random_mix(edit rng: random.Rng) -> Mix {
   if rng.below(4) == 0 {
     return [mix.helium, mix.oxygen, mix.nitrogen, mix.air][rng.below(4)]

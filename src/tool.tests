@@ -1,7 +1,9 @@
 // Writes the tool's command lines, and what it should answer, for the tests that run it.
+import random
 import server/scenarios { CommandResult, run_command }
 import ./fill { Fill }
 import ./mix { Mix }
+import ./samples { pick }
 
 // The options that every fill or refill needs. The numbers are as they'd be typed.
 pub fn job(
@@ -21,6 +23,10 @@ pub fn job_for(request: Fill) -> Text {
   Fill { current: from, target: to, rating, temperature, supply } = request
   job(from.mix, "{from.pressure}", to.mix, "{to.pressure}", "{rating}", "{temperature}")
     + supply.corners[supply.spares..].map(gas => " --add {gas}").join("")
+}
+
+pub fn random_command(edit rng: random.Rng) -> Text {
+  pick(edit rng, ["fill", "refill", "refill", "refill --bank 150"])
 }
 
 pub fn run(command: Str, options: Str, more: Str = "") -> CommandResult {
