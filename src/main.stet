@@ -1,57 +1,13 @@
 // The command line. It exits with 1 if a fill is refused, and with 2 for a wrong option.
 import cli
 import io
-import system { Setting }
 import ./bench
-import ./fill { Bar, Contents, Fill, LastStop, Pressure, Refusal }
+import ./command_line { FillOptions, read_any_command, read_usual_fill, reject_gases }
+import ./fill { Bar, Fill, LastStop, Pressure, Refusal }
 import ./mix { Mix }
-import ./model { Celsius, Temperature }
+import ./model { Temperature }
 import ./refill { Bank, LowBank, Preparation }
-import ./solvers { Solver }
-import ./supply { Supply }
-
-// Works out the gauge pressures at which to stop when blending helium, oxygen and nitrogen.
-type Command =
-  | fill(FillOptions)                // print the stop pressures of one fill, in order
-  | refill(FillOptions, BankOption)  // print the whole job, with any bleeding or flushing first
-  | bench                            // time both solvers over a grid of typical fills
-
-data FillOptions {
-  // what's in the cylinder: air, helium, oxygen, nitrogen, or parts per thousand as in
-  // o2=210,he=350,n2=440
-  mix: Mix,
-  pressure: Pressure,  // what its gauge reads now
-  target_mix: Mix,  // the mix to end with
-  target_pressure: Pressure,  // the gauge pressure to end with
-  rating: Pressure,  // the most that the cylinder may hold
-  temperature: Temperature,  // of the gas, whenever the gauge is read
-  hot: Temperature?,  // of the gas by the time that the last one is in, if the compressor heats it
-  add: List<Mix>,  // up to three gases, in the order of adding (default: helium, oxygen, air)
-  solver: Solver = :newton,
-} where is_no_cooler(hot, temperature), "--hot can't be below --temperature"
-
-fn is_no_cooler(hot: Temperature?, temperature: Temperature) -> Bool {
-  (hot else temperature) >= temperature
-}
-
-data BankOption {
-  bank: Bank = refill.unlimited,  // the highest pressure at which any gas but the last can be added
-}
-
-Command is cli.Cli
-BankOption is cli.Cli { bank as "--bank BAR" }
-
-FillOptions is cli.Cli {
-  mix as "--mix MIX",
-  pressure as "--pressure BAR",
-  target_mix as "--target-mix MIX",
-  target_pressure as "--target-pressure BAR",
-  rating as "--rating BAR",
-  temperature as "--temperature CELSIUS",
-  hot as "--hot CELSIUS",
-  add as "--add MIX",
-  solver as "--solver"
-}
+import ./supply
 
 fn explain(refusal: Refusal, request: Fill, hot: Temperature?) -> LogLine {
   match refusal {
@@ -135,36 +91,19 @@ fn refill_instructions(
   lines
 }
 
-fn chosen_supply(gases: [Mix]) -> Supply? {
-  if gases.is_empty() { supply.standard } else { Supply.of(gases) }
-}
-
-spec fn FillOptions.ask_for(self, request: Fill) -> Bool {
+spec fn asks_for(options: FillOptions, request: Fill) -> Bool {
   listed = request.supply.corners[request.supply.spares..]
-  request.current.mix == @mix
-    and request.current.pressure == @pressure
-    and request.target.mix == @target_mix
-    and request.target.pressure == @target_pressure
-    and request.rating == @rating
-    and request.temperature == @temperature
-    and if @add.is_empty() { listed == [mix.helium, mix.oxygen, mix.air] } else { listed == @add }
-}
-
-// Returns none if the listed gases aren't allowed.
-fn FillOptions.request(self) -> Fill? {
-  Fill {
-    current: Contents { mix: @mix, pressure: @pressure },
-    target: Contents { mix: @target_mix, pressure: @target_pressure },
-    rating: @rating,
-    temperature: @temperature,
-    supply: try chosen_supply(@add),
-  }
-}
-
-fn reject_gases() -> u8 {
-  cli.report(
-    cli.invalid("topoff", "--add takes up to three gases, none of them a blend of the others")
-  )
+  request.current.mix == options.mix
+    and request.current.pressure == options.pressure
+    and request.target.mix == options.target_mix
+    and request.target.pressure == options.target_pressure
+    and request.rating == options.rating
+    and request.temperature == options.temperature
+    and if options.add.is_empty() {
+      listed == [mix.helium, mix.oxygen, mix.air]
+    } else {
+      listed == options.add
+    }
 }
 
 fn refuse(reason: LogLine) -> u8 { io.report(1, "topoff: refused: {reason}") }
@@ -172,7 +111,7 @@ fn refuse(reason: LogLine) -> u8 { io.report(1, "topoff: refused: {reason}") }
 fn run_fill(options: FillOptions) -> u8 {
   // The only stops that are ever written out are right ones, for the fill that was asked for.
   claim before instructions(asked, given, last, _) {
-    options.ask_for(asked)
+    asks_for(options, asked)
       and asked.is_answered_by(given)
       and asked.is_reached_by(given)
       and asked.keeps_to_rating()
@@ -180,7 +119,7 @@ fn run_fill(options: FillOptions) -> u8 {
   }
 
   claim before Console.print(_) { instructions returned _ }
-  claim before explain_heat(asked, _) { options.ask_for(asked) and asked.overheats(options.hot) }
+  claim before explain_heat(asked, _) { asks_for(options, asked) and asked.overheats(options.hot) }
 
   // They come from the code that bench's first table times.
   claim before instructions(_, _, _, _) { Fill.plain_stops returned _ }
@@ -209,7 +148,7 @@ fn run_fill(options: FillOptions) -> u8 {
 fn run_refill(options: FillOptions, bank: Bank) -> u8 {
   // The only steps that are ever written out are right ones, for the refill that was asked for.
   claim before refill_instructions(asked, preparation, given, last) {
-    options.ask_for(asked)
+    asks_for(options, asked)
       and preparation.is_least_for(asked, bank)
       and (preparation.start(asked).skips_to_last_gas(given, bank)
         or (preparation.start(asked).is_answered_by(given)
@@ -224,7 +163,7 @@ fn run_refill(options: FillOptions, bank: Bank) -> u8 {
   // The heat is blamed only if it's in the way of the plan that there would be without --hot.
   claim before explain_heat(refused, _) {
     refused.overheats(options.hot) and any asked: Fill {
-      options.ask_for(asked) and any preparation: Preparation {
+      asks_for(options, asked) and any preparation: Preparation {
         preparation.is_least_for(asked, bank) and refused == preparation.start(asked)
       }
     }
@@ -250,49 +189,6 @@ fn run_refill(options: FillOptions, bank: Bank) -> u8 {
   Console.print(refill_instructions(request, preparation, reachable, last))
   0
 }
-
-// Reads a fill command in its usual form, where each option is followed by its value. That touches
-// much less memory than std/cli does, which is most of a run's time. Returns none for anything
-// else, including every mistake, and leaves it to std/cli.
-fn read_usual_fill(words: [Setting]) -> FillOptions? {
-  if words.size % 2 == 0 or words[0] != "fill" { return none }
-
-  var current: Mix? = none, target: Mix? = none, add = List<Mix>(), solver: Solver? = none
-  var start: Bar? = none, end: Bar? = none, rating: Bar? = none, temperature: Celsius? = none
-  var hot: Temperature? = none
-  for at in 1..words.size by 2 {
-    value: Str = words[at + 1]
-    match words[at][..] {
-      "--mix" if current is none => current = try mix.parse(value)
-      "--pressure" if start is none => start = try Bar.read(value)
-      "--target-mix" if target is none => target = try mix.parse(value)
-      "--target-pressure" if end is none => end = try Bar.read(value)
-      "--rating" if rating is none => rating = try Bar.read(value)
-      "--temperature" if temperature is none => temperature = try Celsius.read(value)
-      "--hot" if hot is none => hot = try Temperature.of(try Celsius.read(value))
-      "--add" => add.push(try mix.parse(value))
-      "--solver" if solver is none => solver = try Solver.from_name(value)
-      else => return none
-    }
-  }
-
-  cool = try Temperature.of(try temperature)
-  if not is_no_cooler(hot, cool) { return none }
-
-  FillOptions {
-    mix: try current,
-    pressure: try Pressure.of(try start),
-    target_mix: try target,
-    target_pressure: try Pressure.of(try end),
-    rating: try Pressure.of(try rating),
-    temperature: cool,
-    hot,
-    add,
-    solver: solver else :newton,
-  }
-}
-
-fn read_any_command() -> Command { cli.read<Command>("topoff", reject_repeats: true) }
 
 fn main() -> u8 {
   if read_usual_fill(Env.args()) is some(options) { return run_fill(options) }
