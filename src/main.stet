@@ -1,112 +1,16 @@
-// The command line. It exits with 1 if a fill is refused, and with 2 for a wrong option.
+// Runs the commands, and claims that what they print is right. They exit with 1 if a fill is
+// refused, and with 2 for a wrong option.
 import cli
 import io
 import ./bench
 import ./command_line { FillOptions, read_any_command, read_usual_fill, reject_gases }
-import ./fill { Bar, Fill, LastStop, Pressure, Refusal }
-import ./mix { Mix }
-import ./model { Temperature }
+import ./fill { Fill, Refusal }
+import ./mix
 import ./refill { Bank, LowBank, Preparation }
 import ./supply
-
-fn explain(refusal: Refusal, request: Fill, hot: Temperature?) -> LogLine {
-  match refusal {
-    :over_rating => "the target pressure is above the cylinder's rating"
-    :over_rating_when_warm => {
-      problem: LogLine = "the cylinder would be above its rating once it warmed to 15 C"
-      highest = request.highest_target(hot) else return problem
-      "{problem}; at this temperature, fill to {highest} bar at most"
-    }
-    // A cylinder at 0 bar can't be bled, but may still hold an atmosphere of the wrong gas.
-    :needs_bleeding => "gas would have to be bled off or flushed out first"
-    :wrong_gases => "the gases being added can't make the target mix; choose others with --add"
-  }
+import ./wording {
+  explain, explain_heat, explain_low_bank, instructions, point_to_refill, refill_instructions,
 }
-
-// `start` is the fill that's left after any bleed or flush.
-fn explain_heat(start: Fill, hot: Temperature?) -> LogLine {
-  problem: LogLine = "the cylinder would be above its rating at the --hot temperature"
-  advice: LogLine = "{problem}; fill it cool without --hot"
-  if start.highest_target(hot) is some(highest) and highest > start.current.pressure {
-    "{advice}, or choose a target of {highest} bar at most"
-  } else {
-    advice
-  }
-}
-
-const usual_output_bytes = 128
-
-// Each size of allocation costs a run a page of memory, so this writes into just one Text.
-fn instructions(request: Fill, stops: [Bar; 3], last: LastStop, steps_before: Int = 0) -> Text {
-  var lines = "", before: Bar = request.current.pressure
-  lines.reserve(usual_output_bytes)
-  for corner in request.supply.spares..3 {
-    (gas, stop) = (request.supply.corners[corner], stops[corner])
-    if not lines.is_empty() { lines.push('\n') }
-    lines.add("{steps_before + corner - request.supply.spares + 1}. Add ")
-    if stop == before {
-      lines.add("no {gas}")
-    } else if corner == 2 and last is :hot(pressure, temperature) {
-      lines.add("{gas} up to {pressure} bar at {temperature} C ({stop} bar once it cools)")
-    } else {
-      lines.add("{gas} up to {stop} bar (+{stop - before})")
-    }
-
-    before = stop
-  }
-
-  lines
-}
-
-fn bleeding_step(from: Pressure, to: Pressure) -> Text { "Bleed down to {to} bar (-{from - to})" }
-
-fn flushing_step(gas: Mix) -> Text {
-  "Flush with {gas} {refill.flush_rounds} times: "
-    + "add it up to {refill.flush_pressure} bar, then bleed down to 0.00 bar"
-}
-
-fn preparing_steps(gauge: Pressure, preparation: Preparation) -> List<Text> {
-  match preparation {
-    :as_is => []
-    :bleed(to) => [bleeding_step(gauge, to)]
-    :flush(gas) if gauge == 0 => [flushing_step(gas)]
-    :flush(gas) => [bleeding_step(gauge, 0), flushing_step(gas)]
-  }
-}
-
-fn refill_instructions(
-  request: Fill,
-  preparation: Preparation,
-  stops: [Bar; 3],
-  last: LastStop,
-) -> Text {
-  steps = preparing_steps(request.current.pressure, preparation)
-  var lines = ""
-  for at, step in steps { lines.add("{at + 1}. {step}\n") }
-  lines.add(instructions(preparation.leaves(request), stops, last, steps.size))
-  if preparation is :flush(gas) {
-    lines.add("\nSkipping the flush would give {refill.mix_without_flush(request, gas)}")
-  }
-
-  lines
-}
-
-spec fn asks_for(options: FillOptions, request: Fill) -> Bool {
-  listed = request.supply.corners[request.supply.spares..]
-  request.current.mix == options.mix
-    and request.current.pressure == options.pressure
-    and request.target.mix == options.target_mix
-    and request.target.pressure == options.target_pressure
-    and request.rating == options.rating
-    and request.temperature == options.temperature
-    and if options.add.is_empty() {
-      listed == [mix.helium, mix.oxygen, mix.air]
-    } else {
-      listed == options.add
-    }
-}
-
-fn refuse(reason: LogLine) -> u8 { io.report(1, "topoff: refused: {reason}") }
 
 fn run_fill(options: FillOptions) -> u8 {
   // The only stops that are ever written out are right ones, for the fill that was asked for.
@@ -134,7 +38,7 @@ fn run_fill(options: FillOptions) -> u8 {
     reason = explain(refusal, request, options.hot)
     can_refill =
       refusal == :needs_bleeding and refill.has_plan(request, options.hot, options.solver)
-    return refuse(if can_refill { "{reason}; refill gives the steps" } else { reason })
+    return refuse(if can_refill { point_to_refill(reason) } else { reason })
   }
 
   last = request.last_stop(options.hot, options.solver) catch _ {
@@ -173,7 +77,7 @@ fn run_refill(options: FillOptions, bank: Bank) -> u8 {
   preparation = refill.plan(request, bank) catch e {
     return refuse(match e {
       Refusal(refusal) => explain(refusal, request, options.hot)
-      LowBank(_) => "the bank's pressure is too low for this fill"
+      LowBank(_) => explain_low_bank()
     })
   }
 
@@ -189,6 +93,24 @@ fn run_refill(options: FillOptions, bank: Bank) -> u8 {
   Console.print(refill_instructions(request, preparation, reachable, last))
   0
 }
+
+// Whether this is the fill that the options describe, with the gases in the order given.
+spec fn asks_for(options: FillOptions, request: Fill) -> Bool {
+  listed = request.supply.corners[request.supply.spares..]
+  request.current.mix == options.mix
+    and request.current.pressure == options.pressure
+    and request.target.mix == options.target_mix
+    and request.target.pressure == options.target_pressure
+    and request.rating == options.rating
+    and request.temperature == options.temperature
+    and if options.add.is_empty() {
+      listed == [mix.helium, mix.oxygen, mix.air]
+    } else {
+      listed == options.add
+    }
+}
+
+fn refuse(reason: LogLine) -> u8 { io.report(1, "topoff: refused: {reason}") }
 
 fn main() -> u8 {
   if read_usual_fill(Env.args()) is some(options) { return run_fill(options) }
