@@ -9,12 +9,12 @@ import ./mix
 import ./refill { Bank, LowBank, Preparation }
 import ./supply
 import ./wording {
-  explain, explain_heat, explain_low_bank, instructions, point_to_refill, refill_instructions,
+  explain, explain_heat, explain_low_bank, fill_instructions, point_to_refill, refill_instructions,
 }
 
 fn run_fill(options: FillOptions) -> u8 {
   // The only stops that are ever written out are right ones, for the fill that was asked for.
-  claim before instructions(asked, given, last, _) {
+  claim before fill_instructions(asked, given, last) {
     asks_for(options, asked)
       and asked.is_answered_by(given)
       and asked.is_reached_by(given)
@@ -22,11 +22,11 @@ fn run_fill(options: FillOptions) -> u8 {
       and asked.may_end_with(last, options.hot)
   }
 
-  claim before Console.print(_) { instructions returned _ }
+  claim before Console.print(_) { fill_instructions returned _ }
   claim before explain_heat(asked, _) { asks_for(options, asked) and asked.overheats(options.hot) }
 
   // They come from the code that bench's first table times.
-  claim before instructions(_, _, _, _) { Fill.plain_stops returned _ }
+  claim before fill_instructions(_, _, _) { Fill.plain_stops returned _ }
 
   // The gases are rejected just when they aren't allowed.
   claim (cli.invalid called) == not (options.add.is_empty() or supply.are_allowed(options.add))
@@ -45,7 +45,7 @@ fn run_fill(options: FillOptions) -> u8 {
     return refuse(explain_heat(request, options.hot))
   }
 
-  Console.print(instructions(request, stops, last))
+  Console.print(fill_instructions(request, stops, last))
   0
 }
 

@@ -33,44 +33,10 @@ pub fn explain_heat(start: Fill, hot: Temperature?) -> LogLine {
   }
 }
 
-const usual_output_bytes = 128
-
-// Each size of allocation costs a run a page of memory, so this writes into just one Text.
-pub fn instructions(request: Fill, stops: [Bar; 3], last: LastStop, steps_before: Int = 0) -> Text {
-  var lines = "", before: Bar = request.current.pressure
-  lines.reserve(usual_output_bytes)
-  for corner in request.supply.spares..3 {
-    (gas, stop) = (request.supply.corners[corner], stops[corner])
-    if not lines.is_empty() { lines.push('\n') }
-    lines.add("{steps_before + corner - request.supply.spares + 1}. Add ")
-    if stop == before {
-      lines.add("no {gas}")
-    } else if corner == 2 and last is :hot(pressure, temperature) {
-      lines.add("{gas} up to {pressure} bar at {temperature} C ({stop} bar once it cools)")
-    } else {
-      lines.add("{gas} up to {stop} bar (+{stop - before})")
-    }
-
-    before = stop
-  }
-
-  lines
-}
-
-fn bleeding_step(from: Pressure, to: Pressure) -> Text { "Bleed down to {to} bar (-{from - to})" }
-
-fn flushing_step(gas: Mix) -> Text {
-  "Flush with {gas} {refill.flush_rounds} times: "
-    + "add it up to {refill.flush_pressure} bar, then bleed down to 0.00 bar"
-}
-
-fn preparing_steps(gauge: Pressure, preparation: Preparation) -> List<Text> {
-  match preparation {
-    :as_is => []
-    :bleed(to) => [bleeding_step(gauge, to)]
-    :flush(gas) if gauge == 0 => [flushing_step(gas)]
-    :flush(gas) => [bleeding_step(gauge, 0), flushing_step(gas)]
-  }
+pub fn fill_instructions(request: Fill, stops: [Bar; 3], last: LastStop) -> Text {
+  var steps = Steps.new()
+  steps.add_gases(request, stops, last)
+  steps.text
 }
 
 pub fn refill_instructions(
@@ -79,13 +45,77 @@ pub fn refill_instructions(
   stops: [Bar; 3],
   last: LastStop,
 ) -> Text {
-  steps = preparing_steps(request.current.pressure, preparation)
-  var lines = ""
-  for at, step in steps { lines.add("{at + 1}. {step}\n") }
-  lines.add(instructions(preparation.leaves(request), stops, last, steps.size))
+  var steps = Steps.new()
+  steps.prepare(request.current.pressure, preparation)
+  steps.add_gases(preparation.leaves(request), stops, last)
   if preparation is :flush(gas) {
-    lines.add("\nSkipping the flush would give {refill.mix_without_flush(request, gas)}")
+    steps.text.add("\nSkipping the flush would give {refill.mix_without_flush(request, gas)}")
   }
 
-  lines
+  steps.text
+}
+
+// Numbered lines. Each size of allocation costs a run a page of memory, so they share one Text.
+type Steps { text: Text, count: Int }
+
+const usual_output_bytes = 128
+
+fn Steps.new() -> Steps {
+  var text = ""
+  text.reserve(usual_output_bytes)
+  Steps { text, count: 0 }
+}
+
+fn Steps.begin_line(edit self) {
+  if @count > 0 { @text.push('\n') }
+  @count += 1
+  @text.add("{@count}. ")
+}
+
+fn Steps.prepare(edit self, gauge: Pressure, preparation: Preparation) {
+  match preparation {
+    :as_is => {}
+    :bleed(to) => @bleed(gauge, to)
+    :flush(gas) => {
+      if gauge > 0 { @bleed(gauge, 0) }
+      @flush(gas)
+    }
+  }
+}
+
+fn Steps.bleed(edit self, from: Pressure, to: Pressure) {
+  @begin_line()
+  @text.add("Bleed down to {to} bar (-{from - to})")
+}
+
+fn Steps.flush(edit self, gas: Mix) {
+  @begin_line()
+  @text.add("Flush with {gas} {refill.flush_rounds} times: ")
+  @text.add("add it up to {refill.flush_pressure} bar, then bleed down to 0.00 bar")
+}
+
+fn Steps.add_gases(edit self, start: Fill, stops: [Bar; 3], last: LastStop) {
+  var gauge: Bar = start.current.pressure
+  for corner in start.supply.spares..2 {
+    @add_gas(start.supply.corners[corner], gauge, stops[corner])
+    gauge = stops[corner]
+  }
+
+  ([_, _, last_gas], [_, _, end]) = (start.supply.corners, stops)
+  match last {
+    :ordinary => @add_gas(last_gas, gauge, end)
+    :hot(pressure, temperature) => {
+      @begin_line()
+      @text.add("Add {last_gas} up to {pressure} bar at {temperature} C ({end} bar once it cools)")
+    }
+  }
+}
+
+fn Steps.add_gas(edit self, gas: Mix, gauge: Bar, stop: Bar) {
+  @begin_line()
+  if stop == gauge {
+    @text.add("Add no {gas}")
+  } else {
+    @text.add("Add {gas} up to {stop} bar (+{stop - gauge})")
+  }
 }

@@ -42,7 +42,7 @@ test "the lines that fill prints give its stops, each with its own gas" {
     }
 
     stops = request.plain_stops(Solver.all[rng.below(2)]) catch _ { continue }
-    expect_lines_give(instructions(request, stops, :ordinary), request, stops)
+    expect_lines_give(fill_instructions(request, stops, :ordinary), request, stops)
     checked[request.supply.spares] += 1
   }
 
