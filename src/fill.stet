@@ -8,7 +8,7 @@ import ./model { Curve, Gases, Isotherm, Portion, Temperature, is_covered, rated
 import ./solvers { Equation, Solver }
 import ./supply { Supply }
 
-part hot, rules
+part bank, hot, rules
 part proofs/bank, proofs/fill, proofs/hot, proofs/plan, proofs/rating, proofs/refusals, proofs/stops
 
 pub type Bar = Decimal(2)
@@ -145,41 +145,6 @@ pub fn Fill.highest_lower_start(self) -> Pressure? {
   proof search_finds_lower_start(self, clear)
   highest = try Pressure.of(Bar.units(clear - 1))
   if @supply.can_add(@amounts_from(highest, isotherm)) { highest } else { none }
-}
-
-// A rise of exactly 0.01 bar is more than this, however floats round it.
-const under_a_hundredth = 0.009_999_999
-
-// Whether the gases make the target from what's in the cylinder, with none but the last added above
-// the bank's pressure, unless they come to under 0.01 bar. That takes no solver, so it doesn't
-// depend on how a stop is rounded.
-pub fn Fill.can_be_blended(self, bank: Pressure, isotherm: Isotherm) -> Bool {
-  proved require identical(isotherm, Isotherm.at(@temperature)), @allows_target(@target.pressure)
-  claim never panics
-  claim result == @works(bank)
-
-  proof blending_works(self, bank)
-  amounts = @amounts_from(@current.pressure, isotherm)
-  if not @supply.can_add(amounts) { return false }
-
-  // This also settles a stop that's exactly at both, which floats could put on either side.
-  if @target.pressure <= bank { return true }
-
-  stages = @stages(amounts, isotherm)
-  ((amounts[0] == 0.0 or fits_at(stages[0], absolute(bank), isotherm))
-      and (amounts[1] == 0.0 or fits_at(stages[1], absolute(bank), isotherm)))
-    or fits_at(stages[1], absolute(@current.pressure) + under_a_hundredth, isotherm)
-}
-
-// Returns the stops to give for a start that works. If one before the last is above the bank, then
-// those gases come to under 0.01 bar, and they're left out.
-pub fn Fill.kept_to_bank(self, stops: [Bar; 3], bank: Pressure) -> [Bar; 3] {
-  proved require @works(bank), @is_answered_by(stops)
-  claim @is_within_reach(result, bank)
-  claim identical(result, stops) or @skips_to_last_gas(result, bank)
-
-  proof stops_are_within_reach(self, stops, bank)
-  if stops[1] <= bank { stops } else { [@current.pressure, @current.pressure, stops[2]] }
 }
 
 // Returns what the cylinder holds after each of these amounts has been added.

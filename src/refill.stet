@@ -85,7 +85,7 @@ fn least_preparation(request: Fill, bank: Bank) -> Preparation? {
   claim if result is some(found) { found.is_least_for(request, bank) }
 
   isotherm = Isotherm.at(request.temperature)
-  if request.can_be_blended(bank, isotherm) { return :as_is }
+  if request.can_fill_under_bank(bank, isotherm) { return :as_is }
   if bleeding_stop(request, bank, isotherm) is some(lower) { return :bleed(lower) }
   :flush(try flush_gas(request, bank, isotherm))
 }
@@ -107,7 +107,7 @@ fn bleeding_stop(request: Fill, bank: Bank, isotherm: Isotherm) -> Pressure? {
     invariant not works_from_at_least(request, bank, units)
 
     lower: Pressure = Bar.units(units)
-    if request.starting_at(lower).can_be_blended(bank, isotherm) { return lower }
+    if request.starting_at(lower).can_fill_under_bank(bank, isotherm) { return lower }
   }
 
   none
@@ -129,7 +129,7 @@ fn flush_gas(request: Fill, bank: Bank, isotherm: Isotherm) -> Mix? {
     invariant every later in corner..3 { not may_flush_with(request, bank, later) }
 
     gas = request.supply.corners[corner]
-    if Preparation.flush(gas).leaves(request).can_be_blended(bank, isotherm) { return gas }
+    if Preparation.flush(gas).leaves(request).can_fill_under_bank(bank, isotherm) { return gas }
   }
 
   none

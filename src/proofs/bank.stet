@@ -1,7 +1,7 @@
 // The bank's check goes by the exact stops, and the rounded ones keep to it too.
 part of fill
 
-proof fn blending_works(request: Fill, bank: Pressure) {
+proof fn bank_check_is_the_rule(request: Fill, bank: Pressure) {
   spec isotherm = Isotherm.at(request.temperature)
   spec amounts = request.amounts_from(request.current.pressure, isotherm)
   spec stages = request.stages(amounts, isotherm)
@@ -11,9 +11,9 @@ proof fn blending_works(request: Fill, bank: Pressure) {
   claim request.works(bank)
     == (request.supply.can_add(amounts)
       and (request.target.pressure <= bank
-        or ((amounts[0] == 0.0 or fits_at(stages[0], absolute(bank), isotherm))
-          and (amounts[1] == 0.0 or fits_at(stages[1], absolute(bank), isotherm)))
-        or fits_at(stages[1], absolute(request.current.pressure) + under_a_hundredth, isotherm)))
+        or (bank_can_add(amounts[0], stages[0], bank, isotherm)
+          and bank_can_add(amounts[1], stages[1], bank, isotherm))
+        or request.barely_moves_gauge(stages[1], isotherm)))
 
   added_is_the_difference(request)
   prove identical(amounts, request.added())
