@@ -37,7 +37,7 @@ fn run_fill(options: FillOptions) -> u8 {
   stops = request.plain_stops(options.solver) catch refusal {
     reason = explain(refusal, request, options.hot)
     can_refill =
-      refusal == :needs_bleeding and refill.has_plan(request, options.hot, options.solver)
+      refusal == :needs_bleeding and refill.gives_steps(request, options.hot, options.solver)
     return refuse(if can_refill { point_to_refill(reason) } else { reason })
   }
 
@@ -74,7 +74,7 @@ fn run_refill(options: FillOptions, bank: Bank) -> u8 {
   }
 
   request = options.request() else return reject_gases()
-  preparation = refill.plan(request, bank) catch e {
+  preparation = refill.choose_preparation(request, bank) catch e {
     return refuse(match e {
       Refusal(refusal) => explain(refusal, request, options.hot)
       LowBank(_) => explain_low_bank()

@@ -38,7 +38,7 @@ pub fn Preparation.leaves(self, request: Fill) -> Fill {
 
 // Returns the preparation that wastes the least gas, or fails with a Refusal or a LowBank.
 // It isn't told of --hot, which must never cost a bleed or a flush.
-pub fn plan(request: Fill, bank: Bank) -> Preparation {
+pub fn choose_preparation(request: Fill, bank: Bank) -> Preparation {
   claim never panics
   claim terminates
   claim succeeds == can_be_refilled(request, bank)
@@ -61,17 +61,18 @@ pub fn plan(request: Fill, bank: Bank) -> Preparation {
     fill.highest_bank_is_no_limit(with_start(request, request.current.mix, 0))
   }
 
+  // No start works, so this always fails, with the Refusal that `fill` would give from 0 bar.
   _ = request.starting_at(0).plan()
   panic("a fill from 0 bar is refused if no start works")
 }
 
-// Whether a refill with no bank's limit has a plan, and it isn't too hot.
-pub fn has_plan(request: Fill, hot: Temperature?, solver: Solver) -> Bool {
+// Whether `refill` would print steps for these options, with no --bank, and not refuse them.
+pub fn gives_steps(request: Fill, hot: Temperature?, solver: Solver) -> Bool {
   proved require request.temperature <= (hot else request.temperature)
   claim never panics
   claim result == (can_be_refilled(request, unlimited) and not is_too_hot_to_refill(request, hot))
 
-  preparation = plan(request, unlimited) catch _ { return false }
+  preparation = choose_preparation(request, unlimited) catch _ { return false }
   proof only_one_is_least(request, unlimited, preparation)
   _ = preparation.leaves(request).last_stop(hot, solver) catch _ { return false }
   true

@@ -14,7 +14,7 @@ import ./supply { Supply }
 type Outcome = planned(Preparation) | refused(Refusal) | too_hot | low_bank
 
 fn outcome(request: Fill, bank: Bank, hot: Temperature? = none) -> Outcome {
-  preparation = plan(request, bank) catch e {
+  preparation = choose_preparation(request, bank) catch e {
     return match e {
       Refusal(reason) => :refused(reason)
       LowBank(_) => :low_bank
@@ -109,9 +109,9 @@ fn check_refill(request: Fill, bank: Bank?, hot: Temperature? = none) -> Outcome
   found = outcome(request, bank else unlimited, hot)
   expect found == expected_outcome(request, bank, hot)
   for solver in Solver.all {
-    expect has_plan(request, none, solver) == (found is :planned(_) | :too_hot | :low_bank)
+    expect gives_steps(request, none, solver) == (found is :planned(_) | :too_hot | :low_bank)
     if bank is none {
-      expect has_plan(request, hot, solver) == (found is :planned(_))
+      expect gives_steps(request, hot, solver) == (found is :planned(_))
     }
   }
 

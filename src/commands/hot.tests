@@ -174,7 +174,7 @@ test "both solvers count the heat just when the last gas raises the gauge by ove
     for _ in 0..150 {
       drawn = random_job(edit rng)
       (preparation, hot) = (
-        refill.plan(drawn, refill.unlimited) catch _ { continue },
+        refill.choose_preparation(drawn, refill.unlimited) catch _ { continue },
         random_hot(edit rng, drawn.temperature),
       )
 

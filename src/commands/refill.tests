@@ -94,15 +94,15 @@ test "a refill with no plan is refused as a fill from 0 bar would be" with scena
 
 test "fill points to refill just when that has a plan" with scenarios {
   with_tool(() => {
-    for (options, has_plan) in [
+    for (options, gives_steps) in [
       (job(air, "150", trimix_21_35, "200"), true),
       (job(air, "250", air, "200"), true),
       (job(air, "50", oxygen, "20"), true),
       (job(air, "50", oxygen, "19.99"), false),
       (job(air, "250", trimix_21_35, "200") + " --add air", false),
     ] {
-      expect (run("refill", options).exit_code == 0) == has_plan
-      expect run("fill", options) == refused(if has_plan { must_refill } else { must_bleed })
+      expect (run("refill", options).exit_code == 0) == gives_steps
+      expect run("fill", options) == refused(if gives_steps { must_refill } else { must_bleed })
     }
   })
 }

@@ -26,7 +26,7 @@ spec fn Fill.added_from(self, start: Pressure) -> [F64; 3] {
   @amounts_from(start, Isotherm.at(@temperature))
 }
 
-spec fn Fill.works_from(self, start: Pressure) -> Bool { @supply.can_add(@added_from(start)) }
+spec fn Fill.can_add_from(self, start: Pressure) -> Bool { @supply.can_add(@added_from(start)) }
 
 spec fn Fill.is_blocked_at(self, start: Pressure) -> Bool {
   @supply.is_blocked_by(@current.mix, @added_from(start))
@@ -50,7 +50,7 @@ proof fn higher_start_blocks(request: Fill, low: Pressure, high: Pressure) {
   require low <= high
 
   claim if request.is_blocked_at(low) { request.is_blocked_at(high) }
-  claim if request.works_from(low) { request.works_from(high) or request.is_blocked_at(high) }
+  claim if request.can_add_from(low) { request.can_add_from(high) or request.is_blocked_at(high) }
   claim if request.supply.shares(request.target.mix)[1] < 0.0
       and request.added_from(low)[1] >= 0.0 {
     request.added_from(high)[1] >= 0.0
@@ -75,7 +75,7 @@ proof fn search_finds_lower_start(request: Fill, clear: Int) {
   require clear == 0 or not request.is_blocked_at(Bar.units(clear - 1))
   require clear == request.current.pressure.units or request.is_blocked_at(Bar.units(clear))
 
-  claim request.has_lower_start() == (clear > 0 and request.works_from(Bar.units(clear - 1)))
+  claim request.has_lower_start() == (clear > 0 and request.can_add_from(Bar.units(clear - 1)))
   claim every lower: Pressure {
     if clear <= lower.units < request.current.pressure.units {
       not request.supply.can_add(request.starting_at(lower).added())
@@ -84,7 +84,7 @@ proof fn search_finds_lower_start(request: Fill, clear: Int) {
     higher_start_blocks(request, Bar.units(clear), lower)
   }
 
-  if clear > 0 and request.works_from(Bar.units(clear - 1)) {
+  if clear > 0 and request.can_add_from(Bar.units(clear - 1)) {
     added_from_is_the_difference(request, Bar.units(clear - 1))
   } else {
     prove every lower: Pressure {
