@@ -32,10 +32,28 @@ pub fn Gases.of(gas: Mix) -> Gases {
 
 pub fn Gases.total(self) -> F64 { @helium + @oxygen + @nitrogen }
 
+pub spec fn Gases.is_near(self, other: Gases, tolerance: F64) -> Bool {
+  (@helium - other.helium).abs() <= tolerance
+    and (@oxygen - other.oxygen).abs() <= tolerance
+    and (@nitrogen - other.nitrogen).abs() <= tolerance
+}
+
+// An amount of one mix.
+pub data Portion { fractions: Gases, amount: F64 }
+
+pub spec fn Portion.of(gases: Gases) -> Portion {
+  Portion { fractions: gases / gases.total(), amount: gases.total() }
+}
+
+pub spec fn Portion.gases(self) -> Gases { @fractions * @amount }
+
 // The compressibility factor Z of one mix at one temperature, as a polynomial in
 // `scaled(pressure)`.
 pub data Curve { c0: F64, c1: F64, c2: F64, c3: F64, c4: F64 }
 Curve is vector
+
+// The pressures that the proofs cover, which go a little past a fill's.
+pub spec fn is_covered(pressure: F64) -> Bool { 0.0 <= pressure <= 402.0 }
 
 // Maps 0 to 400 bar onto -1 to 1.
 fn scaled<T: Float>(pressure: T) -> T { pressure * 0.005 - 1.0 }
@@ -121,6 +139,12 @@ pub fn Isotherm.curve(self, fractions: Gases) -> Curve {
     + @oxygen * oxygen
     + @nitrogen * nitrogen
     + (@oxygen_excess() * oxygen + @nitrogen_excess() * nitrogen) * (4.0 * helium)
+}
+
+// The room that a portion takes at a pressure, in units in which the cylinder's is that pressure.
+pub spec fn Isotherm.room(self, portion: Portion, pressure: F64) -> F64 {
+  opaque
+  @curve(portion.fractions).z(pressure) * portion.amount
 }
 
 fn Isotherm.oxygen_excess(self) -> Curve { @helium_oxygen - (@helium + @oxygen) * 0.5 }

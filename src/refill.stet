@@ -6,7 +6,7 @@ import ./mix { Mix }
 import ./model { Gases, Isotherm, Temperature }
 import ./solvers { Solver }
 
-part refill_rules
+part refill_rules, proofs/refill
 
 // The highest pressure at which any gas but the last can be added.
 pub type Bank = Bar where 20 <= it <= 400, "must be from 20 to 400"

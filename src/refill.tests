@@ -47,7 +47,7 @@ fn operator_can_fill(start: Fill, bank: Bank?) -> Bool {
   true
 }
 
-// The ticket's list, with every pressure tried in turn.
+// Tries the cylinder as it is, then each lower pressure in turn, and then each flush.
 fn expected_cool_outcome(request: Fill, bank: Bank?) -> Outcome {
   if request.target.pressure > request.rating { return :refused(:over_rating) }
   if is_too_much_gas(request) { return :refused(:over_rating_when_warm) }

@@ -1,4 +1,4 @@
-// What a refill has to choose, in the ticket's terms. `Fill.works` is in rules.stet.
+// What a refill has to choose, in the operator's terms. `Fill.works` is in rules.stet.
 part of refill
 
 spec fn with_start(request: Fill, gas: Mix, pressure: Pressure) -> Fill {
@@ -60,15 +60,6 @@ pub spec fn Preparation.is_least_for(self, request: Fill, bank: Bank) -> Bool {
 spec fn is_too_hot_to_refill(request: Fill, hot: Temperature?) -> Bool {
   any preparation: Preparation {
     preparation.is_least_for(request, unlimited) and preparation.start(request).is_too_hot(hot)
-  }
-}
-
-// The rules leave no choice of preparation.
-proof fn only_one_is_least(request: Fill, bank: Bank, chosen: Preparation) {
-  require chosen.is_least_for(request, bank)
-
-  claim every other: Preparation {
-    if other.is_least_for(request, bank) { other == chosen }
   }
 }
 

@@ -77,6 +77,13 @@ spec fn weighs_up(weights: [Int; 3], a: Int, b: Int, c: Int, mean: Int) -> Bool 
   weights[0] * a + weights[1] * b + weights[2] * c == (weights[0] + weights[1] + weights[2]) * mean
 }
 
+// Whether a mix has none of this corner in it.
+pub spec fn Supply.does_without(self, corner: Int, gas: Mix) -> Bool {
+  require 0 <= corner < 3
+
+  @weights(gas)[corner] == 0
+}
+
 // Returns the fraction of `wanted` that each corner provides.
 pub fn Supply.shares(self, wanted: Mix) -> [F64; 3] {
   [a, b, c] = @weights(wanted)

@@ -1,9 +1,6 @@
 // A test of a curve's coefficients that bounds its value at every pressure.
 part of model
 
-// The pressures that the proofs cover, which go a little past a fill's.
-pub spec fn is_covered(pressure: F64) -> Bool { 0.0 <= pressure <= 402.0 }
-
 // Rounding errors have a limit only if the numbers do.
 pub fn Curve.is_under(self, limit: F64) -> Bool {
   -limit <= @c0 <= limit

@@ -1,16 +1,6 @@
 // A hot stop's equation has its answer between the target and the rating.
 part of fill
 
-// The exact pressure of the target's gas when it's hot.
-pub spec fn Fill.hot_root(self, hot: Temperature) -> F64 {
-  opaque
-
-  claim is_covered(result)
-
-  if not (0.0 <= @hot_amount(hot) <= 400.0 and @target.pressure <= @rating) { return 0.0 }
-  @hot_equation(hot).root()
-}
-
 // The two solvers' hot stops are within 0.01 bar, and if one has none, then neither does the other.
 pub proof fn hot_stops_agree(request: Fill, hot: Temperature) {
   require request.temperature <= hot, request.target.pressure <= request.rating

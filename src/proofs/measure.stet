@@ -1,13 +1,6 @@
 // Only one choice of amounts turns one mix into another, and Supply.differences finds it.
 part of supply
 
-// Whether a mix has none of this corner in it.
-pub spec fn Supply.does_without(self, corner: Int, gas: Mix) -> Bool {
-  require 0 <= corner < 3
-
-  @weights(gas)[corner] == 0
-}
-
 spec fn Supply.whole(self) -> Int {
   opaque
 

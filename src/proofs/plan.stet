@@ -1,40 +1,6 @@
 // Each of an accepted fill's equations has its answer between the two ends of the fill.
 part of fill
 
-// These name the values that Fill.plan works out, so that a proof needn't look at their formulas.
-pub spec fn Fill.isotherm(self) -> Isotherm {
-  opaque
-
-  claim result.is_smooth() by { model.isotherm_is_smooth(@temperature) }
-
-  Isotherm.at(@temperature)
-}
-
-pub spec fn Contents.portion(self, isotherm: Isotherm) -> Portion {
-  opaque
-  Portion { fractions: Gases.of(@mix), amount: @amount(isotherm) }
-}
-
-pub spec fn Fill.before(self) -> Portion { @current.portion(@isotherm()) }
-pub spec fn Fill.after(self) -> Portion { @target.portion(@isotherm()) }
-
-pub spec fn Fill.added(self) -> [F64; 3] {
-  opaque
-  @supply.differences(@current.mix, @before().amount, @target.mix, @after().amount)
-}
-
-pub spec fn Fill.stage(self, corner: Int) -> Gases {
-  opaque
-
-  require 0 <= corner < 3
-
-  @supply.after_adding(@before().gases(), @added())[corner]
-}
-
-pub spec fn Fill.has_plan(self) -> Bool {
-  @current.pressure <= @target.pressure and @supply.can_add(@added())
-}
-
 // Whether a portion is what a cylinder holds at this pressure.
 pub spec fn fills_to(isotherm: Isotherm, portion: Portion, pressure: F64) -> Bool {
   portion.holds(portion.gases())

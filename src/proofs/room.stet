@@ -1,33 +1,13 @@
 // At any pressure, more of any gas takes more room. The stops of a fill rise only because of this.
 part of model
 
-// An amount of one mix.
-pub data Portion { fractions: Gases, amount: F64 }
-
-pub spec fn Portion.of(gases: Gases) -> Portion {
-  Portion { fractions: gases / gases.total(), amount: gases.total() }
-}
-
-pub spec fn Portion.gases(self) -> Gases { @fractions * @amount }
 pub spec fn Portion.fits(self) -> Bool { @fractions.is_whole() and 0.5 <= @amount <= 400.0 }
-
-// The room that a portion takes at a pressure, in units in which the cylinder's is that pressure.
-pub spec fn Isotherm.room(self, portion: Portion, pressure: F64) -> F64 {
-  opaque
-  @curve(portion.fractions).z(pressure) * portion.amount
-}
 
 // Whether there's at least as much of each gas as in `other`, or less by at most `shortfall`.
 pub spec fn Gases.covers(self, other: Gases, shortfall: F64) -> Bool {
   @helium >= other.helium - shortfall
     and @oxygen >= other.oxygen - shortfall
     and @nitrogen >= other.nitrogen - shortfall
-}
-
-pub spec fn Gases.is_near(self, other: Gases, tolerance: F64) -> Bool {
-  (@helium - other.helium).abs() <= tolerance
-    and (@oxygen - other.oxygen).abs() <= tolerance
-    and (@nitrogen - other.nitrogen).abs() <= tolerance
 }
 
 // Whether there's some gas, and no more than an Equation allows.

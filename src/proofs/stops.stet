@@ -1,41 +1,6 @@
 // Stops that are near the exact pressures lead to the target, and are near each other.
 part of fill
 
-// The exact pressure after the first or the second corner has been added.
-pub spec fn Fill.root(self, corner: Int) -> F64 {
-  opaque
-
-  require 0 <= corner < 2
-  claim is_covered(result)
-
-  if not (0.0 <= @stage(corner).total() <= 400.0 and @has_plan()) { return 0.0 }
-  equation_for(@stage(corner), @isotherm(), @current.pressure, @target.pressure).root()
-}
-
-// This is negative below that pressure, and positive above it.
-pub spec fn Fill.miss(self, corner: Int, pressure: F64) -> F64 {
-  opaque
-
-  require 0 <= corner < 2
-
-  pressure - @isotherm().room(Portion.of(@stage(corner)), pressure)
-}
-
-// What every way of working out a fill has to give, if it accepts the fill.
-pub spec fn Fill.is_answered_by(self, stops: [Bar; 3]) -> Bool {
-  opaque
-  @has_plan()
-    and @current.pressure <= stops[0] <= stops[1] <= stops[2]
-    and stops[2] == @target.pressure
-    and @target.pressure <= @rating
-    and is_near(stops[0], @root(0), 0.007)
-    and is_near(stops[1], @root(1), 0.007)
-}
-
-pub spec fn is_near(stop: Bar, root: F64, tolerance: F64) -> Bool {
-  0 <= stop <= 400 and (at_gauge(stop) - root).abs() <= tolerance
-}
-
 pub proof fn miss_locates(request: Fill, corner: Int, pressure: F64) {
   require request.has_plan(), 0 <= corner < 2, is_covered(pressure)
 
