@@ -42,6 +42,6 @@ pub fn Fill.kept_to_bank(self, stops: [Bar; 3], bank: Pressure) -> [Bar; 3] {
   claim @is_within_reach(result, bank)
   claim identical(result, stops) or @skips_to_last_gas(result, bank)
 
-  proof stops_are_within_reach(self, stops, bank)
+  proof only_a_trace_passes_the_bank(self, stops, bank)
   if stops[1] <= bank { stops } else { [@current.pressure, @current.pressure, stops[2]] }
 }

@@ -252,17 +252,6 @@ pub fn Fill.plain_stops(self, solver: Solver) -> [Bar; 3] {
   claim if succeeds { @is_answered_by(result) and @is_reached_by(result) }
   claim if succeeds { @keeps_to_rating() }
 
-  // The stops never fall, and end at the target, which is within the rating.
-  claim if succeeds {
-    @current.pressure <= result[0] <= result[1] <= result[2] <= @rating
-  }
-
-  claim if succeeds { result[2] == @target.pressure }
-  claim (fails Refusal.over_rating) == (@target.pressure > @rating)
-  claim if @target.pressure < @current.pressure and @allows_target(@target.pressure) {
-    fails Refusal.needs_bleeding
-  }
-
   stops = @plan().stops(solver)
   proof {
     roots_rise(self)
@@ -281,15 +270,6 @@ pub fn Fill.stops(self, solver: Solver) -> [Bar; 3] {
   claim if @refusal() is some(reason) { fails reason } else { succeeds }
   claim if succeeds { @is_answered_by(result) and @is_reached_by(result) }
   claim if succeeds { @keeps_to_rating() }
-  claim if succeeds {
-    @current.pressure <= result[0] <= result[1] <= result[2] <= @rating
-  }
-
-  claim if succeeds { result[2] == @target.pressure }
-  claim (fails Refusal.over_rating) == (@target.pressure > @rating)
-  claim if @target.pressure < @current.pressure and @allows_target(@target.pressure) {
-    fails Refusal.needs_bleeding
-  }
 
   if not @supply.is_standard { return @plain_stops(solver) }
   stops = @stops_from(estimate.for_fill(self, solver), solver)

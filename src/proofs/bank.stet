@@ -67,7 +67,7 @@ proof fn more_than_a_trace(root: F64, start: Pressure) {
 }
 
 // A stop before the last is above the bank only if those gases all but leave the gauge alone.
-proof fn stops_are_within_reach(request: Fill, stops: [Bar; 3], bank: Pressure) {
+proof fn only_a_trace_passes_the_bank(request: Fill, stops: [Bar; 3], bank: Pressure) {
   require request.works(bank), request.is_answered_by(stops)
 
   claim stops[1] <= bank
