@@ -3,9 +3,9 @@ import server/scenarios
 import /src/fill { Bar }
 import /src/main { with_tool }
 import /src/mix { air, oxygen }
-import /src/samples { blend, heliox_10, trimix_21_35 }
+import /src/samples { blend, heliox_10, nitrox_32, trimix_21_35 }
 import /src/solvers { Solver }
-import /src/tool { job, low_bank, printed, refused, run, wrong_gases }
+import /src/tool { flush_with, job, low_bank, printed, refused, run, wrong_gases }
 
 test "refill adds no gas but the last above the bank's pressure" with scenarios {
   with_tool(() => {
@@ -25,6 +25,19 @@ test "refill adds no gas but the last above the bank's pressure" with scenarios 
     expect run("refill", job(air, "30", oxygen, "200"), "--bank 150") == refused(low_bank)
     expect run("refill", job(air, "30", oxygen, "200"), "--bank 150 --add air")
       == refused(wrong_gases)
+  })
+}
+
+test "refill flushes if that's the only way to keep within the bank's pressure" with scenarios {
+  with_tool(() => {
+    expect run("refill", job(nitrox_32, "60", trimix_21_35, "200"), "--bank 85") == printed([
+      "1. Bleed down to 0.00 bar (-60.00)",
+      "2. {flush_with("oxygen")}",
+      "3. Add helium up to 66.71 bar (+66.71)",
+      "4. Add oxygen up to 84.25 bar (+17.54)",
+      "5. Add air up to 200.00 bar (+115.75)",
+      "Skipping the flush would give o2=206,he=350,n2=444",
+    ])
   })
 }
 

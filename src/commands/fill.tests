@@ -32,6 +32,20 @@ test "fill prints the stops in order" with scenarios {
   })
 }
 
+test "fill takes the gases in the order given, from options that are joined to their values"
+    with scenarios {
+  options = job(trimix_21_35, "40", blend(450, 180), "210", temperature: "12.5")
+    + " --add oxygen --add helium --add air --solver bisection"
+  joined = options.words().list().chunks(2).map(pair => pair.join("=")).join(" ")
+  with_tool(() => {
+    expect run("fill", joined) == printed([
+      "1. Add oxygen up to 51.60 bar (+11.60)",
+      "2. Add helium up to 131.89 bar (+80.29)",
+      "3. Add air up to 210.00 bar (+78.11)",
+    ])
+  })
+}
+
 test "fill has a line for each listed gas, and no others" with scenarios {
   top_off = job(air, "50.5", air, "300", rating: "300")
   with_tool(() => {
@@ -55,6 +69,7 @@ test "a station can blend from banked gases that are much alike" with scenarios 
 test "a refused fill prints a reason and no stops" with scenarios {
   with_tool(() => {
     expect run("fill", job(air, "0", trimix_21_35, "232.01")) == refused(over_rating)
+    expect run("fill", job(air, "0", nitrox_32, "232.01")) == refused(over_rating)
     expect run("fill", job(air, "150", trimix_21_35, "200")) == refused(must_refill)
     expect run("fill", job(air, "0", trimix_21_35, "200"), "--add air") == refused(wrong_gases)
   })

@@ -2,7 +2,7 @@
 import server/scenarios { run_command }
 import /src/main { with_tool }
 import /src/mix { air }
-import /src/samples { trimix_21_35 }
+import /src/samples { nitrox_32, trimix_21_35 }
 import /src/tool { job, over_rating, printed, refused, rejected, run }
 
 test "a wrong option is rejected" with scenarios {
@@ -17,12 +17,25 @@ test "a wrong option is rejected" with scenarios {
       == rejected("--temperature: must be from -20 to 70")
     expect run("fill", job(air, "0", trimix_21_35, "200"), "--rating 300")
       == rejected("--rating was given twice")
-    expect run("fill", job(air, "0", trimix_21_35, "200"), "--add air --add air")
-      == rejected("--add takes up to three gases, none of them a blend of the others")
-    expect run("fill", job(air, "0", trimix_21_35, "200"), "--add o2=21,n2=79") == rejected(
-      "--add must be air, helium, oxygen, nitrogen, or whole parts that sum to 1000,"
-        + " as in o2=210,he=350,n2=440"
-    )
+  })
+}
+
+test "a mix whose parts don't sum to 1000 is rejected" with scenarios {
+  must_be = "must be air, helium, oxygen, nitrogen, or whole parts that sum to 1000,"
+    + " as in o2=210,he=350,n2=440"
+  options = job(air, "0", trimix_21_35, "200")
+  with_tool(() => {
+    expect run("fill", options, "--add o2=21,n2=79") == rejected("--add {must_be}")
+    expect run("fill", options.replace("n2=440", "n2=439")) == rejected("--target-mix {must_be}")
+  })
+}
+
+test "gases are rejected if one is a blend of the others" with scenarios {
+  blended = rejected("--add takes up to three gases, none of them a blend of the others")
+  with_tool(() => {
+    expect run("fill", job(air, "0", trimix_21_35, "200"), "--add air --add air") == blended
+    expect run("fill", job(air, "0", nitrox_32, "200"), "--add oxygen --add {nitrox_32} --add air")
+      == blended
   })
 }
 

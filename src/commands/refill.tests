@@ -71,6 +71,19 @@ test "refill flushes with the last listed gas that works, if bleeding won't do" 
   })
 }
 
+test "refill flushes for a target of 20 bar, but not for less" with scenarios {
+  with_tool(() => {
+    expect run("refill", job(air, "5", oxygen, "20"), "--add oxygen") == printed([
+      "1. Bleed down to 0.00 bar (-5.00)",
+      "2. {flush_with("oxygen")}",
+      "3. Add oxygen up to 20.00 bar (+20.00)",
+      "Skipping the flush would give o2=962,n2=38",
+    ])
+
+    expect run("refill", job(air, "5", oxygen, "19.99"), "--add oxygen") == refused(must_bleed)
+  })
+}
+
 test "refill checks the target against the rating first, but may bleed from above it"
     with scenarios {
   with_tool(() => {

@@ -59,6 +59,8 @@ test "a cold fill's highest target is lowered only if it would be too hot" with 
       == refused_above("189.17")
     expect run("fill", job(air, "50", air, "232", temperature: "-20"), "--hot 40")
       == refused_above("168.85")
+    expect run("fill", job(air, "30", nitrox_32, "232", temperature: "5"), "--hot 40")
+      == refused_above("194.93")
     expect run("fill", no_air) == refused_above("203.67")
     expect run("fill", no_air, "--hot 40") == refused_above("187.35")
   })
