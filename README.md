@@ -108,7 +108,7 @@ turn, which adds about a millisecond at most.
   in both of `bench`'s tables.
 - slow/compare.stet compares the three ways on 200 million random fills.
 - src/main.counts is a profile that the build uses. After a large change, take it again with
-  `stet build --profile -- sh -c 'slow/runs.py tmp/main; tmp/main bench'`.
+  `stet build --profile -- slow/profile.sh`.
 
 ## The model
 
