@@ -1,16 +1,22 @@
 # topoff
 
-Works out the gauge pressures at which to stop when blending helium, oxygen and nitrogen, allowing
-for the compressibility of real gases. It has two solvers, bisection and Newton's method.
+topoff is a command-line tool for technical divers and fill-station operators who blend nitrox,
+trimix or heliox by adding one gas at a time. You tell it what's in a cylinder and what you want in
+it, and it tells you the gauge pressure at which to stop adding each gas. It allows for the
+compressibility of real helium, oxygen and nitrogen, because at filling pressures the ideal-gas rule
+misses by several bar.
 
 **Analyze every fill before it's breathed.** The model's data was written from memory of published
 tables, and nobody has checked it against a reference.
 
-## Running it
+## Filling a cylinder
+
+Build the program with Stet, from the top of this project:
 
     stet release -o out/topoff
 
-To fill an empty cylinder with trimix 21/35:
+The `fill` command prints the stops in order. This fills an empty cylinder, which last held air,
+with trimix 21/35:
 
     $ out/topoff fill --mix air --pressure 0 --rating 232 --temperature 20 \
         --target-mix o2=210,he=350,n2=440 --target-pressure 200
@@ -18,20 +24,24 @@ To fill an empty cylinder with trimix 21/35:
     2. Add oxygen up to 85.37 bar (+18.64)
     3. Add air up to 200.00 bar (+114.63)
 
+Each line gives the reading to stop at, and how far the gauge rises to reach it.
+
 - A mix is `air`, `helium`, `oxygen`, `nitrogen`, or whole parts per thousand that sum to 1000.
-- Pressures are gauge bar, from 0 to 400. So is the rating: give 400 for a cylinder that's rated
-  higher.
+- Pressures are in gauge bar, from 0 to 400. So is the cylinder's rating, and you can give 400 for
+  one that's rated higher.
 - The rating is for 15 °C. A colder fill is refused if it would pass the rating once it warmed to
   15 °C, and the refusal gives the highest target that wouldn't. **A cylinder can still pass its
   rating above 15 °C:** air that's filled to 232 bar at 15 °C reads about 256 bar at 35 °C.
 - The temperature is from -20 to 70 °C, and is the gas's own whenever the gauge is read, so let the
   cylinder cool before each stop, or give `--hot` for the last one.
-- `--add MIX`, up to three times, gives the gases and their order. The default is helium, oxygen, air.
-  None of them may be a blend of the others, as nitrox is of oxygen and air.
+- The gases are helium, oxygen and air, in that order. To list your own, give `--add MIX` up to
+  three times. None of them may be a blend of the others, as nitrox is of oxygen and air.
 - The listed gases have to give the target exactly, and a mix that only rounds to it is refused. So
   in practice, one gas alone can only top off a cylinder that already holds that mix.
-- `--solver bisection` uses bisection in place of Newton's method.
-- It exits with 1 if the fill is refused, and with 2 for a wrong option.
+- The stops are found by Newton's method, or by bisection if you give `--solver bisection`.
+- The program exits with 1 if it refuses the fill, and with 2 if an option is wrong.
+
+## Bleeding or flushing first
 
 `fill` refuses a cylinder that has to be bled or flushed. `refill` takes the same options, and gives
 the whole job:
@@ -55,10 +65,13 @@ the whole job:
 - `--bank BAR`, from 20 to 400, is the highest pressure that your banks can reach. It limits every
   gas but the last listed one, which is taken to come from the compressor. If the other gases come
   to under 0.01 bar, the bank doesn't matter, and one that it can't reach is shown as "Add no oxygen".
-- It bleeds only if it must, and then to the highest pressure that works. Bleeding chills the gas,
-  so let it come back to the fill's temperature before you read the gauge.
+- `refill` bleeds only if it must, and then to the highest pressure that works. Bleeding chills the
+  gas, so let it come back to the fill's temperature before you read the gauge.
 - It flushes only if no bleeding would do and the target is at least 20 bar, with the last listed
-  gas that works. The last line is the mix that the same amounts of gas would give with no flush.
+  gas that works. The cylinder is then taken to hold only that gas. The last line is the mix that
+  the same amounts of gas would give with no flush.
+
+## Stopping while the cylinder is hot
 
 The compressor heats the cylinder as the last gas goes in. Give either command `--hot CELSIUS`, and
 you needn't wait for it to cool and top it up again:
@@ -80,14 +93,74 @@ you needn't wait for it to cool and top it up again:
   gas. The one above can go to 210.61 bar. Without `--hot`, it can still go to 232 bar.
 - `--hot` never changes a refill's bleed or flush. If that plan is too hot, it's refused.
 
+## What's proved, and what's only tested
+
+The proofs hold for every mix, pressure and temperature that the program takes, and allow for
+floating-point rounding. They're about the model below, and say nothing of how near it is to real
+gases. They begin once the command line has been read, and end before the answer is put into words.
+
+These promises are proved of every fill and refill whose steps are printed:
+1. **The stops lead to the mix that you asked for.** Each stop, hot or cool, is within 0.008 bar of
+   the exact pressure on the way to the target. After a flush, that's for a cylinder that holds only
+   the flush gas.
+2. **No stop is below what's in the cylinder** when its gas begins to go in, so `fill` refuses a job
+   that needs bleeding.
+3. **No stop is above the rating,** and the target's gas fits within the rating at 15 °C, to within
+   0.00001 bar.
+4. **The two solvers agree.** They accept the same jobs, choose the same bleed or flush, and give
+   stops that are within 0.01 bar.
+5. **A refill bleeds no further than it must,** and flushes only if no bleeding would do. No stop but
+   the last raises the gauge past the bank's pressure.
+
+The first and the fourth have one exception. If a refill starts at or above the bank's pressure, it
+may leave out gases before the last that come to about 0.01 bar. Where that leads is only tested.
+
+These are proved too:
+- A fill is accepted if the listed gases give the target exactly, and the rating and the heat allow
+  it. That covers the fills that need at least 0.001 bar of each gas, apart from one that's no part
+  of either mix. With one or two gases, both mixes have to be blends of them.
+- A refill is refused only if none of the plans above would work, or if the first that does is too
+  hot. `--hot` plays no part in choosing that plan.
+- The rating is blamed only if the target would pass it, as it is or at 15 °C, to the same
+  0.00001 bar. The gases are never blamed if a lower starting pressure would do.
+- The heat counts just when the last gas raises the cool gauge by over 5 bar. The bank rules out a
+  start only if a gas would end above it, and those before the last come to 0.01 bar. Both of those
+  hold to within 0.0005 bar.
+- No target at or below the highest one that's worked out is refused for the rating or the heat.
+- Working out a fill's stops or a refill's plan always ends, and never panics.
+
+These are only tested:
+- The options are read rightly, the chosen solver is used, and every job that's accepted is printed.
+- Each line or refusal has the right words and numbers. That includes when a refusal suggests a
+  target, and when it points to `refill`.
+- The stops' roundings don't add up to much. An operator who follows the printed stops, hot or cool,
+  ends within 0.015 bar of each gas's amount, or 0.02 bar if a gas was left out for the bank. The
+  cylinder is then at most 0.01 bar above its rating at 15 °C.
+- A flush keeps to the rating and leaves under 0.001 bar of the old gas, and the mix that's given for
+  skipping it is right.
+- Exact ties go the right way, as when the last gas is just 5 bar or the cylinder is at its target.
+- The model is near a virial equation, and Newton's method is faster than bisection.
+
+src/rules.stet says exactly what a fill has to do, and src/refill_rules.stet what a refill has to
+choose. `stet prove --list-claims` lists every claim.
+
+## The model
+
+The compressibility factor Z is interpolated in pressure and temperature from a table in
+src/model.stet, with a term for the extra room that helium takes when it's mixed with the others.
+It's tested to be within 0.6% of a virial equation at 27 °C, and within 1.3% at -23 °C. "Exact"
+means exact under this model, whose own error is much larger than the solvers'. The proofs rest on
+bounds on the table, which the build checks, so new data that breaks them won't build.
+
+## Speed
+
 `out/topoff bench` times both solvers over about 900 typical fills, each from its request to its
 stops. Its first table times one fill at a time, by the code that `fill` runs, and its second times
 the batch. They're the first and the last of the ways below.
 
-## Speed
-
-There are three ways to work out a fill, which give the same answers. These are their best times
-for a typical fill, on one core of a machine with AVX-512.
+There are three ways to work out a fill. They're proved to refuse alike and to give stops within
+0.01 bar, and tested to give exactly the same ones. The batch's proof covers only `bench`'s use of
+it. These are their best times for a typical fill, on one core of a machine with AVX-512.
 
 | Function | Newton | Bisection | How it works |
 |-|-|-|-|
@@ -110,105 +183,14 @@ turn, which adds about a millisecond at most.
 - src/main.counts is a profile that the build uses. After a large change, take it again with
   `stet build --profile -- slow/profile.sh`.
 
-## The model
+## Working on it
 
-The compressibility factor Z is interpolated in pressure and temperature from a table in
-src/model.stet, with a term for the extra room that helium takes when it's mixed with the others.
-It's tested to be within 0.6% of a virial equation at 27 °C, and within 1.3% at -23 °C. "Exact"
-means exact under this model, whose own error is much larger than the solvers'.
+Run `stet prove --thorough` and `stet test --thorough --scripts` before a change lands. NOTES.md has
+the rules that must always hold.
 
-## What's proved, and what's tested
-
-The proofs take floating-point rounding into account. They're about the model above, and say nothing
-of how near it is to real gases. They begin once the command line has been read, and end before
-the answer is printed. src/rules.stet says what a fill has to do, src/refill_rules.stet what a refill
-has to choose, and the lemmas are in src/proofs/.
-
-Proved of all three ways to work out a fill, for every mix, pressure and temperature, before `--hot`
-is looked at:
-- **The solvers agree.** They accept the same fills, and their stops are within 0.01 bar.
-- **The stops lead to the target.** Adding the right amounts of the listed gases, with nothing bled
-  off, brings each of helium, oxygen and nitrogen to within 0.000015 bar of its target amount. Each
-  stop but the last is within 0.008 bar of the pressure once its gas is in, and the last is the
-  target pressure. So a fill that needs bleeding is refused.
-- **A fill is accepted if the listed gases give the target exactly,** and it passes the rating's
-  checks. Coming close isn't enough, so one gas can't be relied on to change a mix.
-  The proof covers the fills that need at least 0.001 bar of each listed gas, apart from a gas that's
-  no part of either mix. With one or two gases, it covers those where both mixes are blends of them.
-- **No stop is below the current pressure** or the stop before it.
-- **No stop is above the rating,** at the fill's temperature.
-- **The target's gas fits within the rating at 15 °C,** to within 0.00001 bar, whether the fill is
-  colder or warmer than that.
-- **A fill is refused for its rating** exactly when the target is above it, or else when it's below
-  15 °C and its gas wouldn't fit at 15 °C, to the same tolerance. Otherwise, a target below the
-  current pressure is refused for bleeding. All three ways give the same reason for any refusal.
-- **The gases are never blamed if a lower starting pressure would be accepted.**
-
-Proved of `--hot`:
-- **The hot pressure is right.** It's within 0.008 bar of the pressure that the target's gas has at
-  the hot temperature. What an operator who stops there has once it cools is only tested.
-- **It's never below the target, or above the rating.**
-- **It's given just when the last gas raises the cool gauge by over 5 bar,** to within 0.0005 bar,
-  in any fill or refill that's accepted. The choice of solver plays no part.
-- **The solvers' hot pressures are within 0.01 bar,** and both are within the rating or neither is.
-- **A fill or a refill is refused for the heat only if** its last gas is over that same 5 bar, and its
-  hot pressure is above the rating.
-- **The highest target is a limit.** It passes the rating's checks with its hot pressure within the
-  rating, as does every lower target, and no higher one does. So none at or below it is refused for
-  the rating or the heat, whatever is in the cylinder. Whether a refusal shows it is only tested.
-
-Proved of a refill, where a start *works* if `fill` accepts it without `--hot`, and the bank can
-reach its stops or the gases before the last come to under 0.01 bar:
-- **It takes the first plan that works.** It bleeds only if no higher pressure works. It flushes
-  only if no pressure does and the target is at least 20 bar, with the last listed gas that works.
-  Neither the solver nor `--hot` plays a part.
-- **Apart from the heat, it's refused only if no such plan works.** The reason is the first of these that applies: the
-  target fails the rating's checks; there would be a plan without `--bank`; or whatever `fill` says
-  from 0 bar.
-- **Its stops are right ones for the start that it chose,** so they lead to the target, keep to the
-  rating and agree between the solvers, as above. After a flush, that start is the flush gas alone.
-  The one exception is a start at or above the bank's pressure, where it may leave out the gases
-  before the last if they come to 0.0105 bar at most. Where that leads is only tested.
-- **No stop raises the gauge past the bank's pressure,** apart from the last gas's. The bank rules
-  out a start only if a gas that's needed would end above it, and the gases before the last come to
-  0.01 bar, both to within 0.0005 bar. So it never changes a bleed that leaves less than that.
-- Choosing the plan always ends, and never panics.
-
-Also proved:
-- `Fill.plain_stops` and `Fill.stops` always end, and never panic. Newton's method converges in at
-  most six steps. This rests on bounds on the model's data, which the build checks at each of the 901
-  temperatures, so new data that breaks them won't build.
-- Without `--hot`, the highest target for a cold fill passes the rating's checks, as does every
-  lower target, and no higher one does. There's none only if no target passes.
-- `batch.each_outcome` reports once on each fill, in order. That's proved for `bench`'s use of it,
-  up to the one-line helper that calls the caller back.
-- `fill` and `refill` print only after they have worked out right steps for the fill that their
-  options ask for, with the gases in the order given.
-- `--add` allows any one to three gases unless one is a blend of the others, and allows no other list.
-- A mix is made from three whole parts exactly when none is negative and they sum to 1000.
-
-Only tested:
-- Reading the command line, with its two readers compared on generated lines.
-- `fill` uses the solver that was chosen, and prints every accepted fill, with the right number
-  beside the right gas. For a refusal, it prints the right words, and the target to suggest.
-- The same goes for `refill`'s lines, and `fill` points to `refill` just when that has a plan.
-- An operator who stops at the hot pressure, with the gas that hot, has a cylinder that cools to
-  within 0.01 bar of the target, with each gas within 0.015 bar of its amount.
-- `--hot` changes only the last gas's line, and both solvers refuse alike. A refusal for the heat
-  gives a target just when it's above the pressure at which gas would first be added.
-- A last gas of exactly 5 bar keeps its ordinary line, and exactly 0.01 bar before the last gas counts
-  against the bank.
-- A flush leaves under 0.001 bar of the old gas, and keeps to the rating.
-- The mix that skipping the flush would give, which is compared with a separate model.
-- An operator who stops at the rounded pressures ends within 0.015 bar of each gas's target amount,
-  in a refill too, or within 0.02 bar if a gas was left out for the bank. The proof is about each
-  stop alone, and not about how their roundings add up.
-- After each of those stops, the cylinder would be at most 0.01 bar above its rating at 15 °C. The
-  proof is about the exact target, and leaves out the stops' rounding.
-- Bleeding is blamed only where NOTES.md says, which is compared with a separate model on random
-  fills of one, two and three gases.
-- A cylinder that's already at its target is accepted.
-- The three ways give exactly the same stops. It's proved only that they're within 0.01 bar.
-- The model's accuracy.
-- Newton's method is the faster. The gate tests that it takes at most three steps on a grid of
-  gases and pressures. The times themselves need an optimized build, so they're checked in slow/.
+- src/main.stet runs the commands, and has the claims about what they print. src/command_line.stet
+  reads the options, and src/wording.stet words the answers.
+- src/fill.stet works out a fill, with the heat's rule in src/hot.stet and the bank's in
+  src/bank.stet. src/refill.stet chooses a bleed or a flush. The lemmas are in src/proofs/.
+- src/commands/ has the tests that run the whole program, with a file for each subject.
+  src/operator.tests is a slow, separate model of an operator who follows the stops.
