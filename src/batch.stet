@@ -166,6 +166,7 @@ inline fn Block.bisect(edit self) {
         is_halved(@pairs.get(done), @brackets.get(done), halvings + 1)
       }
 
+      // The lanes that are still to come have had one halving fewer.
       invariant every left in lane..lanes {
         is_halved(@pairs.get(left), @brackets.get(left), halvings)
       }

@@ -31,8 +31,8 @@ proof fn blends_have_no_area(a: Mix, b: Mix, c: Mix) {
 
   // Any of the three may be the one in the middle.
   blend_is_in_line(a, b, c)
-  blend_is_in_line(b, a, c)
-  blend_is_in_line(c, a, b)
+  blend_is_in_line(b, a, c)  // It may be b,
+  blend_is_in_line(c, a, b)  // or c.
   if area(a, b, c) == 0 {
     middle_is_a_blend(a, b, c)
     middle_is_a_blend(b, a, c)

@@ -64,7 +64,7 @@ pub proof fn larger_start_blocks(
   (have, want) = (supply.shares(from), supply.shares(to))
   prove every corner in 0..3 { is_ratio(have[corner]) and is_ratio(want[corner]) } by {
     share_is_a_ratio(supply, from, corner)
-    share_is_a_ratio(supply, to, corner)
+    share_is_a_ratio(supply, to, corner)  // The target's shares go the same way.
   }
 
   quantity_moves(have[0], less, more, want[0], to_amount)

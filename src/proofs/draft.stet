@@ -198,7 +198,6 @@ proof fn stages_are_near(request: Fill) {
   ends_are_scaled(request)
   fill.stages_fit(request)
   plain_stages_are_sums(request)
-  unfold needs_of(request)
   held_are_sums(own, ends, before, after)
   held_is_near(first, sums(own, before, after).0, request.stage(0), ends.scale)
 

@@ -61,7 +61,7 @@ pub proof fn amount_rises(curve: Curve, low: F64, high: F64) {
   claim curve.amount_at(high) >= curve.amount_at(low) + 0.002
 
   smooth_at(curve, low)
-  smooth_at(curve, high)
+  smooth_at(curve, high)  // Z is bounded at both ends.
   amount_is_bounded(curve, low)
   z_changes_slowly(curve, low, high)
   ratio_rises(low, high, curve.z(low), curve.z(high))
@@ -85,14 +85,6 @@ pub proof fn z_is_steady(curve: Curve, a: F64, b: F64) {
     + curve.c2 * (u + v)
     + curve.c3 * (u * u + u * v + v * v)
     + curve.c4 * (u + v) * (u * u + v * v)
-  prove chord.abs() <= 50.0
   prove (u - v).abs() <= 1e-14
   prove (curve.z(a) - curve.z(b) - (u - v) * chord).abs() <= 1e-12
-  small_step(curve.z(a) - curve.z(b), u - v, chord)
-}
-
-proof fn small_step(change: F64, step: F64, chord: F64) {
-  require chord.abs() <= 50.0, step.abs() <= 1e-14, (change - step * chord).abs() <= 1e-12
-
-  claim change.abs() <= 3e-12
 }

@@ -127,7 +127,6 @@ proof fn warm_fill_is_less(gas: Mix, end: Pressure, rating: Pressure, temperatur
     <= amount_of(gas, rating, rated_temperature) / model.to_kelvin(rated_temperature) + 1e-12
 
   if end < rating { amount_rises(gas, end, rating, rated_temperature) }
-  prove amount_of(gas, end, rated_temperature) <= amount_of(gas, rating, rated_temperature)
   warmer_is_less(gas, end, rated_temperature, temperature)
   less_carries_over(
     amount_of(gas, end, temperature) / model.to_kelvin(temperature),

@@ -335,7 +335,7 @@ proof fn headroom_decides(request: Fill) {
   fill.overfilling_by_amounts(request, target.pressure)
   model.kelvin_is_bounded(request.temperature)
   z_at_is_bounded(target, request.temperature)
-  z_at_is_bounded(rated, rated_temperature)
+  z_at_is_bounded(rated, rated_temperature)  // Each side is scaled by the other's Z.
   amount_is_scaled(target, request.temperature, rated_z)
   amount_is_scaled(rated, rated_temperature, own_z)
   quantities_compare(

@@ -131,7 +131,7 @@ proof fn swelling_mixes(
 
   unfold swells(warm, ratio, cool)
   curve_is_smooth(warm, fractions)
-  curve_is_smooth(cool, fractions)
+  curve_is_smooth(cool, fractions)  // The cool curve goes the same way.
   smooth_at(warm.curve(fractions), pressure)
   smooth_at(cool.curve(fractions), pressure)
   isobar_is_bounded(warm, pressure)
